@@ -1,0 +1,64 @@
+// The one town that both populations share, and what holds its blocks up.
+import ./blocks { Block, Kind, Side }
+
+// Story 0 stands on the quay.
+pub data Cell { column: Int, story: Int }
+
+pub fn Cell.beside(self, side: Side) -> Cell { Cell { ..self, column: @column + side.step } }
+pub fn Cell.under(self) -> Cell { Cell { ..self, story: @story - 1 } }
+
+// `quay` says of each column whether it has ground. The others are open water.
+pub data Town { quay: List<Bool>, stories: Size, blocks: Map<Cell, Block> = Map() }
+
+pub fn Town.columns(self) -> Size { @quay.size }
+
+pub fn Town.contains(self, cell: Cell) -> Bool {
+  0 <= cell.column < @columns() and 0 <= cell.story < @stories
+}
+
+pub fn Town.count(self, kind: Kind) -> Int { @blocks.values().count(block => block.kind() == kind) }
+
+pub fn Town.find(self, wanted: Block) -> Cell? {
+  claim if result is some(cell) { @blocks.get(cell) == wanted }
+  claim if result is none {
+    every _, block in @blocks { block != wanted }
+  }
+
+  for cell, block in @blocks {
+    if block == wanted { return cell }
+  }
+
+  none
+}
+
+pub fn Town.has_wall(self, cell: Cell) -> Bool {
+  @blocks.get(cell) is some(block) and block.kind().has_walls
+}
+
+// Whether the rest of the town would hold this block up. A block only hangs from a sturdier kind,
+// so no two can hold each other in the air.
+pub fn Town.holds(self, cell: Cell, block: Block) -> Bool {
+  if not @contains(cell) { return false }
+  match block {
+    :balcony => @has_ledge(cell, :left) or @has_ledge(cell, :right)
+    :stairs(side) | :arch(side) => @has_footing(cell) or @has_wall(cell.beside(side))
+    :ladder(side) => {
+      under = @blocks.get(cell.under())
+      @has_footing(cell) or @has_wall(cell.beside(side)) or under == block or under == :balcony
+    }
+    :room | :stone | :roof | :tree | :home(_) | :shop(_) => @has_footing(cell)
+  }
+}
+
+pub fn Town.stands(self) -> Bool { @blocks.all((cell, block) => @holds(cell, block)) }
+
+fn Town.has_footing(self, cell: Cell) -> Bool {
+  if cell.story == 0 { return @quay.get(cell.column) == true }
+  @blocks.get(cell.under()) is some(block) and block.kind().bears_weight
+}
+
+// Whether the neighbor on that side has a top corner that a balcony can hang from.
+fn Town.has_ledge(self, cell: Cell, side: Side) -> Bool {
+  neighbor = @blocks.get(cell.beside(side)) else return false
+  neighbor.kind().bears_weight or neighbor == :stairs(side.opposite())
+}
