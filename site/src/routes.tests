@@ -1,0 +1,39 @@
+import ./sketch { town_of }
+import ./terrain { Realm, doorstep }
+
+fn route_between_homes(sketch: Str, realm: Realm) -> List<Spot>? {
+  town = town_of(sketch)
+  from = doorstep(town, realm, town.find(:home(:nora)) else panic("Nora has no home"))
+  to = doorstep(town, realm, town.find(:home(:leon)) else panic("Leon has no home"))
+  explore(Terrain(town, realm), from).get(to)
+}
+
+fn joined_in(sketch: Str) -> List<Realm> {
+  Realm.all.filter(realm => route_between_homes(sketch, realm) is not none)
+}
+
+test "the quay only carries the people above, and a balcony over water only those below" {
+  expect joined_in("1.2 ___") == [:above]
+  expect joined_in("1=2 _~_") == [:below]
+  expect joined_in("1=2 ___") == [:above, :below]
+  expect joined_in("1.2 _~_").is_empty()
+}
+
+test "stone stops everyone" { expect joined_in("1#2 ___").is_empty() }
+
+test "stairs are climbed above, and arches below" {
+  expect joined_in("..2 1/R ___") == [:above]
+  expect joined_in("R(2 1.R ___") == [:below]
+  expect joined_in(`..2 1\R ___`).is_empty()
+}
+
+test "a ladder joins floors above, and ceilings below" {
+  expect joined_in("2. 1[ __") == [:above]
+  expect joined_in("2[ 1. __") == [:below]
+  expect joined_in("2[ 1[ __") == [:above, :below]
+}
+
+test "a route is as short as it can be" {
+  expect route_between_homes("1.2 ___", :above)?.size == 13
+  expect route_between_homes("]1=2[ _____", :above)?.size == 13
+}
