@@ -31,6 +31,18 @@ pub fn Town.find(self, wanted: Block) -> Cell? {
   none
 }
 
+pub fn Town.including(self, cell: Cell, block: Block) -> Town {
+  var town = copy self
+  town.blocks[cell] = block
+  town
+}
+
+// Whether a family has two homes, or a trade two shops.
+pub fn Town.repeats_an_owner(self) -> Bool {
+  owned = @blocks.values().filter(block => block is :home(_) | :shop(_))
+  Set.of(owned).size < owned.size
+}
+
 pub fn Town.has_wall(self, cell: Cell) -> Bool {
   @blocks.get(cell) is some(block) and block.kind().has_walls
 }
@@ -51,6 +63,17 @@ pub fn Town.holds(self, cell: Cell, block: Block) -> Bool {
 }
 
 pub fn Town.stands(self) -> Bool { @blocks.all((cell, block) => @holds(cell, block)) }
+
+pub fn Town.find_loose(self) -> Cell? {
+  claim (result is none) == @stands()
+  claim if result is some(cell) { @blocks.get(cell) is some(block) and not @holds(cell, block) }
+
+  for cell, block in @blocks {
+    if not @holds(cell, block) { return cell }
+  }
+
+  none
+}
 
 fn Town.has_footing(self, cell: Cell) -> Bool {
   if cell.story == 0 { return @quay.get(cell.column) == true }

@@ -1,0 +1,86 @@
+// A town while it's being built: what the player was given, what they may add, and what stands now.
+import ./blocks { Block, Kind }
+import ./town { Cell, Town }
+
+pub type Refusal = given | unsupported | out_of_stock | load_bearing | vacant
+
+pub type Project {
+  pub readonly given: Town,
+  pub readonly stock: Map<Kind, Size>,
+  pub readonly town: Town,
+}
+  // Every block is held up.
+  claim @town.stands()
+  // What the player was given is still there.
+  claim @town.quay == @given.quay and @town.stories == @given.stories
+  claim every cell, block in @given.blocks { @town.blocks.get(cell) == block }
+  // No more is built than was in stock.
+  claim every kind: Kind {
+    @town.count(kind) <= @given.count(kind) + (@stock.get(kind) else 0)
+  }
+
+pub fn Project.new(given: Town, stock: Map<Kind, Size>) -> Project {
+  require given.stands()
+
+  Project { given, stock, town: given }
+}
+
+pub fn Project.remaining(self, kind: Kind) -> Int {
+  @given.count(kind) + (@stock.get(kind) else 0) - @town.count(kind)
+}
+
+pub fn Project.blocks_used(self) -> Int { @town.blocks.size - @given.blocks.size }
+
+// Why this block can't go there. It may take the place of one of the player's own.
+pub fn Project.refusal(self, cell: Cell, block: Block) -> Refusal? {
+  if @given.blocks.has(cell) { return :given }
+  is_exchange = @town.blocks.get(cell)?.kind() == block.kind()
+  if @remaining(block.kind()) <= 0 and not is_exchange { return :out_of_stock }
+  if not @town.holds(cell, block) { return :unsupported }
+  if not @town.including(cell, block).stands() { return :load_bearing }
+  none
+}
+
+pub fn Project.place(edit self, cell: Cell, block: Block) {
+  claim fails == ((old self).refusal(cell, block) is not none)
+  claim if fails { identical(self, old self) } else { @town.blocks.get(cell) == block }
+  claim every other: Cell {
+    other == cell or @town.blocks.get(other) == (old @town).blocks.get(other)
+  }
+
+  if @refusal(cell, block) is some(reason) { fail reason }
+  @town = @town.including(cell, block)
+}
+
+// Takes a block back into stock, with everything that it alone was holding up.
+pub fn Project.remove(edit self, cell: Cell) {
+  claim if fails { identical(self, old self) } else { not @town.blocks.has(cell) }
+  claim every other, block in @town.blocks { (old @town).blocks.get(other) == block }
+
+  if not @town.blocks.has(cell) { fail Refusal.vacant }
+  var town = copy @town
+  var falling: Cell? = cell
+  while falling is some(loose) {
+    invariant falling == cell or not town.blocks.has(cell)
+
+    if @given.blocks.has(loose) { fail Refusal.given }
+    town.blocks.swap_remove(loose)
+    falling = town.find_loose()
+  }
+
+  @town = town
+}
+
+// Takes on a town that was saved or shared. Returns false if it couldn't have been built here.
+pub fn Project.adopt(edit self, town: Town) -> Bool {
+  claim if result { identical(@town, town) } else { identical(self, old self) }
+
+  is_buildable = town.quay == @given.quay
+    and town.stories == @given.stories
+    and town.stands()
+    and not town.repeats_an_owner()
+    and @given.blocks.all((cell, block) => town.blocks.get(cell) == block)
+    and Kind.all.all(kind => town.count(kind) <= @given.count(kind) + (@stock.get(kind) else 0))
+  if is_buildable { @town = town }
+  is_buildable
+}

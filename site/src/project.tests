@@ -1,0 +1,51 @@
+import ./sketch { sketch_of, town_of }
+
+fn at(column: Int, story: Int) -> Cell { Cell { column, story } }
+
+fn harbor() -> Project {
+  Project(town_of("... ... 1.. __~"), Map.of(Kind.all, kind => (kind, 2)))
+}
+
+test "each mistake is refused for its own reason" {
+  var project = harbor()
+  expect project.place(at(0, 0), :room) fails Refusal.given
+  expect project.remove(at(0, 0)) fails Refusal.given
+  expect project.remove(at(1, 0)) fails Refusal.vacant
+  expect project.place(at(2, 0), :room) fails Refusal.unsupported
+  expect project.place(at(-1, 0), :balcony) fails Refusal.unsupported
+  project.place(at(1, 0), :room)
+  project.place(at(1, 1), :room)
+  expect project.place(at(1, 2), :room) fails Refusal.out_of_stock
+  expect project.place(at(1, 0), :tree) fails Refusal.load_bearing
+  expect sketch_of(project.town) == "... .R. 1R. __~"
+}
+
+test "a block can be turned when none is left, and one that's replaced goes back into stock" {
+  var project = harbor()
+  project.place(at(1, 0), :stairs(:left))
+  project.place(at(0, 1), :stairs(:left))
+  project.place(at(0, 1), :stairs(:right))
+  expect project.remaining(:stairs) == 0
+  project.place(at(1, 0), :room)
+  expect project.remaining(:stairs) == 1 and project.blocks_used() == 2
+}
+
+test "removing a block brings down what it held, and nothing else" {
+  var project = harbor()
+  expect project.adopt(town_of(".^. TR= 1R. __~"))
+  project.remove(at(1, 0))
+  expect sketch_of(project.town) == "... T.. 1.. __~"
+}
+
+test "a town that couldn't have been built isn't adopted" {
+  var project = harbor()
+  sketch = each(
+    "... ... 1.. ___",
+    "... 1.. __~",
+    "... ... R.. __~",
+    "R.. ... 1.. __~",
+    "... RR. 1R. __~",
+    "... ... 11. __~",
+  )
+  expect not project.adopt(town_of(sketch))
+}
