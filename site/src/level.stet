@@ -1,0 +1,32 @@
+// A place to build in, and how a town that's built there is judged.
+import ./blocks { Kind }
+import ./project { Project }
+import ./sketch { town_of }
+import ./survey { Survey }
+
+pub data Level {
+  // Towns are saved under this name, so it mustn't change.
+  key name: Text,
+  title: Text,
+  brief: Text,
+  stock: List<(Kind, Size)>,
+  given: Text,
+  // One way to earn every star. Only a puzzle has it.
+  answer: Text? = none,
+}
+
+pub type Stars = Int where 0 <= it <= 3
+
+pub fn Level.begin(self) -> Project { Project(town_of(@given), Map.of(@stock, entry => entry)) }
+
+// How many blocks the answer uses.
+pub fn Level.par(self) -> Int? {
+  town_of(try @answer).blocks.size - town_of(@given).blocks.size
+}
+
+// Each star needs the ones before it.
+pub fn count_stars(survey: Survey, blocks_used: Int, par: Int) -> Stars {
+  if not survey.unites_all_friends() { return 0 }
+  if not survey.doubles_all_shops() { return 1 }
+  if blocks_used > par { 2 } else { 3 }
+}

@@ -1,0 +1,15 @@
+import ./level { count_stars }
+import ./sketch { town_of }
+import ./survey { Survey }
+
+test "each puzzle starts with no stars, and its answer earns three from its stock" {
+  puzzle = puzzles[each(0..puzzles.size)]
+  par = puzzle.par() else panic("a puzzle has a par")
+  var project = puzzle.begin()
+  expect count_stars(Survey(project.town), 0, par) == 0
+  expect project.adopt(town_of(puzzle.answer else ""))
+  expect count_stars(Survey(project.town), project.blocks_used(), par) == 3
+}
+
+expect puzzles.filter_map(puzzle => puzzle.par()) == [3, 2, 3, 4, 4, 4, 5, 6, 6, 7, 8, 9]
+expect Set.of(puzzles.map(puzzle => puzzle.name)).size == puzzles.size
