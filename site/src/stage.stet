@@ -1,6 +1,7 @@
 // The canvas on which both towns are drawn.
 import browser
 import ./picture/easel { Easel }
+import ./picture/scenery { draw_boat, draw_scenery }
 import ./puzzles { puzzles }
 import ./sketch { town_of }
 
@@ -10,8 +11,9 @@ fn animate(canvas: HTMLCanvasElement) {
   loop {
     seconds = await Window.next_frame() / 1000.0
     camera = easel.prepare(town) else continue
-    easel.pen.clear_rect(camera.left(), -camera.depth(), camera.span(), 2.0 * camera.depth())
+    draw_scenery(easel.pen, camera, seconds)
     easel.draw_buildings(seconds)
+    draw_boat(easel.pen, camera, seconds)
   }
 }
 

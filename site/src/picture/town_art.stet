@@ -34,7 +34,7 @@ fn draw_quay(pen: Pen, town: Town) {
 
 fn draw_night(pen: Pen, camera: Camera, town: Town) {
   pen.global_composite_operation = :source_atop
-  pen.fill_style = "rgb(18 72 112 / 0.56)"
+  pen.fill_style = "rgb(8 84 176 / 0.48)"
   pen.fill_rect(camera.left(), -camera.depth(), camera.span(), camera.depth())
   pen.global_composite_operation = :source_over
   for cell, block in town.blocks {
