@@ -2,7 +2,78 @@
 
 @palette { color: #f2b45c; gray: cool }
 
-.game { display: grid; height: 100dvh; background: #10202e; color: #f3ead9 }
+:root {
+  --font-heading: "Iowan Old Style", "Palatino Linotype", Georgia, serif;
+  --radius: 10px;
+  --night: #111f31;
+  --slate: #1c2f46;
+  --line: #2c425c;
+  --paper: #f6eddc;
+  --mist: #a9bbcd;
+  --above: #ffcb70;
+  --below: #84ecdc;
+}
 
-.stage { position: relative; min-height: 0 }
-#town { position: absolute; inset: 0; width: 100%; height: 100% }
+.game {
+  display: grid;
+  grid-template: "intro stage" auto "ledger stage" minmax(0, 1fr) "ledger tray" auto / 22rem minmax(0, 1fr);
+  height: 100dvh;
+  min-height: 34rem;
+  background: var(--night);
+  color: var(--paper);
+}
+
+/* The title and the level's brief */
+
+.intro { grid-area: intro; display: grid; gap: 0.6rem; padding: 1.1rem 1.25rem 0.9rem }
+.intro h1 {
+  margin-bottom: 0.9rem;
+  color: var(--above);
+  font-size: 1.45rem;
+  line-height: 0.85;
+  -webkit-box-reflect: below 0 linear-gradient(transparent 10%, rgb(0 0 0 / 0.35));
+}
+.intro h2 { font-size: 1.3rem }
+.intro p { color: var(--mist); font-size: 0.9rem; line-height: 1.45 }
+
+/* The town */
+
+.stage { grid-area: stage; position: relative; min-height: 0 }
+#town { position: absolute; inset: 0; width: 100%; height: 100%; cursor: pointer; touch-action: manipulation }
+.toasts { --toasts-inset: 4rem 1rem auto auto }
+
+/* The tools */
+
+.tray { grid-area: tray; display: grid; gap: 0.45rem; padding: 0.8rem 0.75rem 0.55rem }
+.tools { display: flex; flex-wrap: wrap; justify-content: center; gap: 0.5rem }
+.tool {
+  position: relative;
+  display: flex;
+  flex-direction: column-reverse;
+  align-items: center;
+  gap: 0.2rem;
+  width: 4.2rem;
+  padding: 0.45rem 0 0.25rem;
+  border: 2px solid transparent;
+  border-radius: var(--radius);
+  background: var(--line);
+  font-size: 0.75rem;
+}
+.tool:hover { border-color: var(--mist) }
+.tool[aria-pressed="true"] { border-color: var(--above); background: #48607d }
+.tool canvas, .tool svg { width: 2.2rem; height: 2.2rem }
+.tool svg { padding: 0.3rem }
+.stock {
+  position: absolute;
+  inset: -0.5rem -0.4rem auto auto;
+  min-width: 1.3rem;
+  padding: 0 0.25rem;
+  border-radius: 1rem;
+  background: var(--above);
+  color: var(--night);
+  font-weight: 700;
+  line-height: 1.3rem;
+  text-align: center;
+}
+.stock.spent { background: var(--slate); color: var(--mist) }
+.advice { color: var(--mist); font-size: 0.85rem; text-align: center }

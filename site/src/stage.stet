@@ -1,20 +1,34 @@
-// The canvas on which both towns are drawn.
+// The canvas on which both towns are drawn, and built.
 import browser
+import ./camera { Camera }
+import ./game
 import ./picture/easel { Easel }
+import ./picture/plan_art { draw_open_cells, draw_preview }
 import ./picture/scenery { draw_boat, draw_scenery }
-import ./puzzles { puzzles }
-import ./sketch { town_of }
+
+live open_cells = game.tool.open_cells(game.project)
+live outcome = if game.cursor is some(cell) { game.tool.outcome(game.project, cell) } else { none }
 
 fn animate(canvas: HTMLCanvasElement) {
   var easel = Easel.on(canvas) else return
-  town = town_of(puzzles[4].answer else "")
   loop {
     seconds = await Window.next_frame() / 1000.0
-    camera = easel.prepare(town) else continue
-    draw_scenery(easel.pen, camera, seconds)
-    easel.draw_buildings(seconds)
-    draw_boat(easel.pen, camera, seconds)
+    camera = easel.prepare(game.project.town) else continue
+    draw_frame(easel, camera, seconds)
   }
+}
+
+fn draw_frame(easel: Easel, camera: Camera, seconds: F64) {
+  pen = easel.pen
+  draw_scenery(pen, camera, seconds)
+  draw_open_cells(pen, @open_cells)
+  easel.draw_buildings(seconds)
+  draw_boat(pen, camera, seconds)
+  if game.cursor is some(cell) { draw_preview(pen, cell, game.project.town, @outcome) }
+}
+
+fn follow(event: PointerEvent) {
+  game.point_at(Camera(game.project.town, event.width, event.height).cell_at(event.x, event.y))
 }
 
 pub view Stage() {
@@ -23,5 +37,15 @@ pub view Stage() {
     role="img"
     aria-label="The town and its reflection"
     on.mount={await animate(element)}
+    on.pointermove={follow(event)}
+    on.pointerleave={game.point_at(none)}
+    on.click={
+      follow(event)
+      game.use_tool(game.tool)
+    }
+    on.contextmenu.prevent={
+      follow(event)
+      game.use_tool(:erase)
+    }
   ></canvas>
 }

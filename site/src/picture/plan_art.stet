@@ -1,0 +1,43 @@
+// What the player is about to do: the places where a block could go, and a preview of it.
+import browser
+import ../camera { corner_of }
+import ../town { Cell, Town }
+import ./block_art { draw_block }
+import ./brush { Pen, cream, fill, from_point, in_both_towns, stroke }
+import ./town_art { plaster_of }
+
+const frame = "M7 2h46q5 0 5 5v46q0 5-5 5H7q-5 0-5-5V7q0-5 5-5z"
+
+pub fn draw_open_cells(pen: Pen, cells: [Cell]) {
+  for cell in cells {
+    from_point(pen, corner_of(cell), () => {
+      fill(pen, "rgb(255 255 255 / 0.13)", frame)
+      stroke(pen, "rgb(255 255 255 / 0.8)", 1.2, "M26 30h8 M30 26v8")
+    })
+  }
+}
+
+// `outcome` is the town that a click would leave, or none if it would be refused.
+pub fn draw_preview(pen: Pen, cursor: Cell, town: Town, outcome: Town?) {
+  in_both_towns(pen, realm => {
+    pen.global_alpha = if realm == :above { 0.75 } else { 0.5 }
+    if outcome is some(changed) { draw_changes(pen, cursor, town, changed) }
+    color = if outcome is none { "rgb(255 255 255 / 0.4)" } else { cream }
+    from_point(pen, corner_of(cursor), () => stroke(pen, color, 1.6, frame))
+  })
+}
+
+fn draw_changes(pen: Pen, cursor: Cell, town: Town, outcome: Town) {
+  if outcome.blocks.get(cursor) is some(block) and town.blocks.get(cursor)?.kind() != block.kind() {
+    from_point(pen, corner_of(cursor), () => draw_block(pen, block, plaster_of(cursor)))
+  }
+
+  for cell, _ in town.blocks {
+    if not outcome.blocks.has(cell) { from_point(pen, corner_of(cell), () => cross_out(pen)) }
+  }
+}
+
+fn cross_out(pen: Pen) {
+  fill(pen, "rgb(214 48 60 / 0.6)", frame)
+  stroke(pen, cream, 3.0, "M22 22l16 16 M38 22L22 38")
+}

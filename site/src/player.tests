@@ -1,0 +1,45 @@
+// What a player does, for the page tests.
+import test_tabs { BrowserTab, TestColor, css, open_blank_tab }
+import ./camera { Camera, Point }
+import ./puzzles { puzzles }
+import ./sketch { town_of }
+
+// `given` is a sketch of the level's town, which says how large its cells are drawn.
+pub data Player { tab: BrowserTab, given: Text }
+
+pub fn arrive(address: Str = "/") -> Player {
+  tab = open_blank_tab()
+  tab.set_frame_rate(5)
+  tab.visit(address)
+  Player { tab, given: puzzles[0].given }
+}
+
+// The pixel that shows a point, which is given in units from the left end of the waterline.
+pub fn Player.pixel(self, x: F64, y: F64) -> Point {
+  box = @tab.bounding_box(css("#town"))
+  camera = Camera(town_of(@given), box.width, box.height)
+  Point { x: camera.origin.x + x * camera.zoom, y: camera.origin.y + y * camera.zoom }
+}
+
+pub fn Player.point(self, column: Int, story: Int, in_water: Bool = false) {
+  height = 40.0 + 60.0 * F64(story)
+  pixel = @pixel(30.0 + 60.0 * F64(column), if in_water { height } else { -height })
+  @tab.point_at(css("#town"), pixel.x, pixel.y)
+}
+
+pub fn Player.click(self, column: Int, story: Int, in_water: Bool = false) {
+  @point(column, story, in_water: in_water)
+  @tab.pointer_down()
+  @tab.pointer_up()
+}
+
+pub fn Player.pick(self, tool: Str) { @tab.click(css(".tool", showing: tool)) }
+
+pub fn Player.stock(self) -> List<Int> {
+  @tab.texts(css(".stock")).filter_map(text => text.replace("left", "").trim().to_int())
+}
+
+pub fn Player.color_at(self, x: F64, y: F64) -> TestColor {
+  pixel = @pixel(x, y)
+  @tab.color_at(css("#town"), pixel.x, pixel.y)
+}

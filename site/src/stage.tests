@@ -1,0 +1,64 @@
+import test_tabs { css, wait }
+import ./player { arrive }
+
+with test_tabs
+
+test "it's evening above the water, and night in it" {
+  tab = arrive().tab
+  wait(1s)
+  height = tab.bounding_box(css("#town")).height
+  expect tab.color_at(css("#town"), 5.0, height * 0.4).r > 200
+  night = tab.color_at(css("#town"), 5.0, height * 0.6)
+  expect night.r < 70 and night.a == 255
+}
+
+test "a block that's placed in either town appears in both, upside down in the water" {
+  player = arrive()
+  wait(1s)
+
+  // The balcony's slab will lie from 60 to 70 units from the waterline. Masonry is less blue than
+  // the sky, and redder than the water.
+  expect player.color_at(150.0, -65.0).b > 140 and player.color_at(150.0, 65.0).r < 50
+  player.click(2, 0, in_water: each(false, true))
+  wait(1s)
+  expect player.stock() == [2]
+  expect player.color_at(150.0, -65.0).b < 120 and player.color_at(150.0, 65.0).r > 70
+  expect player.color_at(150.0, 25.0).r < 50
+}
+
+test "a block is taken back by the eraser, or by a right click" {
+  player = arrive()
+  player.click(2, 0)
+  player.click(3, 0)
+  player.point(3, 0)
+  player.tab.right_click(css("#town"))
+  expect player.stock() == [2]
+  player.pick("Remove")
+  player.click(2, 0)
+  expect player.stock() == [3]
+}
+
+test "a mistake is explained, and costs nothing" {
+  player = arrive()
+  player.click(1, 0)
+  expect player.tab.is_visible("That was here before you, and it stays.")
+  player.click(0, 2)
+  expect player.tab.is_visible("A balcony needs a wall, an arch or the top step beside it.")
+  player.click(2, 3)
+  expect player.stock() == [3]
+  for column in [2, 2, 3, 5] { player.click(column, 0) }
+  player.click(3, 1)
+  expect player.tab.is_visible("There are none of those left. Remove one to use it again.")
+  expect player.stock() == [0]
+}
+
+test "a finger builds, but not if its touch is interrupted" {
+  player = arrive()
+  pixel = player.pixel(150.0, -40.0)
+  player.tab.finger_down(css("#town"), pixel.x, pixel.y)
+  player.tab.cancel_touch()
+  expect player.stock() == [3]
+  player.tab.finger_down(css("#town"), pixel.x, pixel.y)
+  player.tab.finger_up()
+  expect player.stock() == [2]
+}

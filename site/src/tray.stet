@@ -1,0 +1,47 @@
+// The tray of tools under the town.
+import browser
+import icons { Icon }
+import ./blocks { Kind }
+import ./game
+import ./picture/block_art { draw_block, plasters }
+import ./tools { Tool, advice, blocks_of }
+
+pub view Tray() {
+  <section class="tray" aria-label="Tools">
+    <div class="tools">
+      for tool in game.toolbox key tool.label() { <ToolButton tool={tool}/> }
+    </div>
+    <p class="advice">{advice(game.tool)}</p>
+  </section>
+}
+
+view ToolButton(tool: Tool) {
+  <button class="plain tool" aria-pressed={game.tool == tool} on.click={game.pick(tool)}>
+    <span class="name">{tool.label()}</span>
+    match tool {
+      :build(kind) => {
+        remaining = game.project.remaining(kind)
+        <canvas
+          width="120"
+          height="120"
+          aria-hidden="true"
+          on.mount={draw_sample(element, kind)}
+        ></canvas>
+        <span class="stock" class.spent={remaining == 0}>
+          "{remaining}" <span class="sr-only">" left"</span>
+        </span>
+      }
+      :erase => <Icon name={icons.eraser}/>
+    }
+  </button>
+}
+
+fn draw_sample(canvas: HTMLCanvasElement, kind: Kind) {
+  pen = canvas.get_context("2d") else return
+  pen.scale(2, 2)
+
+  // These two lie along one edge of their cell, so they're moved to the middle.
+  if kind == :balcony { pen.translate(0, 30) }
+  if kind == :ladder { pen.translate(-23, 0) }
+  draw_block(pen, blocks_of(kind)[0], plasters[0])
+}
