@@ -5,14 +5,27 @@ import ./game
 import ./picture/easel { Easel }
 import ./picture/plan_art { draw_open_cells, draw_preview }
 import ./picture/scenery { draw_boat, draw_scenery }
+import ./picture/sign_art { draw_nameplates, draw_signs, draw_trail, trail_of }
+import ./signs { Signs }
 
+// A hidden tab gets no frames, so a long gap counts as one of this many seconds.
+const longest_frame = 0.25
+
+var signs = Signs {}
+
+live trail_above = trail_of(game.survey.above)
+live trail_below = trail_of(game.survey.below)
 live open_cells = game.tool.open_cells(game.project)
 live outcome = if game.cursor is some(cell) { game.tool.outcome(game.project, cell) } else { none }
 
 fn animate(canvas: HTMLCanvasElement) {
   var easel = Easel.on(canvas) else return
+  var last_frame = 0.0
   loop {
     seconds = await Window.next_frame() / 1000.0
+    elapsed = (seconds - last_frame).clamp(0.0, longest_frame)
+    last_frame = seconds
+    @signs.advance(game.survey.shops, elapsed)
     camera = easel.prepare(game.project.town) else continue
     draw_frame(easel, camera, seconds)
   }
@@ -24,6 +37,10 @@ fn draw_frame(easel: Easel, camera: Camera, seconds: F64) {
   draw_open_cells(pen, @open_cells)
   easel.draw_buildings(seconds)
   draw_boat(pen, camera, seconds)
+  draw_trail(pen, :above, @trail_above)
+  draw_trail(pen, :below, @trail_below)
+  draw_nameplates(pen, game.project.town)
+  draw_signs(pen, game.survey.shops, @signs)
   if game.cursor is some(cell) { draw_preview(pen, cell, game.project.town, @outcome) }
 }
 

@@ -62,3 +62,13 @@ test "a finger builds, but not if its touch is interrupted" {
   player.tab.finger_up()
   expect player.stock() == [2]
 }
+
+test "lights mark the floors that can be reached, and no others" {
+  player = arrive()
+  player.click(2, 0)
+  player.click(3, 1)
+  wait(1s)
+  expect player.color_at(145.0, 60.0).g > 230
+  expect player.color_at(205.0, 120.0).g < 180
+  expect player.color_at(145.0, -70.0).g < 200
+}

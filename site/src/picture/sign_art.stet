@@ -1,0 +1,89 @@
+// What shows who can get where: shop signs, the names on homes, and the lights along each route.
+import browser
+import math { tau }
+import ../camera { Point, corner_of, feet_at }
+import ../signs { Signs }
+import ../survey { Population, Shop }
+import ../terrain { Realm }
+import ../town { Cell, Town }
+import ./brush { Pen, cream, family_color, fill, from_point, ink, stroke, trade_color }
+
+// The middle of the slab that's on top of a cell above, and under it below.
+fn lintel_of(cell: Cell, realm: Realm) -> Point {
+  corner = corner_of(cell)
+  y = corner.y + 6.5
+  Point { x: corner.x + 30.0, y: if realm == :above { y } else { -y } }
+}
+
+pub fn draw_signs(pen: Pen, shops: [Shop], signs: Signs) {
+  for shop in shops {
+    for realm in Realm.all {
+      from_point(
+        pen,
+        lintel_of(shop.cell, realm),
+        () => draw_sign(pen, shop, signs.tilt(shop, realm)),
+      )
+    }
+  }
+}
+
+const signboard = "M-23-6H-8q8-9 16 0h15V7h-46z"
+
+fn draw_sign(pen: Pen, shop: Shop, tilt: F64) {
+  pen.scale(1, tilt)
+  fill(pen, if tilt > 0.0 { cream } else { "#9aa3b2" }, signboard)
+  stroke(pen, trade_color(shop.trade), 1.4, signboard)
+  write(pen, ink, 10.0, shop.trade.label.upper_ascii(), 0.0, 4.2)
+  if shop.reach.is_both() {
+    fill(pen, "#ffc53d", "M18-6a7 7 0 0 0 14 0a7 7 0 0 0-14 0z")
+    write(pen, ink, 8.0, "×2", 25.0, -3.4)
+  }
+}
+
+pub fn draw_nameplates(pen: Pen, town: Town) {
+  for cell, block in town.blocks {
+    :home(family) = block else continue
+    for realm in Realm.all {
+      from_point(pen, lintel_of(cell, realm), () => {
+        stroke(pen, family_color(family), 10.0, "M-11-1h22")
+        write(
+          pen,
+          "white",
+          8.5,
+          if realm == :above { family.above } else { family.below },
+          0.0,
+          1.9,
+        )
+      })
+    }
+  }
+}
+
+fn write(pen: Pen, color: Str, size: F64, words: Str, x: F64, y: F64) {
+  pen.fill_style = color
+  pen.font = "bold {size}px Georgia, serif"
+  pen.text_align = :center
+  pen.fill_text(words, x, y)
+}
+
+// A light for each place that anyone in this town can walk to.
+pub fn trail_of(people: Population) -> List<Point> {
+  spots = Set.of(people.homes.values().flat_map(routes => routes.keys()))
+  var lights = List<Point>()
+  for spot in spots { lights.push(feet_at(people.town, people.realm, spot)) }
+  lights
+}
+
+pub fn draw_trail(pen: Pen, realm: Realm, lights: [Point]) {
+  rgb = if realm == :above { "255 232 130" } else { "132 255 226" }
+  for (radius, strength) in [(3.4, 0.3), (1.5, 1.0)] {
+    pen.fill_style = "rgb({rgb} / {strength})"
+    pen.begin_path()
+    for light in lights {
+      pen.move_to(light.x + radius, light.y)
+      pen.arc(light.x, light.y, radius, 0, tau)
+    }
+
+    pen.fill()
+  }
+}
