@@ -33,7 +33,7 @@
   line-height: 0.85;
   -webkit-box-reflect: below 0 linear-gradient(transparent 10%, rgb(0 0 0 / 0.35));
 }
-.intro h2 { font-size: 1.3rem }
+.intro h2 { margin: 0; font: 700 1.35rem var(--font-heading) }
 .intro p { color: var(--mist); font-size: 0.9rem; line-height: 1.45 }
 
 /* The town */
@@ -77,3 +77,23 @@
 }
 .stock.spent { background: var(--slate); color: var(--mist) }
 .advice { color: var(--mist); font-size: 0.85rem; text-align: center }
+
+/* The stars and the score */
+
+.ledger { grid-area: ledger; display: flex; flex-direction: column; gap: 0.8rem; padding: 0 1.25rem 1rem; overflow-y: auto }
+.ledger > * { flex: none }
+.goals { display: grid; gap: 0.2rem; margin: 0; padding: 0.65rem 0.8rem; border-radius: var(--radius); background: var(--slate) }
+.goals li { display: flex; align-items: center; gap: 0.55rem; margin: 0; font-size: 0.88rem }
+.goals small { color: var(--mist) }
+.star { color: #4d6480; font-size: 1.25rem; line-height: 1.2 }
+.met .star { color: var(--above); animation: pop 0.5s }
+@keyframes pop { 40% { transform: scale(1.7) rotate(20deg) } }
+
+.ledger table { font-size: 0.85rem }
+.ledger :is(th, td) { height: auto; padding: 0.35rem 0.3rem; border-color: var(--line); background: none; line-height: 1.2 }
+.ledger td small { display: block; color: var(--below); font-size: 0.72rem }
+.mark { display: inline-block; width: 2.3rem; border: 1px dashed #5f7793; border-radius: 1rem; color: var(--mist); font-size: 0.75rem; line-height: 1.5; text-align: center }
+.mark.reached { border-color: transparent; background: var(--above); color: var(--night); font-weight: 700 }
+.below .mark.reached { background: var(--below) }
+.score { color: var(--mist); text-align: end }
+.score strong { color: var(--paper); font: 700 1.8rem/1 var(--font-heading) }

@@ -1,6 +1,7 @@
 // The Town in the Puddle: one town to build, for the people above the water and the people below.
 import widgets/toasts
 import ./game
+import ./ledger { Ledger }
 import ./stage { Stage }
 import ./tray { Tray }
 
@@ -13,6 +14,7 @@ view Page() {
     </header>
     <div class="stage"><Stage/></div>
     <Tray/>
+    <Ledger/>
     <toasts.ToastList/>
   </main>
 }

@@ -1,5 +1,6 @@
 // The state of the game, and everything that the player can do to it.
 import widgets/toasts
+import ./level { count_stars }
 import ./puzzles { puzzles }
 import ./survey { Survey }
 import ./tools { Tool, explain }
@@ -13,6 +14,14 @@ pub var tool = Tool.build(puzzles[0].stock[0].0)
 pub var cursor: Cell? = none
 
 pub live survey = Survey(@project.town)
+pub live par = @level.par()
+
+pub live stars = if @par is some(par) {
+  count_stars(@survey, @project.blocks_used(), par)
+} else {
+  0
+}
+
 pub live toolbox = @level.stock.map(((kind, _)) => Tool.build(kind)) + [Tool.erase]
 
 pub fn pick(chosen: Tool) { @tool = chosen }

@@ -43,3 +43,11 @@ pub fn Player.color_at(self, x: F64, y: F64) -> TestColor {
   pixel = @pixel(x, y)
   @tab.color_at(css("#town"), pixel.x, pixel.y)
 }
+
+pub fn Player.lines(self) -> List<Text> {
+  @tab.texts(css(".ledger tbody tr")).filter(line => line != "")
+}
+
+pub fn Player.score(self) -> Text { @tab.texts(css(".score"))[0] }
+
+pub fn Player.stars(self) -> Int { @tab.count(css(".goals .met")) }
