@@ -9,7 +9,7 @@ pub data Player { tab: BrowserTab, given: Text }
 
 pub fn arrive(address: Str = "/") -> Player {
   tab = open_blank_tab()
-  tab.set_frame_rate(5)
+  tab.set_frame_rate(3)
   tab.visit(address)
   Player { tab, given: puzzles[0].given }
 }

@@ -1,8 +1,10 @@
 // The canvas on which both towns are drawn, and built.
 import browser
 import ./camera { Camera }
+import ./crowd { Crowd }
 import ./game
 import ./picture/easel { Easel }
+import ./picture/people_art { draw_people, draw_thoughts }
 import ./picture/plan_art { draw_open_cells, draw_preview }
 import ./picture/scenery { draw_boat, draw_scenery }
 import ./picture/sign_art { draw_nameplates, draw_signs, draw_trail, trail_of }
@@ -11,6 +13,7 @@ import ./signs { Signs }
 // A hidden tab gets no frames, so a long gap counts as one of this many seconds.
 const longest_frame = 0.25
 
+var crowd = Crowd()
 var signs = Signs {}
 
 live trail_above = trail_of(game.survey.above)
@@ -25,6 +28,7 @@ fn animate(canvas: HTMLCanvasElement) {
     seconds = await Window.next_frame() / 1000.0
     elapsed = (seconds - last_frame).clamp(0.0, longest_frame)
     last_frame = seconds
+    @crowd.advance(game.survey, elapsed)
     @signs.advance(game.survey.shops, elapsed)
     camera = easel.prepare(game.project.town) else continue
     draw_frame(easel, camera, seconds)
@@ -40,7 +44,9 @@ fn draw_frame(easel: Easel, camera: Camera, seconds: F64) {
   draw_trail(pen, :above, @trail_above)
   draw_trail(pen, :below, @trail_below)
   draw_nameplates(pen, game.project.town)
+  draw_people(pen, game.project.town, @crowd.walkers)
   draw_signs(pen, game.survey.shops, @signs)
+  draw_thoughts(pen, game.project.town, @crowd.walkers)
   if game.cursor is some(cell) { draw_preview(pen, cell, game.project.town, @outcome) }
 }
 

@@ -51,6 +51,13 @@ pub fn disc(pen: Pen, color: Str, x: F64, y: F64, radius: F64) {
   oval(pen, color, x, y, radius, radius)
 }
 
+pub fn write(pen: Pen, color: Str, size: F64, words: Str, x: F64, y: F64) {
+  pen.fill_style = color
+  pen.font = "bold {size}px Georgia, serif"
+  pen.text_align = :center
+  pen.fill_text(words, x, y)
+}
+
 // A light that fades toward its edge. `rgb` is three numbers, such as "255 200 0".
 pub fn glow(pen: Pen, rgb: Str, strength: F64, x: F64, y: F64, radius: F64) {
   light = pen.create_radial_gradient(x, y, 0, x, y, radius)

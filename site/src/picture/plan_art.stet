@@ -11,8 +11,8 @@ const frame = "M7 2h46q5 0 5 5v46q0 5-5 5H7q-5 0-5-5V7q0-5 5-5z"
 pub fn draw_open_cells(pen: Pen, cells: [Cell]) {
   for cell in cells {
     from_point(pen, corner_of(cell), () => {
-      fill(pen, "rgb(255 255 255 / 0.13)", frame)
-      stroke(pen, "rgb(255 255 255 / 0.8)", 1.2, "M26 30h8 M30 26v8")
+      fill(pen, "rgb(255 255 255 / 0.2)", frame)
+      stroke(pen, "rgb(110 70 90 / 0.55)", 1.4, "M26 30h8 M30 26v8")
     })
   }
 }

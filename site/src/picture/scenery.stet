@@ -1,7 +1,7 @@
 // What lies behind the town: an evening sky above, and a night sky in the puddle.
 import browser
 import ../camera { Camera, Point }
-import ./brush { Pen, cream, disc, fill, from_point, glow, in_both_towns, oval, stroke }
+import ./brush { Pen, disc, fill, from_point, glow, in_both_towns, oval, stroke }
 
 const sky_colors: List<(F64, Text)> = [
   (0.0, "#6f93c4"),
@@ -115,9 +115,9 @@ pub fn draw_boat(pen: Pen, camera: Camera, seconds: F64) {
   stroke(pen, "rgb(255 246 224 / 0.6)", 0.8, "M{camera.left()} 0h{camera.span()}")
   from_point(pen, Point { x: drifting(camera, 0.42 + seconds * 0.006), y: 0.0 }, () => {
     in_both_towns(pen, realm => {
-      pen.global_alpha = if realm == :above { 1.0 } else { 0.35 }
-      fill(pen, "#e9c9c0", "M-7-6L0-21 7-6z")
-      fill(pen, cream, "M0-21L7-7l9-3L9 0H-9l-7-10L0-6z")
+      pen.global_alpha = if realm == :above { 1.0 } else { 0.18 }
+      fill(pen, "white", "M-7-4L0-15 7-4z")
+      fill(pen, "#f2dcc0", "M-15-9L0-5l15-4L9 0H-9z")
     })
   })
 }

@@ -6,7 +6,7 @@ import ../signs { Signs }
 import ../survey { Population, Shop }
 import ../terrain { Realm }
 import ../town { Cell, Town }
-import ./brush { Pen, cream, family_color, fill, from_point, ink, stroke, trade_color }
+import ./brush { Pen, cream, family_color, fill, from_point, ink, stroke, trade_color, write }
 
 // The middle of the slab that's on top of a cell above, and under it below.
 fn lintel_of(cell: Cell, realm: Realm) -> Point {
@@ -57,13 +57,6 @@ pub fn draw_nameplates(pen: Pen, town: Town) {
       })
     }
   }
-}
-
-fn write(pen: Pen, color: Str, size: F64, words: Str, x: F64, y: F64) {
-  pen.fill_style = color
-  pen.font = "bold {size}px Georgia, serif"
-  pen.text_align = :center
-  pen.fill_text(words, x, y)
 }
 
 // A light for each place that anyone in this town can walk to.
