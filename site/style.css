@@ -97,3 +97,36 @@
 .below .mark.reached { background: var(--below) }
 .score { color: var(--mist); text-align: end }
 .score strong { color: var(--paper); font: 700 1.8rem/1 var(--font-heading) }
+
+/* What floats over the town */
+
+.controls { position: absolute; inset: 0.5rem 0.6rem auto auto; display: flex; gap: 0.3rem }
+.controls button { border-color: transparent; background: rgb(17 31 49 / 0.72); color: var(--paper) }
+.controls button:hover:enabled { background: var(--night) }
+.banner {
+  position: absolute;
+  inset: auto 0 0.3rem;
+  display: flex;
+  align-items: center;
+  gap: 0.7rem;
+  width: fit-content;
+  max-width: 97%;
+  margin: auto;
+  padding: 0.35rem 0.4rem 0.35rem 1rem;
+  border: 1px solid var(--above);
+  border-radius: 0.9rem;
+  background: var(--night);
+  font-size: 0.9rem;
+  animation: rise 0.4s;
+}
+@keyframes rise { from { opacity: 0 } }
+.earned { color: var(--above); letter-spacing: 0.1em; white-space: nowrap }
+
+/* The gallery of puzzles */
+
+.gallery { width: min(62rem, 94vw); max-width: none }
+.cards { display: grid; grid-template-columns: repeat(auto-fill, minmax(8.2rem, 1fr)); gap: 0.7rem; margin-top: 1rem }
+.cards button { display: grid; align-content: start; gap: 0.2rem; padding: 0 0 0.4rem; overflow: hidden; border: 2px solid transparent; border-radius: var(--radius); background: var(--slate); font-size: 0.78rem; text-align: center }
+.cards button:hover { border-color: var(--mist) }
+.cards button[aria-current="true"] { border-color: var(--above) }
+.cards canvas { width: 100%; background: linear-gradient(#9a9ec4, #fbcfa6 50%, #256276 50%, #0f2747) }

@@ -1,5 +1,8 @@
 // The Town in the Puddle: one town to build, for the people above the water and the people below.
 import widgets/toasts
+import widgets/tooltips
+import ./chooser { Banner, Chooser }
+import ./controls { Controls }
 import ./game
 import ./ledger { Ledger }
 import ./stage { Stage }
@@ -7,14 +10,23 @@ import ./tray { Tray }
 
 view Page() {
   <main class="game dark">
-    <header class="intro">
-      <h1>"The Town in the Puddle"</h1>
-      <h2>{game.level.title}</h2>
-      <p>{game.level.brief}</p>
-    </header>
-    <div class="stage"><Stage/></div>
+    <Intro/>
+    <div class="stage"><Stage/><Controls/><Banner/></div>
     <Tray/>
     <Ledger/>
     <toasts.ToastList/>
+    <tooltips.Tooltips/>
   </main>
+}
+
+view Intro() {
+  <header class="intro">
+    <h1>"The Town in the Puddle"</h1>
+    <div class="row"><Chooser/></div>
+    <h2 id="level">
+      if game.puzzle_index is some(index) { "{index + 1}. " }
+      {game.level.title}
+    </h2>
+    <p>{game.level.brief}</p>
+  </header>
 }

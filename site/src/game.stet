@@ -1,14 +1,22 @@
 // The state of the game, and everything that the player can do to it.
+import storage
+import extra/undo { History }
 import widgets/toasts
-import ./level { count_stars }
+import ./level { Level, Stars, count_stars }
+import ./progress { Progress }
+import ./project { Project }
 import ./puzzles { puzzles }
 import ./survey { Survey }
 import ./tools { Tool, explain }
 import ./town { Cell }
 
-pub var level = puzzles[0]
-pub var project = puzzles[0].begin()
-pub var tool = Tool.build(puzzles[0].stock[0].0)
+live saved = storage.slot("progress", Progress {}, on.outside_change: follow_other_tab())
+pub live progress = @saved.value
+
+pub var level = puzzles.first_where(it => it.name == @progress.last_level) else puzzles[0]
+pub var project = @progress.resume(@level)
+pub var tool = Tool.build(@level.stock[0].0)
+pub var history = History<Project>.new()
 
 // The cell that the player is pointing at.
 pub var cursor: Cell? = none
@@ -16,13 +24,24 @@ pub var cursor: Cell? = none
 pub live survey = Survey(@project.town)
 pub live par = @level.par()
 
-pub live stars = if @par is some(par) {
+pub live stars: Stars = if @par is some(par) {
   count_stars(@survey, @project.blocks_used(), par)
 } else {
   0
 }
 
 pub live toolbox = @level.stock.map(((kind, _)) => Tool.build(kind)) + [Tool.erase]
+pub live puzzle_index = puzzles.find(@level)
+pub live next_level = if @puzzle_index is some(index) { puzzles.get(index + 1) } else { none }
+
+pub fn open(chosen: Level) {
+  @level = chosen
+  @project = @progress.resume(chosen)
+  @tool = @toolbox[0]
+  @cursor = none
+  @history.clear()
+  @saved.change(it => it.last_level = chosen.name)
+}
 
 pub fn pick(chosen: Tool) { @tool = chosen }
 
@@ -32,5 +51,37 @@ pub fn point_at(cell: Cell?) {
 
 pub fn use_tool(used: Tool) {
   cell = @cursor else return
-  used.apply(edit @project, cell) catch refusal { toasts.show(explain(refusal, used)) }
+  @history.change(edit @project, it => used.apply(edit it, cell)) catch refusal {
+    toasts.show(explain(refusal, used))
+    return
+  }
+
+  save()
+}
+
+pub fn undo() {
+  if @history.undo(edit @project) { save() }
+}
+
+pub fn redo() {
+  if @history.redo(edit @project) { save() }
+}
+
+pub fn clear() {
+  fresh = @level.begin()
+  @history.change(edit @project, it => it = fresh)
+  save()
+}
+
+fn save() {
+  (played, town, earned) = (@level, @project.town, @stars)
+  @saved.change(it => it.record(played, town, earned))
+}
+
+// The history goes, or else Undo would erase what the other tab has built.
+fn follow_other_tab() {
+  latest = @progress.resume(@level)
+  if latest == @project { return }
+  @project = latest
+  @history.clear()
 }

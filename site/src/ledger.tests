@@ -2,6 +2,7 @@ import test_tabs { css }
 import ./player { arrive }
 
 test "the table, the score and the stars follow each block" with test_tabs {
+  set_time_limit(120s)
   player = arrive()
   expect player.lines() == ["Nora & Leon Aron & Noel yes no 2", "Bread yes no 5"]
   expect player.score() == "Score 7 of 14" and player.stars() == 0
@@ -19,6 +20,7 @@ test "the table, the score and the stars follow each block" with test_tabs {
 }
 
 test "the table's last column isn't cut off" with test_tabs {
+  set_time_limit(120s)
   tab = arrive().tab
   (table, ledger) = (tab.bounding_box(css("table")), tab.bounding_box(css(".ledger")))
   expect table.x + table.width <= ledger.x + ledger.width

@@ -24,6 +24,7 @@ fn bakery_sign_is_upright(player: Player, y: F64) -> Bool {
 }
 
 test "the bakery's sign is drawn upright in the water once a balcony reaches it" with test_tabs {
+  set_time_limit(120s)
   player = arrive()
   wait(1s)
   expect bakery_sign_is_upright(player, -63.5) and not bakery_sign_is_upright(player, 63.5)

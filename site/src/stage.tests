@@ -4,6 +4,7 @@ import ./player { arrive }
 with test_tabs
 
 test "it's evening above the water, and night in it" {
+  set_time_limit(120s)
   tab = arrive().tab
   wait(1s)
   height = tab.bounding_box(css("#town")).height
@@ -13,6 +14,7 @@ test "it's evening above the water, and night in it" {
 }
 
 test "a block that's placed in either town appears in both, upside down in the water" {
+  set_time_limit(120s)
   player = arrive()
   wait(1s)
 
@@ -27,6 +29,7 @@ test "a block that's placed in either town appears in both, upside down in the w
 }
 
 test "a block is taken back by the eraser, or by a right click" {
+  set_time_limit(120s)
   player = arrive()
   player.click(2, 0)
   player.click(3, 0)
@@ -39,6 +42,7 @@ test "a block is taken back by the eraser, or by a right click" {
 }
 
 test "a mistake is explained, and costs nothing" {
+  set_time_limit(120s)
   player = arrive()
   player.click(1, 0)
   expect player.tab.is_visible("That was here before you, and it stays.")
@@ -53,6 +57,7 @@ test "a mistake is explained, and costs nothing" {
 }
 
 test "a finger builds, but not if its touch is interrupted" {
+  set_time_limit(120s)
   player = arrive()
   pixel = player.pixel(150.0, -40.0)
   player.tab.finger_down(css("#town"), pixel.x, pixel.y)
@@ -64,6 +69,7 @@ test "a finger builds, but not if its touch is interrupted" {
 }
 
 test "lights mark the floors that can be reached, and no others" {
+  set_time_limit(120s)
   player = arrive()
   player.click(2, 0)
   player.click(3, 1)

@@ -1,0 +1,84 @@
+// Moving between levels: a gallery of them all, and a banner that leads to the next.
+import browser
+import icons { Icon }
+import widgets/dialog
+import ./camera { Camera }
+import ./game
+import ./level { Level }
+import ./picture/town_art { draw_town }
+import ./puzzles { puzzles }
+
+const thumbnail_size = 280.0
+
+pub view Chooser() {
+  var is_open = false
+
+  <button class="small" on.click={@is_open = true}>
+    <Icon name={icons.layout_grid}/>"Puzzles"
+  </button>
+  if @is_open {
+    <dialog.Dialog class="gallery" aria-label="Choose a puzzle" on.close={@is_open = false}>
+      <header class="row">
+        <h2>"Choose a puzzle"</h2>
+        <button class="small end" on.click={@is_open = false}>"Close"</button>
+      </header>
+      <div class="cards">
+        for index, puzzle in puzzles {
+          <Card
+            level={puzzle}
+            number={index + 1}
+            on.choose={
+              game.open(puzzle)
+              @is_open = false
+            }
+          />
+        }
+      </div>
+    </dialog.Dialog>
+  }
+}
+
+view Card(level: Level, number: Int, on.choose) {
+  best = game.progress.best(level)
+
+  <button class="plain" aria-current={level == game.level} on.click={on.choose()}>
+    <canvas
+      width={thumbnail_size}
+      height={thumbnail_size}
+      aria-hidden="true"
+      on.mount={draw_thumbnail(element, level)}
+    ></canvas>
+    <span>"{number}. {level.title}"</span>
+    <span class="earned" role="img" aria-label={best.with_noun("star", "stars")}>
+      {"★".repeat(best) + "☆".repeat(3 - best)}
+    </span>
+  </button>
+}
+
+fn draw_thumbnail(canvas: HTMLCanvasElement, level: Level) {
+  pen = canvas.get_context("2d") else return
+  town = game.progress.resume(level).town
+  camera = Camera(town, thumbnail_size, thumbnail_size)
+  pen.set_transform(camera.zoom, 0, 0, camera.zoom, camera.origin.x, camera.origin.y)
+  draw_town(pen, camera, town)
+}
+
+table praise(stars: Int) -> Str {
+  1    => "All friends can meet. Now the shops!"
+  2    => "Can you do it with fewer blocks?"
+  else => "Both towns are delighted."
+}
+
+pub view Banner() {
+  if game.stars > 0 {
+    <div class="banner" role="status">
+      <span class="earned" aria-hidden="true">{"★".repeat(game.stars)}</span>
+      <span>{praise(game.stars)}</span>
+      if game.next_level is some(next) {
+        <button class="small" class.primary={game.stars == 3} on.click={game.open(next)}>
+          "Next"
+        </button>
+      }
+    </div>
+  }
+}

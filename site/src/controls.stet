@@ -1,0 +1,27 @@
+// The buttons that float over the sky.
+import icons { Icon }
+import ./game
+
+pub view Controls() {
+  <div class="controls">
+    <button
+      class="icon"
+      aria-label="Undo"
+      data-tip="Undo"
+      disabled={not game.history.can_undo()}
+      on.click={game.undo()}
+    >
+      <Icon name={icons.undo_2}/>
+    </button>
+    <button
+      class="icon"
+      aria-label="Redo"
+      data-tip="Redo"
+      disabled={not game.history.can_redo()}
+      on.click={game.redo()}
+    >
+      <Icon name={icons.redo_2}/>
+    </button>
+    <button disabled={game.project.blocks_used() == 0} on.click={game.clear()}>"Clear"</button>
+  </div>
+}

@@ -1,0 +1,56 @@
+import test_tabs { css, wait }
+import ./player { Player, arrive }
+
+with test_tabs
+
+test "undo and redo step through building and clearing, and skip what changed nothing" {
+  set_time_limit(120s)
+  player = arrive()
+  expect player.tab.is_disabled("Undo") and player.tab.is_disabled("Clear")
+  for column in [2, 3, 3, 1] { player.click(column, 0) }
+  player.tab.click("Clear")
+  expect player.stock() == [3]
+  player.tab.click("Undo")
+  expect player.stock() == [1]
+  player.tab.click("Undo")
+  expect player.stock() == [2]
+  player.tab.click("Redo")
+  player.tab.reload()
+  expect player.stock() == [1]
+}
+
+test "each puzzle keeps its town and its best stars" {
+  set_time_limit(120s)
+  player = arrive()
+  tab = player.tab
+  expect not tab.is_visible("Next")
+  for column in [2, 3, 5] { player.click(column, 0) }
+  tab.click("Undo")
+  tab.click("Next")
+  expect tab.is_disabled("Undo")
+  tab.reload()
+  expect tab.texts(css("#level")) == ["2. The Bowl"] and player.stock() == [2]
+  tab.click("Puzzles")
+  expect tab.texts(css(".cards .earned"))[..2] == ["★★★", "☆☆☆"]
+  tab.click(css(".cards button", showing: "The Underside"))
+  expect player.stock() == [1] and player.stars() == 1
+}
+
+test "two tabs build one town, and neither can undo the other's work" {
+  set_time_limit(120s)
+  (first, second) = (arrive(), arrive())
+  first.click(2, 0)
+  wait(100ms)
+  second.click(3, 0)
+  wait(100ms)
+  expect first.stock() == [1] and second.stock() == [1]
+  expect first.tab.is_disabled("Undo")
+}
+
+test "the game goes on when nothing can be saved" {
+  set_time_limit(120s)
+  player = arrive()
+  player.tab.set_storage_full(true)
+  for column in [2, 3] { player.click(column, 0) }
+  expect player.stars() == 1
+}

@@ -1,0 +1,32 @@
+// What's kept between visits. The maps go by each level's name.
+import json { Json }
+import ./level { Level, Stars }
+import ./project { Project }
+import ./sketch
+import ./town { Town }
+
+pub data Progress {
+  last_level: Text = "",
+  sketches: Map<Text, Text> = Map(),
+  stars: Map<Text, Stars> = Map(),
+}
+
+pub Progress is Json
+
+pub fn Progress.best(self, level: Level) -> Stars { @stars.get(level.name) else 0 }
+
+pub fn Progress.record(edit self, level: Level, town: Town, stars: Stars) {
+  // A star that has been earned is never lost.
+  claim every other: Level { @best(other) >= (old self).best(other) }
+  claim @best(level) == max((old self).best(level), stars)
+
+  @sketches[level.name] = sketch.sketch_of(town)
+  @stars[level.name] = max(@best(level), stars)
+}
+
+// A saved town that no longer fits its level is passed over.
+pub fn Progress.resume(self, level: Level) -> Project {
+  var project = level.begin()
+  if sketch.parse(@sketches.get(level.name) else "") is some(town) { _ = project.adopt(town) }
+  project
+}
