@@ -77,6 +77,7 @@
 }
 .stock.spent { background: var(--slate); color: var(--mist) }
 .advice { color: var(--mist); font-size: 0.85rem; text-align: center }
+.advice strong { color: var(--above) }
 
 /* The stars and the score */
 

@@ -23,5 +23,8 @@ pub view Controls() {
       <Icon name={icons.redo_2}/>
     </button>
     <button disabled={game.project.blocks_used() == 0} on.click={game.clear()}>"Clear"</button>
+    if game.level.answer is not none {
+      <button disabled={game.stars == 3} on.click={game.ask_for_hint()}>"Hint"</button>
+    }
   </div>
 }

@@ -2,10 +2,12 @@
 import storage
 import extra/undo { History }
 import widgets/toasts
+import ./hints { Hint, next_hint }
 import ./level { Level, Stars, count_stars }
 import ./progress { Progress }
 import ./project { Project }
 import ./puzzles { puzzles }
+import ./sketch { town_of }
 import ./survey { Survey }
 import ./tools { Tool, explain }
 import ./town { Cell }
@@ -20,6 +22,17 @@ pub var history = History<Project>.new()
 
 // The cell that the player is pointing at.
 pub var cursor: Cell? = none
+
+// The last hint that was asked for, with the project that it was about.
+var asked: (Hint, Project)? = none
+
+pub live hint: Hint? = if @asked is some((hint, about))
+    and about == @project
+    and hint.tool == @tool {
+  hint
+} else {
+  none
+}
 
 pub live survey = Survey(@project.town)
 pub live par = @level.par()
@@ -57,6 +70,13 @@ pub fn use_tool(used: Tool) {
   }
 
   save()
+}
+
+pub fn ask_for_hint() {
+  answer = @level.answer else return
+  next = next_hint(@project, town_of(answer)) else return
+  @asked = (next, @project)
+  @tool = next.tool
 }
 
 pub fn undo() {

@@ -5,7 +5,7 @@ import ./crowd { Crowd }
 import ./game
 import ./picture/easel { Easel }
 import ./picture/people_art { draw_people, draw_thoughts }
-import ./picture/plan_art { draw_open_cells, draw_preview }
+import ./picture/plan_art { draw_hint, draw_open_cells, draw_preview }
 import ./picture/scenery { draw_boat, draw_scenery }
 import ./picture/sign_art { draw_nameplates, draw_signs, draw_trail, trail_of }
 import ./signs { Signs }
@@ -47,6 +47,7 @@ fn draw_frame(easel: Easel, camera: Camera, seconds: F64) {
   draw_people(pen, game.project.town, @crowd.walkers)
   draw_signs(pen, game.survey.shops, @signs)
   draw_thoughts(pen, game.project.town, @crowd.walkers)
+  if game.hint is some(hint) { draw_hint(pen, hint.cell, seconds) }
   if game.cursor is some(cell) { draw_preview(pen, cell, game.project.town, @outcome) }
 }
 

@@ -11,7 +11,13 @@ pub view Tray() {
     <div class="tools">
       for tool in game.toolbox key tool.label() { <ToolButton tool={tool}/> }
     </div>
-    <p class="advice">{advice(game.tool)}</p>
+    <p class="advice" role="status">
+      if game.hint is some(hint) {
+        <strong>{hint.wording(game.project.town)}</strong>
+      } else {
+        {advice(game.tool)}
+      }
+    </p>
   </section>
 }
 

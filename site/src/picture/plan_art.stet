@@ -17,6 +17,13 @@ pub fn draw_open_cells(pen: Pen, cells: [Cell]) {
   }
 }
 
+pub fn draw_hint(pen: Pen, cell: Cell, seconds: F64) {
+  from_point(pen, corner_of(cell), () => {
+    stroke(pen, "rgb(255 255 255 / 0.7)", 6.5 + 2.0 * (seconds * 5.0).sin(), frame)
+    stroke(pen, "#e0245e", 3.0, frame)
+  })
+}
+
 // `outcome` is the town that a click would leave, or none if it would be refused.
 pub fn draw_preview(pen: Pen, cursor: Cell, town: Town, outcome: Town?) {
   in_both_towns(pen, realm => {
