@@ -23,6 +23,10 @@
   color: var(--paper);
 }
 
+button:not(.plain, .primary, .danger) { background: var(--line) }
+button:not(.plain, .primary, .danger):hover:enabled { background: #3b5675 }
+dialog, .toast { border: 1px solid var(--line); background: var(--night); color: var(--paper) }
+
 /* The title and the level's brief */
 
 .intro { grid-area: intro; display: grid; gap: 0.6rem; padding: 1.1rem 1.25rem 0.9rem }
@@ -102,8 +106,6 @@
 /* What floats over the town */
 
 .controls { position: absolute; inset: 0.5rem 0.6rem auto auto; display: flex; gap: 0.3rem }
-.controls button { border-color: transparent; background: rgb(17 31 49 / 0.72); color: var(--paper) }
-.controls button:hover:enabled { background: var(--night) }
 .banner {
   position: absolute;
   inset: auto 0 0.3rem;

@@ -4,6 +4,7 @@ import icons { Icon }
 import widgets/dialog
 import ./camera { Camera }
 import ./game
+import ./harbor { harbor }
 import ./level { Level }
 import ./picture/town_art { draw_town }
 import ./puzzles { puzzles }
@@ -16,6 +17,11 @@ pub view Chooser() {
   <button class="small" on.click={@is_open = true}>
     <Icon name={icons.layout_grid}/>"Puzzles"
   </button>
+  if game.level != harbor {
+    <button class="small" on.click={game.open(harbor)}>
+      <Icon name={icons.anchor}/>"Free build"
+    </button>
+  }
   if @is_open {
     <dialog.Dialog class="gallery" aria-label="Choose a puzzle" on.close={@is_open = false}>
       <header class="row">

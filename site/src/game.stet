@@ -2,6 +2,7 @@
 import storage
 import extra/undo { History }
 import widgets/toasts
+import ./harbor { harbor }
 import ./hints { Hint, next_hint }
 import ./level { Level, Stars, count_stars }
 import ./progress { Progress }
@@ -12,10 +13,12 @@ import ./survey { Survey }
 import ./tools { Tool, explain }
 import ./town { Cell }
 
+const levels: List<Level> = puzzles + [harbor]
+
 live saved = storage.slot("progress", Progress {}, on.outside_change: follow_other_tab())
 pub live progress = @saved.value
 
-pub var level = puzzles.first_where(it => it.name == @progress.last_level) else puzzles[0]
+pub var level = levels.first_where(it => it.name == @progress.last_level) else levels[0]
 pub var project = @progress.resume(@level)
 pub var tool = Tool.build(@level.stock[0].0)
 pub var history = History<Project>.new()
@@ -45,7 +48,7 @@ pub live stars: Stars = if @par is some(par) {
 
 pub live toolbox = @level.stock.map(((kind, _)) => Tool.build(kind)) + [Tool.erase]
 pub live puzzle_index = puzzles.find(@level)
-pub live next_level = if @puzzle_index is some(index) { puzzles.get(index + 1) } else { none }
+pub live next_level = if @puzzle_index is some(index) { levels.get(index + 1) } else { none }
 
 pub fn open(chosen: Level) {
   @level = chosen

@@ -13,6 +13,8 @@ pub data Level {
   given: Text,
   // One way to earn every star. Only a puzzle has it.
   answer: Text? = none,
+  // What stands on a first visit, if that's more than is given. The player may take it down.
+  opening: Text = "",
 }
 
 pub type Stars = Int where 0 <= it <= 3

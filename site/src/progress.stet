@@ -27,6 +27,9 @@ pub fn Progress.record(edit self, level: Level, town: Town, stars: Stars) {
 // A saved town that no longer fits its level is passed over.
 pub fn Progress.resume(self, level: Level) -> Project {
   var project = level.begin()
-  if sketch.parse(@sketches.get(level.name) else "") is some(town) { _ = project.adopt(town) }
+  if sketch.parse(@sketches.get(level.name) else level.opening) is some(town) {
+    _ = project.adopt(town)
+  }
+
   project
 }

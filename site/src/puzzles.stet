@@ -99,7 +99,7 @@ pub const puzzles: List<Level> = [
   },
   Level {
     name: "waterfront",
-    title: "The Whole Waterfront",
+    title: "The Waterfront",
     brief: "Everybody wants tea, and the tea is as far away as it could be.",
     stock: [(:room, 3), (:balcony, 3), (:stairs, 2), (:arch, 1)],
     given: `......... .^.R^...^ .2.13...t .#.RR...# ~____~___`,

@@ -6,6 +6,8 @@ import ./game
 import ./picture/block_art { draw_block, plasters }
 import ./tools { Tool, advice, blocks_of }
 
+const most_worth_counting = 9
+
 pub view Tray() {
   <section class="tray" aria-label="Tools">
     <div class="tools">
@@ -33,9 +35,11 @@ view ToolButton(tool: Tool) {
           aria-hidden="true"
           on.mount={draw_sample(element, kind)}
         ></canvas>
-        <span class="stock" class.spent={remaining == 0}>
-          "{remaining}" <span class="sr-only">" left"</span>
-        </span>
+        if remaining <= most_worth_counting {
+          <span class="stock" class.spent={remaining == 0}>
+            "{remaining}" <span class="sr-only">" left"</span>
+          </span>
+        }
       }
       :erase => <Icon name={icons.eraser}/>
     }
