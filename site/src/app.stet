@@ -1,12 +1,16 @@
 // The Town in the Puddle: one town to build, for the people above the water and the people below.
+import widgets/dialog
 import widgets/toasts
 import widgets/tooltips
 import ./chooser { Banner, Chooser }
 import ./controls { Controls }
 import ./game
 import ./ledger { Ledger }
+import ./sharing
 import ./stage { Stage }
 import ./tray { Tray }
+
+task open_shared_town { await sharing.follow_link() }
 
 view Page() {
   <main class="game dark">
@@ -14,6 +18,7 @@ view Page() {
     <div class="stage"><Stage/><Controls/><Banner/></div>
     <Tray/>
     <Ledger/>
+    <dialog.ConfirmDialog/>
     <toasts.ToastList/>
     <tooltips.Tooltips/>
   </main>

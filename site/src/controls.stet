@@ -1,6 +1,7 @@
 // The buttons that float over the sky.
 import icons { Icon }
 import ./game
+import ./sharing
 
 pub view Controls() {
   <div class="controls">
@@ -25,6 +26,8 @@ pub view Controls() {
     <button disabled={game.project.blocks_used() == 0} on.click={game.clear()}>"Clear"</button>
     if game.level.answer is not none {
       <button disabled={game.stars == 3} on.click={game.ask_for_hint()}>"Hint"</button>
+    } else {
+      <button on.click={sharing.copy_link()}>"Share"</button>
     }
   </div>
 }

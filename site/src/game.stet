@@ -90,9 +90,10 @@ pub fn redo() {
   if @history.redo(edit @project) { save() }
 }
 
-pub fn clear() {
-  fresh = @level.begin()
-  @history.change(edit @project, it => it = fresh)
+pub fn clear() { rebuild(@level.begin()) }
+
+pub fn rebuild(replacement: Project) {
+  @history.change(edit @project, it => it = replacement)
   save()
 }
 

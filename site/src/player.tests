@@ -7,8 +7,8 @@ import ./sketch { town_of }
 // `given` is a sketch of the level's town, which says how large its cells are drawn.
 pub data Player { tab: BrowserTab, given: Text }
 
-pub fn arrive(address: Str = "/") -> Player {
-  tab = open_blank_tab()
+pub fn arrive(address: Str = "/", device: Str = "own") -> Player {
+  tab = open_blank_tab(browser: device)
   tab.set_frame_rate(3)
   tab.visit(address)
   Player { tab, given: puzzles[0].given }

@@ -1,0 +1,36 @@
+import test_tabs { css }
+import ./player { Player, arrive }
+
+with test_tabs
+
+test "a link carries a town to a friend, and asks before it replaces one" {
+  set_time_limit(120s)
+  sender = Player { ..arrive(), given: harbor.given }
+  sender.tab.click("Free build")
+  sender.tab.click("Clear")
+  sender.pick("Shop")
+  sender.click(0, 0)
+  sender.tab.click("Share")
+  link = sender.tab.copied() else ""
+  address = "/?{link.cut('?').1 else ""}"
+
+  friend = arrive(address: address, device: "friend")
+  expect friend.lines() == ["Bread no no 0"] and not friend.tab.address().contains("town")
+
+  sender.click(1, 0)
+  sender.tab.visit(address)
+  sender.tab.click("Keep mine")
+  expect sender.lines().size == 2
+  sender.tab.visit(address)
+  sender.tab.click("Open it")
+  expect sender.lines().size == 1
+  sender.tab.click("Undo")
+  expect sender.lines().size == 2
+}
+
+test "a damaged link says so, and opens the game as usual" {
+  set_time_limit(120s)
+  tab = arrive(address: "/?town=Li4u").tab
+  expect tab.is_visible("The town in that link couldn't be read.")
+  expect tab.texts(css("#level")) == ["1. The Underside"]
+}
