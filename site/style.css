@@ -44,6 +44,7 @@ dialog, .toast { border: 1px solid var(--line); background: var(--night); color:
 
 .stage { grid-area: stage; position: relative; min-height: 0 }
 #town { position: absolute; inset: 0; width: 100%; height: 100%; cursor: pointer; touch-action: manipulation }
+#town:focus-visible { outline-offset: -3px }
 .toasts { --toasts-inset: 4rem 1rem auto auto }
 
 /* The tools */
@@ -125,8 +126,9 @@ dialog, .toast { border: 1px solid var(--line); background: var(--night); color:
 @keyframes rise { from { opacity: 0 } }
 .earned { color: var(--above); letter-spacing: 0.1em; white-space: nowrap }
 
-/* The gallery of puzzles */
+/* The help, and the gallery of puzzles */
 
+.help p { margin-top: 0.7rem; color: var(--mist) }
 .gallery { width: min(62rem, 94vw); max-width: none }
 .cards { display: grid; grid-template-columns: repeat(auto-fill, minmax(8.2rem, 1fr)); gap: 0.7rem; margin-top: 1rem }
 .cards button { display: grid; align-content: start; gap: 0.2rem; padding: 0 0 0.4rem; overflow: hidden; border: 2px solid transparent; border-radius: var(--radius); background: var(--slate); font-size: 0.78rem; text-align: center }

@@ -5,6 +5,8 @@ import widgets/tooltips
 import ./chooser { Banner, Chooser }
 import ./controls { Controls }
 import ./game
+import ./help { Help }
+import ./keyboard
 import ./ledger { Ledger }
 import ./sharing
 import ./stage { Stage }
@@ -13,7 +15,7 @@ import ./tray { Tray }
 task open_shared_town { await sharing.follow_link() }
 
 view Page() {
-  <main class="game dark">
+  <main class="game dark" on.keydown={keyboard.press_anywhere(event)}>
     <Intro/>
     <div class="stage"><Stage/><Controls/><Banner/></div>
     <Tray/>
@@ -27,7 +29,7 @@ view Page() {
 view Intro() {
   <header class="intro">
     <h1>"The Town in the Puddle"</h1>
-    <div class="row"><Chooser/></div>
+    <div class="row"><Chooser/><Help/></div>
     <h2 id="level">
       if game.puzzle_index is some(index) { "{index + 1}. " }
       {game.level.title}

@@ -76,6 +76,7 @@ pub fn use_tool(used: Tool) {
 }
 
 pub fn ask_for_hint() {
+  if @stars == 3 { return }
   answer = @level.answer else return
   next = next_hint(@project, town_of(answer)) else return
   @asked = (next, @project)

@@ -3,6 +3,7 @@ import browser
 import ./camera { Camera }
 import ./crowd { Crowd }
 import ./game
+import ./keyboard
 import ./picture/easel { Easel }
 import ./picture/people_art { draw_people, draw_thoughts }
 import ./picture/plan_art { draw_hint, draw_open_cells, draw_preview }
@@ -58,9 +59,11 @@ fn follow(event: PointerEvent) {
 pub view Stage() {
   <canvas
     id="town"
-    role="img"
-    aria-label="The town and its reflection"
+    role="application"
+    tabindex="0"
+    aria-label="The town and its reflection. The arrows move, Enter builds and Delete removes."
     on.mount={await animate(element)}
+    on.keydown={keyboard.press_in_town(event)}
     on.pointermove={follow(event)}
     on.pointerleave={game.point_at(none)}
     on.click={
@@ -72,4 +75,10 @@ pub view Stage() {
       game.use_tool(:erase)
     }
   ></canvas>
+  <p id="cursor" class="sr-only" role="status">
+    if game.cursor is some(cell) {
+      contents = game.project.town.blocks.get(cell)?.kind().label else "Empty"
+      "Column {cell.column + 1}, story {cell.story + 1}: {contents}"
+    }
+  </p>
 }

@@ -1,0 +1,37 @@
+// How to play.
+import icons { Icon }
+import widgets/dialog
+import widgets/shortcuts
+import ./keyboard
+import ./score { shop_points, visit_points }
+
+pub view Help() {
+  var is_open = false
+
+  <button class="small" on.click={@is_open = true}><Icon name={icons.life_buoy}/>"Help"</button>
+  if @is_open {
+    <dialog.Dialog class="help" aria-label="How to play" on.close={@is_open = false}>
+      <header class="row">
+        <h2>"How to play"</h2>
+        <button class="small end" on.click={@is_open = false}>"Close"</button>
+      </header>
+      <p>
+        "Pick a block, and click where it should go, above the water or in it. It appears in both "
+        "towns, but gravity points down the screen in each. So the people in the puddle walk on the "
+        "undersides of everything."
+      </p>
+      <p>
+        "People pass through rooms, climb ladders and manage small steps. They need half a block of "
+        "headroom, and they never jump. The little lights show everywhere that they can go."
+      </p>
+      <p>
+        "Two friends score {visit_points} in each town where they can meet. A shop with customers "
+        "scores {shop_points}, or {2 * shop_points} if it has them in both towns. Its sign is only "
+        "the right way up for those who can reach it."
+      </p>
+      <h3>"Keys"</h3>
+      <p>"Tab to the town. The arrows move, Enter builds and Delete removes."</p>
+      <shortcuts.Sheet commands={keyboard.commands}/>
+    </dialog.Dialog>
+  }
+}

@@ -1,0 +1,32 @@
+import test_tabs { css }
+import ./player { arrive }
+
+with test_tabs
+
+test "a puzzle can be played by the keyboard alone" {
+  set_time_limit(120s)
+  player = arrive()
+  tab = player.tab
+  tab.focus(css("#town"))
+  for key in ["right", "left", "down", "right", "right", "enter", "right", "space"] {
+    tab.press(key)
+  }
+
+  expect player.stars() == 1 and tab.texts(css("#cursor")) == ["Column 4, story 1: Balcony"]
+  tab.press("delete")
+  expect player.stock() == [2]
+  tab.press("ctrl+z")
+  expect player.stock() == [1]
+  for key in ["x", "enter", "1", "up", "enter"] { tab.press(key) }
+  expect player.stock() == [1] and player.stars() == 0
+}
+
+test "no key changes the town while the help is open" {
+  set_time_limit(120s)
+  player = arrive()
+  player.click(2, 0)
+  player.tab.click("Help")
+  expect player.tab.has_text(css(".help"), "scores 5, or 10 if it has them in both towns")
+  for key in ["ctrl+z", "escape"] { player.tab.press(key) }
+  expect player.stock() == [2]
+}
