@@ -2,6 +2,7 @@
 import icons { Icon }
 import ./game
 import ./sharing
+import ./sound
 
 pub view Controls() {
   <div class="controls">
@@ -29,5 +30,12 @@ pub view Controls() {
     } else {
       <button on.click={sharing.copy_link()}>"Share"</button>
     }
+    <button
+      class="icon"
+      aria-label={if sound.is_muted { "Unmute" } else { "Mute" }}
+      on.click={sound.toggle()}
+    >
+      if sound.is_muted { <Icon name={icons.volume_x}/> } else { <Icon name={icons.volume_2}/> }
+    </button>
   </div>
 }

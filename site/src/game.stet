@@ -9,6 +9,7 @@ import ./progress { Progress }
 import ./project { Project }
 import ./puzzles { puzzles }
 import ./sketch { town_of }
+import ./sound
 import ./survey { Survey }
 import ./tools { Tool, explain }
 import ./town { Cell }
@@ -67,12 +68,14 @@ pub fn point_at(cell: Cell?) {
 
 pub fn use_tool(used: Tool) {
   cell = @cursor else return
+  stars_before = @stars
   @history.change(edit @project, it => used.apply(edit it, cell)) catch refusal {
     toasts.show(explain(refusal, used))
     return
   }
 
   save()
+  if @stars > stars_before { sound.cheer(@stars) } else { sound.plink(cell.story) }
 }
 
 pub fn ask_for_hint() {

@@ -7,7 +7,7 @@ import ./keyboard
 import ./picture/easel { Easel }
 import ./picture/people_art { draw_people, draw_thoughts }
 import ./picture/plan_art { draw_hint, draw_open_cells, draw_preview }
-import ./picture/scenery { draw_boat, draw_scenery }
+import ./picture/scenery { draw_boat, draw_festival, draw_scenery }
 import ./picture/sign_art { draw_nameplates, draw_signs, draw_trail, trail_of }
 import ./signs { Signs }
 
@@ -19,6 +19,7 @@ var signs = Signs {}
 
 live trail_above = trail_of(game.survey.above)
 live trail_below = trail_of(game.survey.below)
+live is_perfect = 0 < game.survey.score() and game.survey.score() == game.survey.highest_score()
 live open_cells = game.tool.open_cells(game.project)
 live outcome = if game.cursor is some(cell) { game.tool.outcome(game.project, cell) } else { none }
 
@@ -39,6 +40,7 @@ fn animate(canvas: HTMLCanvasElement) {
 fn draw_frame(easel: Easel, camera: Camera, seconds: F64) {
   pen = easel.pen
   draw_scenery(pen, camera, seconds)
+  if @is_perfect { draw_festival(pen, camera, seconds) }
   draw_open_cells(pen, @open_cells)
   easel.draw_buildings(seconds)
   draw_boat(pen, camera, seconds)

@@ -122,6 +122,22 @@ pub fn draw_boat(pen: Pen, camera: Camera, seconds: F64) {
   })
 }
 
+// Paper lanterns rise up the screen in both towns, since gravity points the same way in each.
+pub fn draw_festival(pen: Pen, camera: Camera, seconds: F64) {
+  pen.save()
+  for lantern in 0..24 {
+    age = (scatter(lantern + 300) + seconds * (0.04 + 0.03 * scatter(lantern))).floor_mod(1.0)
+    x = across(camera, scatter(lantern + 400)) + 5.0 * (seconds + F64(lantern)).sin()
+    y = camera.depth() * (F64(lantern % 2) - age)
+    pen.global_alpha = min(6.0 * min(age, 1.0 - age), 1.0)
+    glow(pen, "255 200 110", 0.55, x, y, 15.0)
+    fill(pen, "#f98b3c", "M{x - 3.0} {y + 5.0}l-2-8q5-6 10 0l-2 8z")
+    oval(pen, "#ffefb0", x, y + 2.0, 2.2, 3.0)
+  }
+
+  pen.restore()
+}
+
 // The cobbles at the puddle's near edge.
 fn draw_near_bank(pen: Pen, camera: Camera) {
   count = (camera.span() / 26.0).to_int_clamped(1, 100)
