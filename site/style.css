@@ -37,13 +37,14 @@ dialog, .toast { border: 1px solid var(--line); background: var(--night); color:
   line-height: 0.85;
   -webkit-box-reflect: below 0 linear-gradient(transparent 10%, rgb(0 0 0 / 0.35));
 }
-.intro h2 { margin: 0; font: 700 1.35rem var(--font-heading) }
+.intro h2 { margin: 0.5rem 0 0; font: 700 1.35rem var(--font-heading) }
 .intro p { color: var(--mist); font-size: 0.9rem; line-height: 1.45 }
 
 /* The town */
 
 .stage { grid-area: stage; position: relative; min-height: 0 }
-#town { position: absolute; inset: 0; width: 100%; height: 100%; cursor: pointer; touch-action: manipulation }
+.viewport { position: absolute; inset: 0 }
+#town { display: block; width: 100%; height: 100%; cursor: pointer; touch-action: manipulation }
 #town:focus-visible { outline-offset: -3px }
 .toasts { --toasts-inset: 4rem 1rem auto auto }
 
@@ -101,7 +102,7 @@ dialog, .toast { border: 1px solid var(--line); background: var(--night); color:
 .mark { display: inline-block; width: 2.3rem; border: 1px dashed #5f7793; border-radius: 1rem; color: var(--mist); font-size: 0.75rem; line-height: 1.5; text-align: center }
 .mark.reached { border-color: transparent; background: var(--above); color: var(--night); font-weight: 700 }
 .below .mark.reached { background: var(--below) }
-.score { color: var(--mist); text-align: end }
+.score { position: sticky; bottom: -1rem; padding-block: 0.3rem; background: var(--night); color: var(--mist); text-align: end }
 .score strong { color: var(--paper); font: 700 1.8rem/1 var(--font-heading) }
 
 /* What floats over the town */
@@ -135,3 +136,22 @@ dialog, .toast { border: 1px solid var(--line); background: var(--night); color:
 .cards button:hover { border-color: var(--mist) }
 .cards button[aria-current="true"] { border-color: var(--above) }
 .cards canvas { width: 100%; background: linear-gradient(#9a9ec4, #fbcfa6 50%, #256276 50%, #0f2747) }
+
+/* A phone has one column, and scrolls. */
+
+@media (max-width: 52rem) {
+  .game { grid-template: "intro" auto "stage" max(24rem, 55dvh) "tray" auto "ledger" 1fr / minmax(0, 1fr); height: auto; min-height: 100dvh }
+  .intro { gap: 0.4rem; padding: 0.8rem 1rem }
+  .intro h1 { margin-bottom: 0.5rem; font-size: 1.2rem }
+  .intro h2 { font-size: 1.1rem }
+  .intro p { font-size: 0.83rem }
+
+  /* The sky is too small for buttons here, so they get a strip of their own. */
+  .viewport { top: 3rem }
+  .controls { top: 0 }
+  .toasts { --toasts-inset: auto 1rem 1rem auto }
+}
+
+@media (prefers-reduced-motion: reduce) {
+  .met .star { animation: none }
+}

@@ -60,8 +60,8 @@ fn Crowd.resettle(edit self, survey: Survey) {
 // Someone finds a new way from where they are. If they've been cut off from home, they start again
 // from there.
 fn Crowd.replan(edit self, people: Population, person: Person, home: Cell) -> Walker {
-  known = @walkers.first_where(walker => walker.person == person)
-  if known is some(walker) and people.homes[home].has(walker.spot()) {
+  for walker in @walkers {
+    if walker.person != person or not people.homes[home].has(walker.spot()) { continue }
     return set_out(people, person, walker.spot(), people.town.find(walker.errand) else home)
   }
 

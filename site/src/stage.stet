@@ -33,7 +33,10 @@ fn animate(canvas: HTMLCanvasElement) {
     @crowd.advance(game.survey, elapsed)
     @signs.advance(game.survey.shops, elapsed)
     camera = easel.prepare(game.project.town) else continue
-    draw_frame(easel, camera, seconds)
+
+    // For someone who prefers less motion, the people walk but the scenery's clock is stopped.
+    is_calm = Window.matches_media("(prefers-reduced-motion: reduce)")
+    draw_frame(easel, camera, if is_calm { 0.0 } else { seconds })
   }
 }
 
@@ -59,13 +62,9 @@ fn follow(event: PointerEvent) {
 }
 
 pub view Stage() {
-  <canvas
-    id="town"
-    role="application"
-    tabindex="0"
-    aria-label="The town and its reflection. The arrows move, Enter builds and Delete removes."
-    on.mount={await animate(element)}
-    on.keydown={keyboard.press_in_town(event)}
+  <div
+    class="viewport"
+    role="presentation"
     on.pointermove={follow(event)}
     on.pointerleave={game.point_at(none)}
     on.click={
@@ -76,7 +75,16 @@ pub view Stage() {
       follow(event)
       game.use_tool(:erase)
     }
-  ></canvas>
+  >
+    <canvas
+      id="town"
+      role="application"
+      tabindex="0"
+      aria-label="The town and its reflection. The arrows move, Enter builds and Delete removes."
+      on.mount={await animate(element)}
+      on.keydown={keyboard.press_in_town(event)}
+    ></canvas>
+  </div>
   <p id="cursor" class="sr-only" role="status">
     if game.cursor is some(cell) {
       contents = game.project.town.blocks.get(cell)?.kind().label else "Empty"

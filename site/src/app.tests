@@ -1,0 +1,42 @@
+import test_tabs { css }
+import ./hints { next_hint }
+import ./player { Player, arrive }
+import ./puzzles { puzzles }
+import ./sketch { town_of }
+
+with test_tabs
+
+test "each puzzle can be played to three stars, and leads on to the next" {
+  set_time_limit(10m)
+  tab = arrive().tab
+  for index, puzzle in puzzles {
+    expect tab.texts(css("#level")) == ["{index + 1}. {puzzle.title}"]
+    player = Player { tab, given: puzzle.given }
+    var project = puzzle.begin()
+    while next_hint(project, town_of(puzzle.answer else "")) is some(hint) {
+      player.pick(hint.tool.label())
+      player.click(hint.cell.column, hint.cell.story)
+      hint.tool.apply(edit project, hint.cell)
+    }
+
+    expect player.stars() == 3
+    tab.click("Next")
+  }
+
+  expect tab.texts(css("#level")) == ["The Open Harbor"]
+}
+
+test "the page fits a phone, and is played there" {
+  set_time_limit(120s)
+  player = arrive()
+  player.tab.resize(390, 800, pixel_ratio: 2.0)
+  for column in [2, 3] { player.click(column, 0) }
+  expect player.stars() == 1 and not player.tab.overflows_horizontally(css("html"))
+  player.tab.click("Free build")
+  expect not player.tab.overflows_horizontally(css("html"))
+}
+
+test "random clicks and keys break nothing" {
+  set_time_limit(5m)
+  arrive().tab.run_random_steps(60)
+}
