@@ -98,11 +98,12 @@ pub const puzzles: List<Level> = [
     answer: `....... .....^. .R(==4[ T2/b=m[ __~___~`,
   },
   Level {
-    name: "waterfront",
-    title: "The Waterfront",
-    brief: "Everybody wants tea, and the tea is as far away as it could be.",
-    stock: [(:room, 3), (:balcony, 3), (:stairs, 2), (:arch, 1)],
-    given: `......... .^.R^...^ .2.13...t .#.RR...# ~____~___`,
-    answer: `......... .^.R^...^ .2R13==Rt =#RRR\/(# ~____~___`,
+    name: "teatime",
+    title: "High Tea",
+    brief: "Everybody wants tea, and the way to it winds through every story. You'll need all that "
+      + "the puddle has taught you.",
+    stock: [(:room, 3), (:balcony, 1), (:stairs, 2), (:arch, 2), (:ladder, 2)],
+    given: `....^. 1...R. t...RR #..T23 ______`,
+    answer: `R\..^. 1[)RR. t[.)RR #\.T23 ______`,
   },
 ]

@@ -11,5 +11,17 @@ test "each puzzle starts with no stars, and its answer earns three from its stoc
   expect count_stars(Survey(project.town), project.blocks_used(), par) == 3
 }
 
-expect puzzles.filter_map(puzzle => puzzle.par()) == [3, 2, 3, 4, 4, 4, 5, 6, 6, 7, 8, 9]
+expect puzzles.filter_map(puzzle => puzzle.par()) == [3, 2, 3, 4, 4, 4, 5, 6, 6, 7, 8, 8]
 expect Set.of(puzzles.map(puzzle => puzzle.name)).size == puzzles.size
+
+test "no answer has a block to spare" {
+  puzzle = puzzles[each(0..puzzles.size)]
+  answer = town_of(puzzle.answer else "")
+  for cell, _ in answer.blocks {
+    var project = puzzle.begin()
+    expect project.adopt(answer)
+    project.remove(cell) catch :given { continue }
+    survey = Survey(project.town)
+    expect survey.score() < survey.highest_score()
+  }
+}
