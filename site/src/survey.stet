@@ -75,7 +75,8 @@ pub fn Survey.new(town: Town) -> Survey {
   }
 
   claim every shop in result.shops {
-    shop.reach.above == has_customer(town, :above, shop.cell)
+    town.blocks.get(shop.cell) == :shop(shop.trade)
+      and shop.reach.above == has_customer(town, :above, shop.cell)
       and shop.reach.below == has_customer(town, :below, shop.cell)
   }
 
@@ -108,7 +109,8 @@ fn list_friendships(town: Town, above: Population, below: Population) -> List<Fr
 
 fn list_shops(town: Town, above: Population, below: Population) -> List<Shop> {
   claim every shop in result {
-    shop.reach.above == has_customer(above.town, above.realm, shop.cell)
+    town.blocks.get(shop.cell) == :shop(shop.trade)
+      and shop.reach.above == has_customer(above.town, above.realm, shop.cell)
       and shop.reach.below == has_customer(below.town, below.realm, shop.cell)
   }
 

@@ -1,7 +1,7 @@
 // The town as one population meets it: a field of tiles, with floors and headroom. In both towns y
 // grows toward the bottom of the screen, which is where gravity points. So there's one set of rules
 // for walking, and it never asks which town it's in.
-import ./blocks { Tile, block_size }
+import ./blocks { Block, Offset, Tile, block_size }
 import ./town { Cell, Town }
 
 pub const person_height = 3
@@ -38,6 +38,21 @@ pub fn Terrain.new(town: Town, realm: Realm) -> Terrain {
 pub proof fn reflects_exactly(town: Town, x: Int, y: Int) {
   require 0 <= y < height_of(town)
   claim Terrain(town, :below).tile(x, y) == Terrain(town, :above).tile(x, height_of(town) - 1 - y)
+}
+
+// Each block appears whole in the water, with what was up now pointing down the screen.
+pub proof fn shows_blocks_upside_down(
+  town: Town,
+  cell: Cell,
+  block: Block,
+  across: Offset,
+  up: Offset,
+) {
+  require town.contains(cell) and town.blocks.get(cell) == block
+
+  spec x = cell.column * block_size + across
+  spec y = 1 + cell.story * block_size + up
+  claim Terrain(town, :below).tile(x, y) == block.tile(across, up)
 }
 
 fn width_of(town: Town) -> Int { town.columns() * block_size }
@@ -95,6 +110,13 @@ pub fn Terrain.can_step(self, from: Spot, to: Spot) -> Bool {
     and rise <= highest_step
     and @has_headroom(from.x, top)
     and @has_headroom(to.x, top)
+}
+
+// No step puts any part of a person inside masonry, or leaves them in thin air.
+pub proof fn steps_are_safe(terrain: Terrain, from: Spot, to: Spot) {
+  require terrain.can_step(from, to)
+  claim every up in 0..person_height { terrain.tile(to.x, to.y - up) != :solid }
+  claim if terrain.tile(to.x, to.y) == :air { (terrain.tile(to.x, to.y + 1) else :air) != :air }
 }
 
 // Every step can be taken back, so nobody who leaves home is stranded.
