@@ -46,7 +46,9 @@ dialog, .toast { border: 1px solid var(--line); background: var(--night); color:
 .viewport { position: absolute; inset: 0 }
 #town { display: block; width: 100%; height: 100%; cursor: pointer; touch-action: manipulation }
 #town:focus-visible { outline-offset: -3px }
-.toasts { --toasts-inset: 4rem 1rem auto auto }
+
+/* Notices go beside the town, where they take none of its clicks. */
+.toasts { --toasts-inset: auto auto 0.5rem 0.5rem }
 
 /* The tools */
 
@@ -149,7 +151,6 @@ dialog, .toast { border: 1px solid var(--line); background: var(--night); color:
   /* The sky is too small for buttons here, so they get a strip of their own. */
   .viewport { top: 3rem }
   .controls { top: 0 }
-  .toasts { --toasts-inset: auto 1rem 1rem auto }
 }
 
 @media (prefers-reduced-motion: reduce) {
