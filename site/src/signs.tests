@@ -1,4 +1,4 @@
-import test_tabs { wait }
+import test_tabs { TestColor, wait }
 import ./player { Player, arrive }
 import ./sketch { town_of }
 import ./survey { Survey }
@@ -31,4 +31,15 @@ test "the bakery's sign is drawn upright in the water once a balcony reaches it"
   player.click(5, 0)
   wait(1s)
   expect bakery_sign_is_upright(player, -63.5) and bakery_sign_is_upright(player, 63.5)
+}
+
+test "a sign only wears its gold badge while the shop scores double" with test_tabs {
+  set_time_limit(120s)
+  gold = TestColor { r: 255, g: 197, b: 61, a: 255 }
+  player = arrive()
+  wait(1s)
+  expect player.color_at(415.0, -75.0) != gold
+  player.click(5, 0)
+  wait(1s)
+  expect player.color_at(415.0, -75.0) == gold
 }

@@ -1,4 +1,4 @@
-import test_tabs { css, wait }
+import test_tabs { TestColor, css, wait }
 import ./player { arrive }
 
 with test_tabs
@@ -77,4 +77,19 @@ test "lights mark the floors that can be reached, and no others" {
   expect player.color_at(145.0, 60.0).g > 230
   expect player.color_at(205.0, 120.0).g < 180
   expect player.color_at(145.0, -70.0).g < 200
+}
+
+test "Aron's red coat is seen crossing a balcony's underside" {
+  set_time_limit(120s)
+  player = arrive()
+  player.click(2, 0)
+
+  // He's past in a second, so this looks at every frame.
+  var colors = List<TestColor>()
+  for _ in 0..12 {
+    wait(334ms)
+    colors.push(player.color_at(150.0, 52.0))
+  }
+
+  expect colors.any(color => color.r > 200 and color.g < 140)
 }
