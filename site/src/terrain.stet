@@ -55,6 +55,21 @@ pub proof fn shows_blocks_upside_down(
   claim Terrain(town, :below).tile(x, y) == block.tile(across, up)
 }
 
+// Neither town has anything but the quay and the blocks.
+pub proof fn shows_nothing_else(town: Town, realm: Realm, x: Int, y: Int) {
+  require Terrain(town, realm).tile(x, y) is not none
+
+  spec tile = Terrain(town, realm).tile(x, y)
+  spec altitude = altitude_of(town, realm, y)
+  claim if altitude == 0 {
+    tile == if town.quay[x / 6] { Tile.solid } else { Tile.air }
+  }
+
+  claim if altitude > 0 and tile != :air {
+    town.blocks.has(Cell { column: x / 6, story: (altitude - 1) / 6 })
+  }
+}
+
 fn width_of(town: Town) -> Int { town.columns() * block_size }
 
 // There's a row for the quay, and room to stand on the highest roof.
@@ -82,6 +97,16 @@ pub fn doorstep(town: Town, realm: Realm, cell: Cell) -> Spot {
   Spot { x, y: altitude_of(town, realm, 1 + cell.story * block_size + up) }
 }
 
+// In both towns, a home's or a shop's doorstep is inside it, and someone can stand there.
+pub proof fn doorsteps_are_indoors(town: Town, realm: Realm, cell: Cell) {
+  require town.stands() and town.blocks.get(cell) is some(:home(_) | :shop(_))
+
+  spec door = doorstep(town, realm, cell)
+  claim 6 * cell.column <= door.x < 6 * (cell.column + 1)
+  claim 6 * cell.story < altitude_of(town, realm, door.y) <= 6 * (cell.story + 1)
+  claim Terrain(town, realm).can_stand(door)
+}
+
 // This is none beyond the edges, and so across the waterline.
 pub fn Terrain.tile(self, x: Int, y: Int) -> Tile? { (try @rows.get(y)).get(x) }
 
@@ -94,12 +119,16 @@ fn Terrain.has_headroom(self, x: Int, y: Int) -> Bool {
 }
 
 pub fn Terrain.can_stand(self, spot: Spot) -> Bool {
+  claim result == is_foothold(self, spot)
+
   @has_headroom(spot.x, spot.y)
     and (@tile(spot.x, spot.y + 1) is some(:solid | :rung) or @tile(spot.x, spot.y) == :rung)
 }
 
 // A step goes one rung along a ladder, or to the next tile along. Nobody jumps or drops.
 pub fn Terrain.can_step(self, from: Spot, to: Spot) -> Bool {
+  claim result == is_legal_step(self, from, to)
+
   if not @can_stand(to) or not @can_stand(from) { return false }
   rise = (to.y - from.y).abs()
   if to.x == from.x { return rise == 1 }
@@ -112,11 +141,44 @@ pub fn Terrain.can_step(self, from: Spot, to: Spot) -> Bool {
     and @has_headroom(to.x, top)
 }
 
+// The rules for walking, as README.md gives them. They spell out their numbers and share no helper
+// with the code above, so that one slip can't change both.
+spec fn fits_a_person(terrain: Terrain, spot: Spot) -> Bool {
+  every up in 0..3 {
+    spot.y >= up and terrain.tile(spot.x, spot.y - up) is some(:air | :rung)
+  }
+}
+
+spec fn is_on_ladder(terrain: Terrain, spot: Spot) -> Bool { terrain.tile(spot.x, spot.y) == :rung }
+
+spec fn is_foothold(terrain: Terrain, spot: Spot) -> Bool {
+  fits_a_person(terrain, spot)
+    and (is_on_ladder(terrain, spot) or (terrain.tile(spot.x, spot.y + 1) else :air) != :air)
+}
+
+spec fn is_legal_step(terrain: Terrain, from: Spot, to: Spot) -> Bool {
+  (high, low) = if from.y < to.y { (from, to) } else { (to, from) }
+  is_climb = low.x == high.x
+    and low.y == high.y + 1
+    and (is_on_ladder(terrain, low) or is_on_ladder(terrain, high))
+  is_stride = (low.x == high.x - 1 or low.x == high.x + 1)
+    and low.y <= high.y + 2
+    and fits_a_person(terrain, Spot { x: low.x, y: high.y })
+  is_foothold(terrain, from) and is_foothold(terrain, to) and (is_climb or is_stride)
+}
+
 // No step puts any part of a person inside masonry, or leaves them in thin air.
 pub proof fn steps_are_safe(terrain: Terrain, from: Spot, to: Spot) {
   require terrain.can_step(from, to)
   claim every up in 0..person_height { terrain.tile(to.x, to.y - up) != :solid }
   claim if terrain.tile(to.x, to.y) == :air { (terrain.tile(to.x, to.y + 1) else :air) != :air }
+}
+
+// No step takes any part of a person across the waterline, or off either end of the town.
+pub proof fn steps_stay_in_their_town(town: Town, realm: Realm, from: Spot, to: Spot) {
+  require Terrain(town, realm).can_step(from, to)
+  claim every up in 0..3 { altitude_of(town, realm, to.y - up) >= 0 }
+  claim 0 <= to.x < 6 * town.quay.size
 }
 
 // Every step can be taken back, so nobody who leaves home is stranded.
