@@ -74,6 +74,8 @@ pub fn Block.kind(self) -> Kind {
   }
 }
 
+pub fn Block.has_owner(self) -> Bool { self is :home(_) | :shop(_) }
+
 pub fn Block.side(self) -> Side? {
   match self {
     :stairs(side) | :arch(side) | :ladder(side) => side

@@ -86,7 +86,7 @@ pub fn Crowd.advance(edit self, survey: Survey, seconds: F64) {
 }
 
 fn choose_place(people: Population, last: Block, edit rng: Rng) -> Cell? {
-  places = people.town.blocks.filter((_, block) => block is :home(_) | :shop(_) and block != last)
+  places = people.town.blocks.filter((_, block) => block.has_owner() and block != last)
   rng.choice(places.keys())
 }
 

@@ -1,6 +1,6 @@
 // A town while it's being built: what the player was given, what they may add, and what stands now.
 import ./blocks { Block, Kind }
-import ./town { Cell, Town }
+import ./town { Cell, Town, has_distinct_owners }
 
 pub type Refusal = given | unsupported | out_of_stock | load_bearing | vacant
 
@@ -11,6 +11,8 @@ pub type Project {
 }
   // Every block is held up.
   claim @town.stands()
+  // The survey only looks for one home for each family, and one shop for each trade.
+  claim has_distinct_owners(@town)
   // What the player was given is still there.
   claim @town.quay == @given.quay and @town.stories == @given.stories
   claim every cell, block in @given.blocks { @town.blocks.get(cell) == block }
@@ -20,7 +22,7 @@ pub type Project {
   }
 
 pub fn Project.new(given: Town, stock: Map<Kind, Size>) -> Project {
-  require given.stands()
+  require given.stands() and not given.repeats_an_owner()
 
   Project { given, stock, town: given }
 }
@@ -36,6 +38,7 @@ pub fn Project.refusal(self, cell: Cell, block: Block) -> Refusal? {
   if @given.blocks.has(cell) { return :given }
   is_exchange = @town.blocks.get(cell)?.kind() == block.kind()
   if @remaining(block.kind()) <= 0 and not is_exchange { return :out_of_stock }
+  if @town.has_owner_elsewhere(cell, block) { return :out_of_stock }
   if not @town.holds(cell, block) { return :unsupported }
   if not @town.including(cell, block).stands() { return :load_bearing }
   none

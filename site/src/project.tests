@@ -20,6 +20,16 @@ test "each mistake is refused for its own reason" {
   expect sketch_of(project.town) == "... .R. 1R. __~"
 }
 
+test "no family gets a second home, and no trade a second shop, whatever is in stock" {
+  var project = harbor()
+  expect project.place(at(1, 0), :home(:nora)) fails Refusal.out_of_stock
+  project.place(at(1, 0), :shop(:tea))
+  project.place(at(1, 0), :shop(:tea))
+  expect project.place(at(1, 1), :shop(:tea)) fails Refusal.out_of_stock
+  project.place(at(1, 1), :shop(:jam))
+  expect sketch_of(project.town) == "... .j. 1t. __~"
+}
+
 test "a block can be turned when none is left, and one that's replaced goes back into stock" {
   var project = harbor()
   project.place(at(1, 0), :stairs(:left))

@@ -21,6 +21,11 @@ test "each home goes to a family that has none" {
   expect after_clicks("134. ____", :home, [(3, 0), (3, 0)]) == "1342 ____"
 }
 
+test "a fifth home and a seventh shop are refused, even if a level stocks them" {
+  expect after_clicks("1234. _____", :home, [(4, 0)]) fails Refusal.out_of_stock
+  expect after_clicks("btfhmj. _______", :shop, [(6, 0)]) fails Refusal.out_of_stock
+}
+
 test "only the cells where a block would stand are offered" {
   project = Project(town_of("... R.. _~_"), Map.of([Kind.room], kind => (kind, 1)))
   expect Tool.build(:room).open_cells(project).map(cell => (cell.column, cell.story))

@@ -37,10 +37,24 @@ pub fn Town.including(self, cell: Cell, block: Block) -> Town {
   town
 }
 
-// Whether a family has two homes, or a trade two shops.
+// No family has two homes, and no trade two shops.
+pub spec fn has_distinct_owners(town: Town) -> Bool {
+  every cell, block in town.blocks {
+    every other, twin in town.blocks {
+      if block is :home(_) | :shop(_) and twin == block { other == cell }
+    }
+  }
+}
+
 pub fn Town.repeats_an_owner(self) -> Bool {
-  owned = @blocks.values().filter(block => block is :home(_) | :shop(_))
-  Set.of(owned).size < owned.size
+  claim result == not has_distinct_owners(self)
+
+  @blocks.any((cell, block) => @has_owner_elsewhere(cell, block))
+}
+
+// Whether this block's family or trade already has a place in another cell.
+pub fn Town.has_owner_elsewhere(self, cell: Cell, block: Block) -> Bool {
+  block.has_owner() and @blocks.any((other, twin) => twin == block and other != cell)
 }
 
 pub fn Town.has_wall(self, cell: Cell) -> Bool {
