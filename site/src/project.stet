@@ -21,8 +21,25 @@ pub type Project {
     @town.count(kind) <= @given.count(kind) + (@stock.get(kind) else 0)
   }
 
+// Whether a town keeps all of those rules. Nothing that does may be refused.
+pub spec fn is_allowed(project: Project, town: Town) -> Bool {
+  town.stands()
+    and has_distinct_owners(town)
+    and is_part_of(project.given, town)
+    and every kind: Kind {
+      town.count(kind) - project.given.count(kind) <= (project.stock.get(kind) else 0)
+    }
+}
+
+spec fn is_part_of(part: Town, whole: Town) -> Bool {
+  part.quay == whole.quay
+    and part.stories == whole.stories
+    and every cell, block in part.blocks { whole.blocks.get(cell) == block }
+}
+
 pub fn Project.new(given: Town, stock: Map<Kind, Size>) -> Project {
   require given.stands() and not given.repeats_an_owner()
+  claim identical(result.given, given) and identical(result.town, given) and result.stock == stock
 
   Project { given, stock, town: given }
 }
@@ -44,8 +61,23 @@ pub fn Project.refusal(self, cell: Cell, block: Block) -> Refusal? {
   none
 }
 
+// A block is only refused if its cell was given, or if the town would then break a rule.
+pub proof fn refuses_only_mistakes(project: Project, cell: Cell, block: Block, built: Town) {
+  require identical(built, project.town.including(cell, block))
+  claim (project.refusal(cell, block) is none)
+    == (not project.given.blocks.has(cell) and is_allowed(project, built))
+
+  prove built.blocks.get(cell) == block
+  prove built.holds(cell, block) == project.town.holds(cell, block)
+  prove if project.town.has_owner_elsewhere(cell, block) { not has_distinct_owners(built) }
+  prove if project.town.blocks.get(cell)?.kind() != block.kind() {
+    built.count(block.kind()) == project.town.count(block.kind()) + 1
+  }
+}
+
 pub fn Project.place(edit self, cell: Cell, block: Block) {
   claim fails == ((old self).refusal(cell, block) is not none)
+  claim identical(@given, old @given) and identical(@stock, old @stock)
   claim if fails { identical(self, old self) } else { @town.blocks.get(cell) == block }
   claim every other: Cell {
     other == cell or @town.blocks.get(other) == (old @town).blocks.get(other)
@@ -76,6 +108,8 @@ pub fn Project.remove(edit self, cell: Cell) {
 
 // Takes on a town that was saved or shared. Returns false if it couldn't have been built here.
 pub fn Project.adopt(edit self, town: Town) -> Bool {
+  claim result == is_allowed(old self, town)
+  claim identical(@given, old @given) and identical(@stock, old @stock)
   claim if result { identical(@town, town) } else { identical(self, old self) }
 
   is_buildable = town.quay == @given.quay

@@ -64,6 +64,8 @@ pub fn Town.has_wall(self, cell: Cell) -> Bool {
 // Whether the rest of the town would hold this block up. A block only hangs from a sturdier kind,
 // so no two can hold each other in the air.
 pub fn Town.holds(self, cell: Cell, block: Block) -> Bool {
+  claim result == is_supported(self, cell, block)
+
   if not @contains(cell) { return false }
   match block {
     :balcony => @has_ledge(cell, :left) or @has_ledge(cell, :right)
@@ -98,4 +100,47 @@ fn Town.has_footing(self, cell: Cell) -> Bool {
 fn Town.has_ledge(self, cell: Cell, side: Side) -> Bool {
   neighbor = @blocks.get(cell.beside(side)) else return false
   neighbor.kind().bears_weight or neighbor == :stairs(side.opposite())
+}
+
+// The rules for support, as README.md gives them. They name each block and share no helper with the
+// code above, so that one slip can't change both.
+spec fn is_wall(block: Block?) -> Bool { block is some(:room | :stone | :home(_) | :shop(_)) }
+spec fn is_firm(block: Block?) -> Bool { is_wall(block) or block is some(:arch(_)) }
+
+spec fn is_supported(town: Town, cell: Cell, block: Block) -> Bool {
+  if not (0 <= cell.column < town.quay.size and 0 <= cell.story < town.stories) { return false }
+  left = town.blocks.get(Cell { ..cell, column: cell.column - 1 })
+  right = town.blocks.get(Cell { ..cell, column: cell.column + 1 })
+  under = town.blocks.get(Cell { ..cell, story: cell.story - 1 })
+  is_on_floor = if cell.story == 0 { town.quay[cell.column] } else { is_firm(under) }
+  match block {
+    :balcony =>
+      is_firm(left) or is_firm(right) or left == :stairs(:right) or right == :stairs(:left)
+    :stairs(:left) | :arch(:left) => is_on_floor or is_wall(left)
+    :stairs(:right) | :arch(:right) => is_on_floor or is_wall(right)
+    :ladder(:left) => is_on_floor or is_wall(left) or under is some(:balcony | :ladder(:left))
+    :ladder(:right) => is_on_floor or is_wall(right) or under is some(:balcony | :ladder(:right))
+    else => is_on_floor
+  }
+}
+
+// Whether a chain of blocks, with at most this many links, leads from a cell down to the quay.
+spec fn is_grounded(town: Town, cell: Cell, links: Int) -> Bool {
+  if links < 0 or not town.contains(cell) or not town.blocks.has(cell) { return false }
+  (cell.story == 0 and town.quay[cell.column])
+    or is_grounded(town, cell.under(), links - 1)
+    or is_grounded(town, cell.beside(:left), links - 1)
+    or is_grounded(town, cell.beside(:right), links - 1)
+}
+
+// How many links may lie between a block and the nearest one on its story that rests on something.
+spec fn overhang(block: Block) -> Int {
+  if is_wall(block) { 0 } else if block == :balcony { 2 } else { 1 }
+}
+
+// No group of blocks holds itself up in the air, or over the water.
+pub proof fn nothing_floats(town: Town, cell: Cell, links: Int) {
+  require town.stands() and town.blocks.has(cell)
+  require links >= 3 * cell.story + overhang(town.blocks[cell])
+  claim is_grounded(town, cell, links)
 }
