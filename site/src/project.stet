@@ -9,8 +9,8 @@ pub type Project {
   pub readonly stock: Map<Kind, Size>,
   pub readonly town: Town,
 }
-  // Every block is held up.
-  claim @town.stands()
+  // Every block is held up, and the given ones need none of the player's for that.
+  claim @town.stands() and @given.stands()
   // The survey only looks for one home for each family, and one shop for each trade.
   claim has_distinct_owners(@town)
   // What the player was given is still there.
@@ -87,20 +87,55 @@ pub fn Project.place(edit self, cell: Cell, block: Block) {
   @town = @town.including(cell, block)
 }
 
+// `rest` is some of the town's blocks, which would stand by themselves if this cell were empty.
+spec fn stands_without(rest: Town, town: Town, cell: Cell) -> Bool {
+  is_part_of(rest, town) and not rest.blocks.has(cell) and rest.stands()
+}
+
+spec fn keeps_what_stands(after: Town, before: Town, removed: Cell) -> Bool {
+  every rest: Town {
+    if stands_without(rest, before, removed) { is_part_of(rest, after) }
+  }
+}
+
+// More blocks around it never loosen one.
+proof fn stays_held(part: Town, whole: Town, cell: Cell) {
+  require part.stands() and is_part_of(part, whole)
+  claim if part.blocks.get(cell) is some(block) { whole.holds(cell, block) }
+}
+
 // Takes a block back into stock, with everything that it alone was holding up.
 pub fn Project.remove(edit self, cell: Cell) {
+  claim succeeds == ((old @town).blocks.has(cell) and not @given.blocks.has(cell))
+  claim identical(@given, old @given) and identical(@stock, old @stock)
   claim if fails { identical(self, old self) } else { not @town.blocks.has(cell) }
   claim every other, block in @town.blocks { (old @town).blocks.get(other) == block }
+  claim keeps_what_stands(@town, old @town, cell)
+  claim terminates
 
   if not @town.blocks.has(cell) { fail Refusal.vacant }
   var town = copy @town
   var falling: Cell? = cell
   while falling is some(loose) {
-    invariant falling == cell or not town.blocks.has(cell)
+    decreases town.blocks.size
+    invariant falling == cell or (not town.blocks.has(cell) and not @given.blocks.has(cell))
+    invariant if falling is some(next) { town.blocks.has(next) }
+    invariant keeps_what_stands(town, @town, cell)
+    invariant every rest: Town {
+      if falling is some(next) and stands_without(rest, @town, cell) { not rest.blocks.has(next) }
+    }
 
+    prove if not @given.blocks.has(cell) { stands_without(@given, @town, cell) }
     if @given.blocks.has(loose) { fail Refusal.given }
     town.blocks.swap_remove(loose)
     falling = town.find_loose()
+    if falling is some(next) {
+      prove every rest: Town {
+        if stands_without(rest, @town, cell) { not rest.blocks.has(next) }
+      } by {
+        stays_held(rest, town, next)
+      }
+    }
   }
 
   @town = town

@@ -47,6 +47,15 @@ test "removing a block brings down what it held, and nothing else" {
   expect sketch_of(project.town) == "... T.. 1.. __~"
 }
 
+test "a block that has a second support stays, until that goes too" {
+  var project = harbor()
+  expect project.adopt(town_of("... R(= 1R. __~"))
+  project.remove(at(1, 0))
+  expect sketch_of(project.town) == "... R(= 1.. __~"
+  project.remove(at(0, 1))
+  expect project == harbor()
+}
+
 test "a town that couldn't have been built isn't adopted" {
   var project = harbor()
   sketch = each(
