@@ -3,7 +3,7 @@ import ./blocks { Family, Trade }
 import ./routes { Routes, can_walk, explore }
 import ./score { Reach, friendship_score, shop_score }
 import ./terrain { Realm, Spot, Terrain, doorstep }
-import ./town { Cell, Town }
+import ./town { Cell, Town, has_distinct_owners }
 
 // The people of one town, and everywhere that they can go from each of their homes.
 pub type Population {
@@ -50,6 +50,8 @@ fn Population.shops_at(self, shop: Cell) -> Bool {
 
 // Someone lives at `home`, and can walk from there to `place` on this town's own floors.
 spec fn can_visit(town: Town, realm: Realm, home: Cell, place: Cell) -> Bool {
+  opaque
+
   town.blocks.get(home) is some(:home(_))
     and can_walk(Terrain(town, realm), doorstep(town, realm, home), doorstep(town, realm, place))
 }
@@ -67,18 +69,81 @@ pub type Survey {
   pub readonly friendships: List<Friendship>,
   pub readonly shops: List<Shop>,
 }
+  claim are_people_of(@above.town, @above, @below)
+  claim lists_each_friendship(@above.town, @friendships)
+  claim lists_each_shop(@above.town, @shops)
+
+spec fn are_people_of(town: Town, above: Population, below: Population) -> Bool {
+  above.realm == :above
+    and below.realm == :below
+    and identical(above.town, town)
+    and identical(below.town, town)
+}
+
+spec fn describes_friendship(town: Town, pair: Friendship) -> Bool {
+  town.blocks.get(pair.from) == :home(pair.guest)
+    and town.blocks.get(pair.to) == :home(pair.host)
+    and Int(pair.guest) < Int(pair.host)
+    and pair.reach.above == can_visit(town, :above, pair.from, pair.to)
+    and pair.reach.below == can_visit(town, :below, pair.from, pair.to)
+}
+
+// If both of these families have homes, they're in the list.
+spec fn lists_pair(town: Town, pairs: [Friendship], guest: Family, host: Family) -> Bool {
+  every from: Cell, to: Cell {
+    if town.blocks.get(from) == :home(guest) and town.blocks.get(to) == :home(host) {
+      any pair in pairs { pair.from == from and pair.to == to }
+    }
+  }
+}
+
+spec fn repeats_no_pair(pairs: [Friendship]) -> Bool {
+  every later, pair in pairs {
+    every i in 0..later { pairs[i].guest != pair.guest or pairs[i].host != pair.host }
+  }
+}
+
+// Every two homes are listed just once, with their true reach.
+spec fn lists_each_friendship(town: Town, pairs: [Friendship]) -> Bool {
+  is_complete = every guest: Family, host: Family {
+    if Int(guest) < Int(host) { lists_pair(town, pairs, guest, host) }
+  }
+
+  is_complete
+    and repeats_no_pair(pairs)
+    and every pair in pairs { describes_friendship(town, pair) }
+}
+
+spec fn describes_shop(town: Town, shop: Shop) -> Bool {
+  town.blocks.get(shop.cell) == :shop(shop.trade)
+    and shop.reach.above == has_customer(town, :above, shop.cell)
+    and shop.reach.below == has_customer(town, :below, shop.cell)
+}
+
+// If this trade has a shop, it's in the list.
+spec fn lists_trade(town: Town, shops: [Shop], trade: Trade) -> Bool {
+  every cell: Cell {
+    if town.blocks.get(cell) == :shop(trade) {
+      any shop in shops { shop.cell == cell }
+    }
+  }
+}
+
+spec fn repeats_no_trade(shops: [Shop]) -> Bool {
+  every later, shop in shops {
+    every i in 0..later { shops[i].trade != shop.trade }
+  }
+}
+
+// Every shop is listed just once, with its true reach.
+spec fn lists_each_shop(town: Town, shops: [Shop]) -> Bool {
+  is_complete = every trade: Trade { lists_trade(town, shops, trade) }
+  is_complete and repeats_no_trade(shops) and every shop in shops { describes_shop(town, shop) }
+}
 
 pub fn Survey.new(town: Town) -> Survey {
-  claim every pair in result.friendships {
-    pair.reach.above == can_visit(town, :above, pair.from, pair.to)
-      and pair.reach.below == can_visit(town, :below, pair.from, pair.to)
-  }
-
-  claim every shop in result.shops {
-    town.blocks.get(shop.cell) == :shop(shop.trade)
-      and shop.reach.above == has_customer(town, :above, shop.cell)
-      and shop.reach.below == has_customer(town, :below, shop.cell)
-  }
+  proved require has_distinct_owners(town)
+  claim identical(result.above.town, town)
 
   above = Population(town, :above)
   below = Population(town, :below)
@@ -89,15 +154,35 @@ pub fn Survey.new(town: Town) -> Survey {
 
 // Every family is friends with every other.
 fn list_friendships(town: Town, above: Population, below: Population) -> List<Friendship> {
-  claim every pair in result {
-    pair.reach.above == can_visit(above.town, above.realm, pair.from, pair.to)
-      and pair.reach.below == can_visit(below.town, below.realm, pair.from, pair.to)
-  }
+  proved require has_distinct_owners(town) and are_people_of(town, above, below)
+  claim lists_each_friendship(town, result)
 
   var friendships = List<Friendship>()
   for index, guest in Family.all {
+    invariant repeats_no_pair(friendships)
+    invariant every pair in friendships { describes_friendship(town, pair) }
+    invariant every pair in friendships { Int(pair.guest) < index }
+    invariant every a: Family, b: Family {
+      if Int(a) < min(index, Int(b)) { lists_pair(town, friendships, a, b) }
+    }
+
     from = town.find(:home(guest)) else continue
-    for host in Family.all[index + 1..] {
+    for done, host in Family.all[index + 1..] {
+      invariant repeats_no_pair(friendships)
+      invariant every pair in friendships { describes_friendship(town, pair) }
+      invariant every pair in friendships {
+        Int(pair.guest) < index or (pair.guest == guest and Int(pair.host) <= index + done)
+      }
+
+      invariant every a: Family, b: Family {
+        if Int(a) < min(index, Int(b)) { lists_pair(town, friendships, a, b) }
+      }
+
+      invariant every b: Family {
+        if index < Int(b) <= index + done { lists_pair(town, friendships, guest, b) }
+      }
+
+      prove Int(guest) == index and Int(host) == index + done + 1
       to = town.find(:home(host)) else continue
       reach = Reach { above: above.visits(from, to), below: below.visits(from, to) }
       friendships.push(Friendship { guest, host, from, to, reach })
@@ -108,14 +193,19 @@ fn list_friendships(town: Town, above: Population, below: Population) -> List<Fr
 }
 
 fn list_shops(town: Town, above: Population, below: Population) -> List<Shop> {
-  claim every shop in result {
-    town.blocks.get(shop.cell) == :shop(shop.trade)
-      and shop.reach.above == has_customer(above.town, above.realm, shop.cell)
-      and shop.reach.below == has_customer(below.town, below.realm, shop.cell)
-  }
+  proved require has_distinct_owners(town) and are_people_of(town, above, below)
+  claim lists_each_shop(town, result)
 
   var shops = List<Shop>()
-  for trade in Trade.all {
+  for index, trade in Trade.all {
+    invariant repeats_no_trade(shops)
+    invariant every shop in shops { describes_shop(town, shop) }
+    invariant every shop in shops { Int(shop.trade) < index }
+    invariant every done: Trade {
+      if Int(done) < index { lists_trade(town, shops, done) }
+    }
+
+    prove Int(trade) == index
     cell = town.find(:shop(trade)) else continue
     reach = Reach { above: above.shops_at(cell), below: below.shops_at(cell) }
     shops.push(Shop { trade, cell, reach })
