@@ -2,7 +2,7 @@
 import ./blocks { Kind }
 import ./project { Project }
 import ./sketch { town_of }
-import ./survey { Survey }
+import ./survey { Survey, all_friends_meet, all_shops_double }
 
 pub data Level {
   // Towns are saved under this name, so it mustn't change.
@@ -28,6 +28,11 @@ pub fn Level.par(self) -> Int? {
 
 // Each star needs the ones before it.
 pub fn count_stars(survey: Survey, blocks_used: Int, par: Int) -> Stars {
+  spec town = survey.above.town
+  claim (result >= 1) == all_friends_meet(town)
+  claim (result >= 2) == (all_friends_meet(town) and all_shops_double(town))
+  claim (result == 3) == (result >= 2 and blocks_used <= par)
+
   if not survey.unites_all_friends() { return 0 }
   if not survey.doubles_all_shops() { return 1 }
   if blocks_used > par { 2 } else { 3 }

@@ -25,3 +25,8 @@ test "no answer has a block to spare" {
     expect survey.score() < survey.highest_score()
   }
 }
+
+test "each puzzle has friends and a shop, so that no star is free" {
+  survey = Survey(puzzles[each(0..puzzles.size)].begin().town)
+  expect survey.friendships.size > 0 and survey.shops.size > 0
+}

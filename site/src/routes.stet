@@ -1,5 +1,5 @@
 // Where someone can walk to, and by which way.
-import ./terrain { Spot, Terrain }
+import ./terrain { Spot, Terrain, steps_are_reversible }
 
 // Every spot that can be reached from one start, each with a shortest route to it.
 pub type Routes = Map<Spot, List<Spot>>
@@ -13,6 +13,21 @@ pub spec fn leads(terrain: Terrain, route: [Spot], from: Spot, to: Spot) -> Bool
 
 pub spec fn can_walk(terrain: Terrain, from: Spot, to: Spot) -> Bool {
   any route: List<Spot> { leads(terrain, route, from, to) }
+}
+
+// Whoever can walk somewhere can walk home again.
+pub proof fn walks_are_reversible(terrain: Terrain, from: Spot, to: Spot) {
+  claim if can_walk(terrain, from, to) { can_walk(terrain, to, from) }
+
+  prove every route: List<Spot> {
+    if leads(terrain, route, from, to) { can_walk(terrain, to, from) }
+  } by {
+    prove every i in 1..route.size { terrain.can_step(route[i], route[i - 1]) } by {
+      steps_are_reversible(terrain, route[i], route[i - 1])
+    }
+
+    prove leads(terrain, route.reversed(), to, from)
+  }
 }
 
 pub fn explore(terrain: Terrain, start: Spot) -> Routes {

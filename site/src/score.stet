@@ -16,11 +16,15 @@ pub fn Reach.towns(self) -> Int {
   if @is_both() { 2 } else if @above or @below { 1 } else { 0 }
 }
 
-pub fn friendship_score(reach: Reach) -> Int { visit_points * reach.towns() }
+pub fn friendship_score(reach: Reach) -> Int {
+  claim result == 2 * Int(reach.above) + 2 * Int(reach.below)
+
+  visit_points * reach.towns()
+}
 
 pub fn shop_score(reach: Reach) -> Int {
-  claim (result == 2 * shop_points) == (reach.above and reach.below)
-  claim (result == shop_points) == (reach.above != reach.below)
+  claim (result == 10) == (reach.above and reach.below)
+  claim (result == 5) == (reach.above != reach.below)
   claim (result == 0) == (not reach.above and not reach.below)
 
   shop_points * reach.towns()

@@ -1,6 +1,6 @@
 // Who can visit whom, and which shops have customers, in each of the two towns.
 import ./blocks { Family, Trade }
-import ./routes { Routes, can_walk, explore }
+import ./routes { Routes, can_walk, explore, walks_are_reversible }
 import ./score { Reach, friendship_score, shop_score }
 import ./terrain { Realm, Spot, Terrain, doorstep }
 import ./town { Cell, Town, has_distinct_owners }
@@ -69,7 +69,7 @@ pub type Survey {
   pub readonly friendships: List<Friendship>,
   pub readonly shops: List<Shop>,
 }
-  claim are_people_of(@above.town, @above, @below)
+  claim has_distinct_owners(@above.town) and are_people_of(@above.town, @above, @below)
   claim lists_each_friendship(@above.town, @friendships)
   claim lists_each_shop(@above.town, @shops)
 
@@ -215,19 +215,77 @@ fn list_shops(town: Town, above: Population, below: Population) -> List<Shop> {
 }
 
 pub fn Survey.population(self, realm: Realm) -> read Population {
+  claim result.realm == realm
+
   if realm == :above { @above } else { @below }
 }
 
 pub fn Survey.score(self) -> Int {
+  claim result
+    == 2 * @friendships.count(pair => pair.reach.above)
+      + 2 * @friendships.count(pair => pair.reach.below)
+      + 5 * @shops.count(shop => shop.reach.above != shop.reach.below)
+      + 10 * @shops.count(shop => shop.reach.above and shop.reach.below)
+
   @friendships.sum(pair => friendship_score(pair.reach))
     + @shops.sum(shop => shop_score(shop.reach))
 }
 
 pub fn Survey.highest_score(self) -> Int {
+  claim @score() <= result
+  claim (@score() == result) == (@unites_all_friends() and @doubles_all_shops())
+
   both = Reach { above: true, below: true }
   @friendships.size * friendship_score(both) + @shops.size * shop_score(both)
 }
 
-pub fn Survey.unites_all_friends(self) -> Bool { @friendships.all(pair => pair.reach.is_both()) }
+// These two speak of the town itself, so that no list can make them true by leaving someone out.
+pub spec fn all_friends_meet(town: Town) -> Bool {
+  every from: Cell, to: Cell {
+    if from != to
+        and town.blocks.get(from) is some(:home(_))
+        and town.blocks.get(to) is some(:home(_)) {
+      can_visit(town, :above, from, to) and can_visit(town, :below, from, to)
+    }
+  }
+}
 
-pub fn Survey.doubles_all_shops(self) -> Bool { @shops.all(shop => shop.reach.is_both()) }
+pub spec fn all_shops_double(town: Town) -> Bool {
+  every cell: Cell {
+    if town.blocks.get(cell) is some(:shop(_)) {
+      has_customer(town, :above, cell) and has_customer(town, :below, cell)
+    }
+  }
+}
+
+// The survey only tries each friendship from one end, which is enough.
+proof fn visits_are_returned(people: Population, from: Cell, to: Cell) {
+  require people.homes.has(to)
+  claim if can_visit(people.town, people.realm, from, to) {
+    can_visit(people.town, people.realm, to, from)
+  }
+
+  walks_are_reversible(people.terrain, people.door_of(from), people.door_of(to))
+}
+
+pub fn Survey.unites_all_friends(self) -> Bool {
+  claim result == all_friends_meet(@above.town)
+
+  prove every pair in @friendships {
+    if pair.reach.is_both() {
+      can_visit(@above.town, :above, pair.to, pair.from)
+        and can_visit(@above.town, :below, pair.to, pair.from)
+    }
+  } by {
+    visits_are_returned(@above, pair.from, pair.to)
+    visits_are_returned(@below, pair.from, pair.to)
+  }
+
+  @friendships.all(pair => pair.reach.is_both())
+}
+
+pub fn Survey.doubles_all_shops(self) -> Bool {
+  claim result == all_shops_double(@above.town)
+
+  @shops.all(shop => shop.reach.is_both())
+}

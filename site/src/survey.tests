@@ -29,3 +29,12 @@ test "each pair of friends is listed once" {
     (:leon, :amir, Reach { above: true, below: false }),
   ]
 }
+
+test "a full town has six friendships and six shops to score" {
+  survey = Survey(town_of("jm4h3ft2b1 __________"))
+  expect survey.friendships.size == 6 and survey.shops.size == 6
+  expect survey.score() == 84 and survey.highest_score() == 84
+
+  // Only Nora and Leon meet in both towns, and Amir meets both above. Hats are out of reach.
+  expect score_of("b12t.3f#h#4=m.j ___________~___") == (4 + 2 + 2) + (10 + 10 + 10 + 5)
+}
