@@ -57,11 +57,22 @@ pub fn choose_block(town: Town, cell: Cell, kind: Kind) -> Block {
   if choices.find_where(block => town.blocks.get(cell) == block) is some(current) {
     choices = choices[current + 1..] + choices[..current + 1]
   } else {
-    choices.sort_by(block => (not faces_a_wall(town, cell, block), not town.holds(cell, block)))
+    choices.sort_by(block => {
+      (
+        loosens_others(town, cell, block),
+        not faces_a_wall(town, cell, block),
+        not town.holds(cell, block),
+      )
+    })
   }
 
   if kind is not :home | :shop { return choices[0] }
   choices.first_where(block => (town.find(block) else cell) == cell) else choices[0]
+}
+
+// A block that takes another's place may only hold up the same neighbors when it faces one way.
+fn loosens_others(town: Town, cell: Cell, block: Block) -> Bool {
+  town.blocks.has(cell) and not town.including(cell, block).stands()
 }
 
 fn faces_a_wall(town: Town, cell: Cell, block: Block) -> Bool {

@@ -1,3 +1,4 @@
+import ./builder { build_at_random, cells_of }
 import ./sketch { sketch_of, town_of }
 
 fn after_clicks(sketch: Str, kind: Kind, clicks: [(Int, Int)]) -> Text {
@@ -13,6 +14,17 @@ test "a new block faces the wall, and a second click turns it" {
 
 test "a ladder goes on the same side as the one under it" {
   expect after_clicks(". [ _", :ladder, [(0, 1)]) == "[ [ _"
+}
+
+test "a block that replaces another faces so as to hold up what that one held" {
+  (before, kind, after) = each(
+    (".. =R __", Kind.stairs, `.. =\ __`),
+    (".[ R= __", Kind.ladder, ".[ R[ __"),
+    (".] R= __", Kind.ladder, ".] R] __"),
+  )
+  var project = Project(town_of(".. .. __"), Map.of(Kind.all, stocked => (stocked, 2)))
+  expect project.adopt(town_of(before))
+  expect Tool.build(kind).outcome(project, Cell { column: 1, story: 0 }) == town_of(after)
 }
 
 test "each home goes to a family that has none" {
@@ -31,4 +43,18 @@ test "only the cells where a block would stand are offered" {
   expect Tool.build(:room).open_cells(project).map(cell => (cell.column, cell.story))
     == [(0, 1), (2, 0)]
   expect each(Tool.build(:arch), Tool.erase).open_cells(project).is_empty()
+}
+
+test "a click builds a new block wherever one of its kind would be allowed" (seed: u16) {
+  set_time_limit(120s)
+  (level, project) = build_at_random(seed)
+  for (kind, _) in level.stock {
+    for cell in cells_of(project.town) {
+      // There a click would turn the block that's built already.
+      if project.town.blocks.get(cell)?.kind() == kind { continue }
+      built = Tool.build(kind).outcome(project, cell)?.blocks.get(cell)
+      is_allowed = blocks_of(kind).any(block => project.refusal(cell, block) is none)
+      expect built?.kind() == if is_allowed { some(kind) } else { none }
+    }
+  }
 }
