@@ -20,6 +20,14 @@ expect outline(:stairs(:right)) == [".....#", "....##", "...###", "..####", ".##
 expect outline(:arch(:left)) == ["######", "####..", "###...", "##....", "#.....", "#....."]
 expect outline(:ladder(:left)) == ["H.....", "H.....", "H.....", "H.....", "H.....", "H....."]
 expect outline(:roof) == ["......", "......", "......", "..##..", ".####.", "######"]
+expect outline(:stone) == ["######", "######", "######", "######", "######", "######"]
+expect outline(:tree) == ["......", "......", "......", "......", "......", "......"]
+
+test "a balcony, a home and a shop have a room's shape" (family: Family, trade: Trade) {
+  for block in [Block.balcony, :home(family), :shop(trade)] {
+    expect outline(block) == outline(:room)
+  }
+}
 
 test "turning a block mirrors it from left to right" (block: Block, across: Offset, up: Offset) {
   expect block.turned().tile(across, up) == block.tile(5 - across, up)

@@ -1,5 +1,6 @@
+import ./builder { build_at_random }
 import ./puzzles { puzzles }
-import ./sketch { town_of }
+import ./sketch { sketch_of, town_of }
 
 // Runs the crowd for this many half seconds, and returns the errands that ended in a stop.
 fn run(edit crowd: Crowd, sketch: Str, frames: Int) -> Set<(Realm, Block, Bool)> {
@@ -33,6 +34,14 @@ test "nobody is left in the air or in a wall when the town changes" {
     for sketch in [puzzle.given, puzzle.answer else "", puzzle.given] {
       _ = run(edit crowd, sketch, 7)
     }
+  }
+}
+
+test "people keep to legal steps when any town gives way to any other" (first: u16, second: u16) {
+  set_time_limit(120s)
+  var crowd = Crowd()
+  for seed in [first, second] {
+    _ = run(edit crowd, sketch_of(build_at_random(seed).1.town), 9)
   }
 }
 

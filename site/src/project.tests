@@ -1,3 +1,4 @@
+import ./builder { build_at_random, cells_of }
 import ./sketch { sketch_of, town_of }
 
 fn at(column: Int, story: Int) -> Cell { Cell { column, story } }
@@ -67,4 +68,15 @@ test "a town that couldn't have been built isn't adopted" {
     "... ... 11. __~",
   )
   expect not project.adopt(town_of(sketch))
+}
+
+test "the blocks used and those left agree with a count of the player's own" (seed: u16) {
+  (level, project) = build_at_random(seed)
+  given = town_of(level.given)
+  free_cells = cells_of(given).filter(cell => not given.blocks.has(cell))
+  built = free_cells.filter_map(cell => project.town.blocks.get(cell))
+  expect project.blocks_used() == built.size
+  for (kind, stocked) in level.stock {
+    expect project.remaining(kind) == stocked - built.count(block => block.kind() == kind)
+  }
 }

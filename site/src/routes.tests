@@ -1,3 +1,4 @@
+import ./builder { build_at_random }
 import ./sketch { town_of }
 import ./terrain { Realm, doorstep }
 
@@ -36,4 +37,19 @@ test "a ladder joins floors above, and ceilings below" {
 test "a route is as short as it can be" {
   expect route_between_homes("1.2 ___", :above)?.size == 13
   expect route_between_homes("]1=2[ _____", :above)?.size == 13
+}
+
+test "no step is a short cut on any route" (seed: u16, realm: Realm) {
+  set_time_limit(120s)
+  town = build_at_random(seed).1.town
+  terrain = Terrain(town, realm)
+  for cell, block in town.blocks {
+    if block is not :home(_) { continue }
+    start = doorstep(town, realm, cell)
+    routes = explore(terrain, start)
+    expect routes[start] == [start]
+    for spot, route in routes {
+      expect terrain.steps_from(spot).all(next => routes[next].size <= route.size + 1)
+    }
+  }
 }
