@@ -1,6 +1,8 @@
 // What a player does, for the page tests.
-import test_tabs { BrowserTab, TestColor, css, open_blank_tab }
+import codec
+import test_tabs { BrowserTab, TestColor, css, open_blank_tab, wait }
 import ./camera { Camera, Point }
+import ./harbor { harbor }
 import ./puzzles { puzzles }
 import ./sketch { town_of }
 
@@ -14,11 +16,31 @@ pub fn arrive(address: Str = "/", device: Str = "own") -> Player {
   Player { tab, given: puzzles[0].given }
 }
 
+// Opens a town in the harbor, large enough for its details to be read, and with still scenery.
+// `stories` is a sketch of the lowest two.
+pub fn inspect(stories: Str) -> Player {
+  sketch = "............ ............ ............ {stories} ___~~~______"
+  tab = arrive(address: "/?town={codec.base64_url(sketch)}").tab
+  tab.resize(1500, 1000, pixel_ratio: 2.0)
+  tab.set_reduced_motion(true)
+  player = Player { tab, given: harbor.given }
+
+  // Any other tool marks the cells that it could build in.
+  player.pick("Remove")
+  wait(1s)
+  player
+}
+
 // The pixel that shows a point, which is given in units from the left end of the waterline.
-pub fn Player.pixel(self, x: F64, y: F64) -> Point {
+pub fn Player.pixel(self, x: F64, y: F64) -> Point { pixel_of(@camera(), Point { x, y }) }
+
+fn Player.camera(self) -> Camera {
   box = @tab.bounding_box(css("#town"))
-  camera = Camera(town_of(@given), box.width, box.height)
-  Point { x: camera.origin.x + x * camera.zoom, y: camera.origin.y + y * camera.zoom }
+  Camera(town_of(@given), box.width, box.height)
+}
+
+fn pixel_of(camera: Camera, point: Point) -> Point {
+  Point { x: camera.origin.x + point.x * camera.zoom, y: camera.origin.y + point.y * camera.zoom }
 }
 
 pub fn Player.point(self, column: Int, story: Int, in_water: Bool = false) {
@@ -39,9 +61,14 @@ pub fn Player.stock(self) -> List<Int> {
   @tab.texts(css(".stock")).filter_map(text => text.replace("left", "").trim().to_int())
 }
 
-pub fn Player.color_at(self, x: F64, y: F64) -> TestColor {
-  pixel = @pixel(x, y)
-  @tab.color_at(css("#town"), pixel.x, pixel.y)
+pub fn Player.color_at(self, x: F64, y: F64) -> TestColor { @colors_at([Point { x, y }])[0] }
+
+pub fn Player.colors_at(self, points: [Point]) -> List<TestColor> {
+  camera = @camera()
+  points.map(point => {
+    pixel = pixel_of(camera, point)
+    @tab.color_at(css("#town"), pixel.x, pixel.y)
+  })
 }
 
 pub fn Player.lines(self) -> List<Text> {
