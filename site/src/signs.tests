@@ -1,5 +1,6 @@
 import test_tabs { TestColor, wait }
-import ./player { Player, arrive }
+import ./camera { Point }
+import ./player { Player, arrive, inspect }
 import ./sketch { town_of }
 import ./survey { Survey }
 
@@ -31,6 +32,62 @@ test "the bakery's sign is drawn upright in the water once a balcony reaches it"
   player.click(5, 0)
   wait(1s)
   expect bakery_sign_is_upright(player, -63.5) and bakery_sign_is_upright(player, 63.5)
+}
+
+type Lettering = readable | inverted | illegible
+
+// Where there's ink on the sign whose middle is at this point, in rows from the top of the screen.
+fn ink_on_sign(player: Player, x: F64, y: F64) -> List<List<Bool>> {
+  rows = List.filled_by(21, row => {
+    points = List.filled_by(61, i => Point { x: x + F64(i - 30) / 2.0, y: y + F64(row - 10) / 2.0 })
+    player.colors_at(points).map(color => color.r < 120 and color.g < 110)
+  })
+
+  rows.filter(row => row.has(true))
+}
+
+// In any typeface, TEA begins with the T's bar at the top, and ends with the A's foot at the
+// bottom. So does TEA after half a turn, but that doesn't have the T's stem on the left.
+fn spells_tea(rows: [List<Bool>]) -> Bool {
+  left = rows.filter_map(row => row.find(true)).min() else return false
+  right = rows.filter_map(row => row.find_last_where(is_ink => is_ink)).max() else return false
+  (upper, lower) = (rows[..rows.size / 2], rows[rows.size / 2..])
+  first_letter = List.filled_by((right - left) / 3, i => left + i)
+  has_stem = first_letter.any(x => rows[1..rows.size - 1].all(row => row[x]))
+  has_stem and not lower.any(row => row[left]) and not upper.any(row => row[right])
+}
+
+fn read_tea_sign(player: Player, x: F64, y: F64) -> Lettering {
+  rows = ink_on_sign(player, x, y)
+  if spells_tea(rows) {
+    :readable
+  } else if spells_tea(rows.reversed()) {
+    :inverted
+  } else {
+    :illegible
+  }
+}
+
+test "a sign's letters read correctly where it's reached, and are upside down elsewhere"
+    with test_tabs {
+  set_time_limit(5m)
+  (stories, above, below) = each(
+    ("1.t......... #.#.........", Lettering.inverted, Lettering.inverted),
+    ("1.t......... ###.........", Lettering.readable, Lettering.inverted),
+    ("1=t......... #.#.........", Lettering.inverted, Lettering.readable),
+    ("1=t......... ###.........", Lettering.readable, Lettering.readable),
+  )
+  player = inspect(stories)
+  expect read_tea_sign(player, 150.0, -123.5) == above
+  expect read_tea_sign(player, 150.0, 123.5) == below
+}
+
+test "a sign above the water turns over when its last customers are cut off" with test_tabs {
+  set_time_limit(120s)
+  player = inspect("1.t......... ###.........")
+  player.click(1, 0)
+  wait(1s)
+  expect read_tea_sign(player, 150.0, -123.5) == :inverted
 }
 
 test "a sign only wears its gold badge while the shop scores double" with test_tabs {
