@@ -79,9 +79,10 @@ test "lights mark the floors that can be reached, and no others" {
   expect player.color_at(145.0, -70.0).g < 200
 }
 
-test "Aron's red coat is seen crossing a balcony's underside" {
+test "Aron's red coat is seen crossing a balcony's underside, even with reduced motion" {
   set_time_limit(120s)
   player = arrive()
+  player.tab.set_reduced_motion(each(false, true))
   player.click(2, 0)
 
   // He's past in a second, so this looks at every frame.
