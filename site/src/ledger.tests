@@ -1,5 +1,6 @@
 import test_tabs { css }
-import ./player { arrive }
+import ./player { Player, arrive, inspect }
+import ./puzzles { puzzles }
 
 test "the table, the score and the stars follow each block" with test_tabs {
   set_time_limit(120s)
@@ -17,6 +18,41 @@ test "the table, the score and the stars follow each block" with test_tabs {
   player.click(2, 0)
   expect player.lines() == ["Nora & Leon Aron & Noel yes no 2", "Bread yes yes 10"]
   expect player.score() == "Score 12 of 14" and player.stars() == 0
+}
+
+test "one block too many costs the third star, until it's taken back" with test_tabs {
+  set_time_limit(120s)
+  player = Player { ..arrive(), given: puzzles[2].given }
+  player.tab.click("Puzzles")
+  player.tab.click(css(".cards button", showing: "Upstairs, Downstairs"))
+  for story in [0, 1] { player.click(3, story) }
+  player.pick("Ladder")
+  for story in [0, 1] { player.click(1, story) }
+  expect player.tab.has_text(css(".goals"), "at most 3 blocks (4 used)")
+  expect player.score() == "Score 14 of 14" and player.stars() == 2
+  player.pick("Remove")
+  player.click(3, 1)
+  expect player.stars() == 3
+}
+
+test "the table has a line for each of a full town's friendships and shops" with test_tabs {
+  set_time_limit(120s)
+  player = inspect("4=m...jf.h.b #.#...12.t.3")
+  expect player.lines() == [
+    "Nora & Leon Aron & Noel yes yes 4",
+    "Nora & Amir Aron & Rima yes no 2",
+    "Nora & Iris Aron & Siri no no 0",
+    "Leon & Amir Noel & Rima yes no 2",
+    "Leon & Iris Noel & Siri no no 0",
+    "Amir & Iris Rima & Siri no no 0",
+    "Bread no no 0",
+    "Tea yes no 5",
+    "Fish no no 0",
+    "Hats no no 0",
+    "Maps no yes 5",
+    "Jam no no 0",
+  ]
+  expect player.score() == "Score 18 of 84"
 }
 
 test "the table's last column isn't cut off" with test_tabs {
