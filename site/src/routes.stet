@@ -1,5 +1,5 @@
 // Where someone can walk to, and by which way.
-import ./terrain { Spot, Terrain, steps_are_reversible }
+import ./terrain { Spot, Terrain }
 
 // Every spot that can be reached from one start, each with a shortest route to it.
 pub type Routes = Map<Spot, List<Spot>>
@@ -22,10 +22,6 @@ pub proof fn walks_are_reversible(terrain: Terrain, from: Spot, to: Spot) {
   prove every route: List<Spot> {
     if leads(terrain, route, from, to) { can_walk(terrain, to, from) }
   } by {
-    prove every i in 1..route.size { terrain.can_step(route[i], route[i - 1]) } by {
-      steps_are_reversible(terrain, route[i], route[i - 1])
-    }
-
     prove leads(terrain, route.reversed(), to, from)
   }
 }

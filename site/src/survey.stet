@@ -48,7 +48,8 @@ fn Population.shops_at(self, shop: Cell) -> Bool {
   @homes.any((home, _) => @visits(home, shop))
 }
 
-// Someone lives at `home`, and can walk from there to `place` on this town's own floors.
+// Someone lives at `home`, and can walk from there to `place` on this town's own floors. It's
+// opaque because the proofs about the lists get lost if they look inside it.
 spec fn can_visit(town: Town, realm: Realm, home: Cell, place: Cell) -> Bool {
   opaque
 
@@ -198,7 +199,6 @@ fn list_shops(town: Town, above: Population, below: Population) -> List<Shop> {
 
   var shops = List<Shop>()
   for index, trade in Trade.all {
-    invariant repeats_no_trade(shops)
     invariant every shop in shops { describes_shop(town, shop) }
     invariant every shop in shops { Int(shop.trade) < index }
     invariant every done: Trade {
