@@ -232,6 +232,7 @@ pub fn Survey.score(self) -> Int {
 }
 
 pub fn Survey.highest_score(self) -> Int {
+  claim result == 4 * @friendships.size + 10 * @shops.size
   claim @score() <= result
   claim (@score() == result) == (@unites_all_friends() and @doubles_all_shops())
 

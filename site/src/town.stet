@@ -78,7 +78,11 @@ pub fn Town.holds(self, cell: Cell, block: Block) -> Bool {
   }
 }
 
-pub fn Town.stands(self) -> Bool { @blocks.all((cell, block) => @holds(cell, block)) }
+pub fn Town.stands(self) -> Bool {
+  claim result == every cell, block in @blocks { is_supported(self, cell, block) }
+
+  @blocks.all((cell, block) => @holds(cell, block))
+}
 
 pub fn Town.find_loose(self) -> Cell? {
   claim (result is none) == @stands()
