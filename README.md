@@ -15,31 +15,44 @@ It's written in Stet, whose pages are experimental. This one has only been tried
 ## The rules
 
 - The reflection has exactly the same blocks, in reversed vertical order.
-- Each population's routes come from its own floors and headroom. A block is 6 tiles square, and a person is 3 tiles tall. People step up or down by at most 2 tiles, climb ladders, and never jump, drop or cross the waterline.
-- Every family is friends with every other. Two friends score 2 in each town where they can meet.
+- Each population's routes come from its own floors and headroom. A block is 6 tiles square, and a person is 3 tiles tall. People step up or down by at most 2 tiles, with headroom at the higher level on both sides. They climb ladders, and never jump, drop or cross the waterline.
+- A family has at most one home, and a trade one shop. Every family is friends with every other. Two friends score 2 in each town where they can meet.
 - A shop scores 5 if anyone can walk to it from home in one town, and 10 only if someone can in both. They needn't be the same family.
 - A shop's sign reads correctly in each town that can reach it, and hangs upside down in each that can't, even above the water.
-- A block stands on the quay, a flat roof, stone or an arch. Stairs, arches and ladders may hang from a wall instead, and a ladder may stand on a balcony or a ladder. A balcony hangs beside a wall, an arch or a top step. Removing a block takes back whatever it alone held up.
+- A block stands on the quay, a flat roof, stone or an arch. Stairs, arches and ladders may hang from a wall on the side that they face instead, and a ladder may stand on a balcony, or on a ladder that's on the same side. A balcony only hangs, beside a wall, an arch or a top step. Removing a block takes back whatever it alone held up.
 - A puzzle's first star is for joining all friends in both towns. The second is for doubling every shop as well, and the third for doing so with no more blocks than its stored answer.
 
 ## What's proved
 
 These hold for every town, for calls that return.
 
-- The tiles that the people below walk among are the tiles above, with the rows reversed, and each block's shape is there whole (`terrain.stet`).
-- No step ends inside a solid tile or in thin air, and every step can be taken back (`terrain.stet`).
-- The search finds a spot exactly when some series of steps leads there, and each route that it gives is such a series (`routes.stet`).
-- A listed friendship or shop counts as reached in a town exactly when there's such a walk from a home, on that town's own tiles (`survey.stet`). That the lists leave nobody out, and where a room's doorstep is, are only tested.
-- A shop scores double exactly when it's reached in both towns (`score.stet`). Adding up the score is only tested.
-- A sign's resting position is upright exactly where its shop is reached (`signs.stet`). Turning it and drawing it are only tested.
-- After any building, removing or loading, every block passes the test for support, the given blocks are in place, and the stock isn't exceeded. A refused move changes nothing (`project.stet`). That the test for support matches the rule above is only tested, and so is which blocks a removal brings down.
-- Recording a town never lowers a level's best stars (`progress.stet`).
+- **The reflection.** The tiles that the people below walk among are the tiles above, with the rows reversed. Each block's shape is there whole, and there's nothing else but the quay (`terrain.stet`). The shapes themselves are only tested.
+- **Steps.** A step is allowed exactly when the rule above allows it. None ends inside a solid tile, in thin air or across the waterline, and each can be taken back. A home's or a shop's doorstep is inside it, and in a town that stands, someone can stand there (`terrain.stet`).
+- **Routes.** The search finds a spot exactly when some series of steps leads there, and each route that it gives is such a series. Whoever can walk somewhere can walk back (`routes.stet`). That routes are shortest is only tested.
+- **Who is reached.** Every two families and every shop are listed, once each. Each counts as reached in a town exactly when there's such a walk from a home, on that town's own tiles (`survey.stet`).
+- **The score** is the sum that the rules give, so a shop doubles exactly when it's reached in both towns. It equals the highest score exactly when everyone is reached in both (`score.stet`, `survey.stet`).
+- **Stars.** The first is earned exactly when every family can visit every other in both towns, the second when every shop has customers in both as well, and the third when the blocks used are also within par (`level.stet`). Counting the blocks used, and those in the answer, is only tested.
+- **Signs.** A sign's resting position is upright exactly where its shop is reached (`signs.stet`). Turning it and drawing it are only tested.
+- **Support.** A block counts as held up exactly when the rule above says so. In a town that stands, a chain of blocks joins each one to the quay (`town.stet`).
+- **Building and loading.** After any building, removing or loading, every block is held up, the given blocks are in place, no family or trade has two places, and the stock isn't exceeded. A block is refused only if its cell was given or it would break one of those rules, and a town only if it breaks one or has another quay or height. A refusal changes nothing (`project.stet`). Counting the blocks of a kind, choosing the block for a click, and reading a town from a save or a link are only tested.
+- **Removing** is refused only for an empty or a given cell. It keeps every block that can stand without the one removed, and always ends (`project.stet`).
+- **Progress.** Recording a town never lowers a level's best stars (`progress.stet`).
+
+That a level's given town stands, and repeats no owner, is checked at run time when the level opens. The tests open them all.
 
 ## What's only tested
 
-Besides those, tests cover the blocks' shapes, that routes are shortest, the stars, that each puzzle's answer works and that hints lead to it, and that the animated people stay on legal steps while the town changes. Page tests play all twelve puzzles, read back the table and the score, and check pixels of the reflection, the signs and the route lights. They also cover undo, saving, two tabs at once, links, the keyboard, touch and a phone's width.
+Besides those, tests check that each puzzle has friends and a shop, that its answer works, and that hints lead to it. On generated towns, they check that a click builds wherever a block of its kind is allowed, that a saved town comes back, and that the animated people stay on legal steps while the town changes.
 
-The rest of the artwork has only been looked at. No test listens to the sound, or tries the setting for reduced motion.
+No proof says what the page shows. Page tests play all twelve puzzles, and read back the table, the score and each number of stars. They cover undo, saving, two tabs at once, links, the keyboard, touch and a phone's width. From the canvas, they read:
+
+- Stairs, arches and ladders facing each way, and stone, roofs and balconies, tile by tile against what's walked, in both towns. That leaves out the tiles on an arch's curve, beside a ladder's rail and under a chimney.
+- Which end of a room, a home and a shop has its slab, in both towns.
+- The tea shop's lettering, upright and upside down in each town. The other signs are drawn by the same code.
+- The double badge, a few route lights and one walker.
+- That reduced motion stills the clouds, the boat, the ripples, a hint's pulse and the lanterns, while people still walk and signs still turn.
+
+The rest of the artwork has only been looked at. No test listens to the sound. None checks that reduced motion stops a new star from swelling, since the page tests don't see CSS animations.
 
 ## The code
 
