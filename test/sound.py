@@ -1,0 +1,23 @@
+#!/usr/bin/env python3
+"""A block and a star each play their notes, and nothing plays while the page is muted."""
+from support.chromium import expect, new_profile, open_page
+
+LISTEN = """
+  window.notes = []
+  const start = OscillatorNode.prototype.start
+  OscillatorNode.prototype.start = function (time) {
+    window.audio = this.context
+    notes.push(Math.round(this.frequency.value))
+    start.call(this, time)
+  }
+"""
+
+with new_profile() as profile, open_page(profile, spy=LISTEN) as page:
+    page.build_after(3)
+    assert page.evaluate("notes.splice(0)") == [587, 466]
+    expect(lambda: page.evaluate("audio.state"), "running")
+    page.build_after(1)
+    assert page.evaluate("notes.splice(0)") == [523, 659, 784, 1047]
+    page.press_in("[aria-label=Mute]", "Enter")
+    page.build_after(2)
+    assert page.texts(".stock") == ["0 left"] and page.evaluate("notes") == []

@@ -1,0 +1,130 @@
+"""Plays the built site in Chromium, for what a page test can't see or cause."""
+import contextlib
+import functools
+import http.server
+import json
+import os
+import select
+import shutil
+import signal
+import subprocess
+import tempfile
+import threading
+import time
+
+PATIENCE = 60  # Seconds, since the gate runs much else at the same time.
+
+
+def expect(ask, wanted):
+    """Waits until `ask()` gives what's wanted."""
+    deadline = time.monotonic() + PATIENCE
+    while (answer := ask()) != wanted:
+        assert time.monotonic() < deadline, f"wanted {wanted!r}, but got {answer!r}"
+        time.sleep(0.1)
+
+
+class QuietHandler(http.server.SimpleHTTPRequestHandler):
+    def log_message(self, *_):
+        pass
+
+
+@functools.cache
+def site_address():
+    handler = functools.partial(QuietHandler, directory=os.environ["SITE"])
+    server = http.server.ThreadingHTTPServer(("127.0.0.1", 0), handler)
+    threading.Thread(target=server.serve_forever, daemon=True).start()
+    return f"http://127.0.0.1:{server.server_port}"
+
+
+def new_profile():
+    return tempfile.TemporaryDirectory(ignore_cleanup_errors=True)
+
+
+@contextlib.contextmanager
+def open_page(profile, address="/", spy=""):
+    """Runs the script `spy` ahead of the page's own. The browser ends by being killed."""
+    names = [os.environ.get("CHROME_PATH", ""), "chromium", "chromium-browser", "google-chrome"]
+    command = [
+        next(filter(None, map(shutil.which, names))),
+        "--headless",
+        "--window-size=1280,900",
+        "--disable-background-networking",
+        "--remote-debugging-pipe",
+        f"--user-data-dir={profile}",
+    ]
+    if os.geteuid() == 0:
+        command.append("--no-sandbox")  # Chromium has none for root.
+
+    # Chromium reads its commands from descriptor 3, and answers on 4.
+    process = subprocess.Popen(
+        ["sh", "-c", 'exec "$@" 3<&0 4>&1 </dev/null >/dev/null 2>&1', "sh", *command],
+        stdin=subprocess.PIPE,
+        stdout=subprocess.PIPE,
+        bufsize=0,
+        start_new_session=True,
+    )
+    try:
+        page = Page(process)
+        page.call("Page.addScriptToEvaluateOnNewDocument", source=spy)
+        page.call("Page.navigate", url=site_address() + address)
+        expect(lambda: len(page.texts("#level")), 1)
+        yield page
+    finally:
+        os.killpg(process.pid, signal.SIGKILL)
+        process.wait()
+
+
+class Page:
+    """A tab, driven by the DevTools protocol."""
+
+    def __init__(self, process):
+        self.process, self.unread, self.calls, self.session = process, b"", 0, {}
+        target = self.call("Target.createTarget", url="about:blank")
+        self.session = self.call("Target.attachToTarget", flatten=True, **target)
+        self.call("Page.enable")
+
+    def call(self, method, **params):
+        self.calls += 1
+        request = {"id": self.calls, "method": method, "params": params, **self.session}
+        self.process.stdin.write(json.dumps(request).encode() + b"\0")
+        while (reply := self.receive()).get("id") != self.calls:
+            pass
+        assert "result" in reply, reply
+        return reply["result"]
+
+    def receive(self):
+        while b"\0" not in self.unread:
+            assert select.select([self.process.stdout], [], [], PATIENCE)[0], "Chromium hung"
+            more = self.process.stdout.read(1 << 20)
+            assert more, "Chromium ended"
+            self.unread += more
+        message, self.unread = self.unread.split(b"\0", 1)
+        return json.loads(message)
+
+    def evaluate(self, code):
+        reply = self.call("Runtime.evaluate", expression=code, returnByValue=True, awaitPromise=True)
+        assert "exceptionDetails" not in reply, reply
+        return reply["result"].get("value")
+
+    def texts(self, selector):
+        return self.evaluate(f"[...document.querySelectorAll({selector!r})].map(e => e.textContent)")
+
+    def settle(self):
+        """Lets a few frames be drawn."""
+        for _ in range(5):
+            self.evaluate("new Promise(requestAnimationFrame)")
+
+    def reduce_motion(self):
+        setting = {"name": "prefers-reduced-motion", "value": "reduce"}
+        self.call("Emulation.setEmulatedMedia", features=[setting])
+
+    def press_in(self, selector, *keys):
+        self.evaluate(f"document.querySelector({selector!r}).focus()")
+        for key in keys:
+            text = "\r" if key == "Enter" else ""
+            self.call("Input.dispatchKeyEvent", type="keyDown", key=key, text=text)
+            self.call("Input.dispatchKeyEvent", type="keyUp", key=key)
+        self.settle()
+
+    def build_after(self, steps_right):
+        self.press_in("#town", *["ArrowRight"] * steps_right, "Enter")
