@@ -1,5 +1,5 @@
 #!/usr/bin/env python3
-"""The town is drawn again after the browser loses its canvas, as when the GPU is reset."""
+"""Every canvas is drawn again after the browser loses it, as when the GPU is reset."""
 import base64
 import zlib
 
@@ -25,15 +25,19 @@ SKETCH = b"............ " * 4 + b"Rb=...#T.... ___~~~______"
 LINK = "/?town=" + base64.urlsafe_b64encode(SKETCH).decode()
 
 
-def picture(page):
-    return zlib.crc32(page.evaluate("town.toDataURL()").encode())
+def pictures(page):
+    page.settle()
+    images = page.evaluate("[...document.querySelectorAll('canvas')].map(c => c.toDataURL())")
+    return [zlib.crc32(image.encode()) for image in images]
 
 
 with new_profile() as profile, open_page(profile, LINK, spy=LOSE_CANVASES) as page:
     expect(lambda: page.texts("#level"), ["The Open Harbor"])
     page.reduce_motion()
-    page.settle()
-    before = picture(page)
-    page.evaluate("lose(canvas => true)")
-    page.settle()
-    assert picture(page) == before, "the town wasn't drawn again"
+    page.press_in(".intro button", "Enter")
+    expect(lambda: page.texts("dialog h2"), ["Choose a puzzle"])
+    before = pictures(page)
+    for is_lost in ["true", "canvas.isConnected", "!canvas.isConnected"]:
+        page.evaluate(f"lose(canvas => {is_lost})")
+        spoiled = sum(old != new for old, new in zip(before, pictures(page), strict=True))
+        assert spoiled == 0, f"{spoiled} of {len(before)} canvases weren't drawn again"
