@@ -6,6 +6,8 @@ import ./camera { Camera }
 import ./game
 import ./harbor { harbor }
 import ./level { Level }
+import ./picture/brush { Pen }
+import ./picture/easel { keep_painted }
 import ./picture/town_art { draw_town }
 import ./puzzles { puzzles }
 
@@ -52,7 +54,7 @@ view Card(level: Level, number: Int, on.choose) {
       width={thumbnail_size}
       height={thumbnail_size}
       aria-hidden="true"
-      on.mount={draw_thumbnail(element, level)}
+      on.mount={await keep_painted(element, pen => draw_thumbnail(pen, level))}
     ></canvas>
     <span>"{number}. {level.title}"</span>
     <span class="earned" role="img" aria-label={best.with_noun("star", "stars")}>
@@ -61,8 +63,7 @@ view Card(level: Level, number: Int, on.choose) {
   </button>
 }
 
-fn draw_thumbnail(canvas: HTMLCanvasElement, level: Level) {
-  pen = canvas.get_context("2d") else return
+fn draw_thumbnail(pen: Pen, level: Level) {
   town = game.progress.resume(level).town
   camera = Camera(town, thumbnail_size, thumbnail_size)
   pen.set_transform(camera.zoom, 0, 0, camera.zoom, camera.origin.x, camera.origin.y)

@@ -4,6 +4,8 @@ import icons { Icon }
 import ./blocks { Kind }
 import ./game
 import ./picture/block_art { draw_block, plasters }
+import ./picture/brush { Pen }
+import ./picture/easel { keep_painted }
 import ./tools { Tool, advice, blocks_of }
 
 const most_worth_counting = 9
@@ -33,7 +35,7 @@ view ToolButton(tool: Tool) {
           width="120"
           height="120"
           aria-hidden="true"
-          on.mount={draw_sample(element, kind)}
+          on.mount={await keep_painted(element, pen => draw_sample(pen, kind))}
         ></canvas>
         if remaining <= most_worth_counting {
           <span class="stock" class.spent={remaining == 0}>
@@ -46,8 +48,7 @@ view ToolButton(tool: Tool) {
   </button>
 }
 
-fn draw_sample(canvas: HTMLCanvasElement, kind: Kind) {
-  pen = canvas.get_context("2d") else return
+fn draw_sample(pen: Pen, kind: Kind) {
   pen.scale(2, 2)
 
   // These two lie along one edge of their cell, so they're moved to the middle.

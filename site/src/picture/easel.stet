@@ -21,7 +21,7 @@ pub fn Easel.prepare(edit self, town: Town) -> Camera? {
   if canvas.client_width == 0 or canvas.client_height == 0 { return none }
   camera = Camera(town, F64(canvas.client_width), F64(canvas.client_height))
   density = min(window.device_pixel_ratio, 2.0)
-  if @painted != (town, camera, density) {
+  if @painted != (town, camera, density) or was_lost(@pen) or was_lost(@layer) {
     wipe(@pen, camera, density)
     wipe(@layer, camera, density)
     draw_town(@layer, camera, town)
@@ -30,6 +30,9 @@ pub fn Easel.prepare(edit self, town: Town) -> Camera? {
 
   camera
 }
+
+// A browser may lose a canvas, as when its GPU is reset. It comes back blank, with its pen reset.
+fn was_lost(pen: Pen) -> Bool { pen.get_transform().is_identity }
 
 fn wipe(pen: Pen, camera: Camera, density: F64) {
   pen.canvas.width = (camera.width * density).ceil()
@@ -59,4 +62,13 @@ pub fn Easel.draw_buildings(self, seconds: F64) {
 fn ripple(depth: F64, seconds: F64) -> F64 {
   swell = 0.5 * (depth / 6.0 - seconds * 1.7).sin() + 0.4 * (depth / 15.0 + seconds).sin()
   swell * min(depth / 20.0, 1.0)
+}
+
+// Paints a picture that never changes, and paints it again whenever the browser has lost it.
+pub fn keep_painted(canvas: HTMLCanvasElement, paint: fn(Pen)) {
+  pen = canvas.get_context("2d") else return
+  loop {
+    paint(pen)
+    _ = await canvas.next_contextrestored()
+  }
 }
