@@ -1,4 +1,5 @@
 import ./builder { build_at_random }
+import ./harbor { harbor }
 import ./puzzles { puzzles }
 
 test "a saved town that's damaged, or is another level's, is passed over" {
@@ -19,4 +20,15 @@ test "whatever is built is there on the next visit, beside another level's town"
   saved = json.decode<Progress>(json.encode(progress))
   expect saved.resume(later_level) == later_project
   expect saved.resume(level) == if level == later_level { later_project } else { project }
+}
+
+// Players' browsers hold saves like this one, so it mustn't be edited to suit a change.
+pub const old_save: Str = embed "saved_progress.json"
+
+test "every town in an old save still fits its level" {
+  saved = json.decode<Progress>(old_save)
+  for name, drawn in saved.sketches {
+    level = (puzzles + [harbor]).first_where(it => it.name == name) else panic("a level has gone")
+    expect sketch.sketch_of(saved.resume(level).town) == drawn
+  }
 }

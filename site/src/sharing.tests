@@ -34,3 +34,10 @@ test "a damaged link says so, and opens the game as usual" {
   expect tab.is_visible("The town in that link couldn't be read.")
   expect tab.texts(css("#level")) == ["1. The Underside"]
 }
+
+test "a link that was sent long ago still opens" {
+  set_time_limit(120s)
+  code = "Li4uLi4uLi4uLi4uIC4uLi4uLi4uLi4uLiAuLi4uLi4uLi4uLi4g"
+    + "Li4uLi4uLi4uLi4uIDE9Yi4uLi4uLi4uLiBfX19-fn5fX19fX18"
+  expect arrive(address: "/?town={code}").lines() == ["Bread yes yes 10"]
+}

@@ -17,3 +17,11 @@ test "any town reads back from its sketch" (blocks: List<(u8, u8, Block)>) {
 test "a malformed sketch is refused" {
   expect parse(each("", "RR", "R __", "RRR __", "?. __", "é __")) is none
 }
+
+test "each letter keeps the meaning that it has in old saves and links" {
+  expect town_of(`R=\/()[]#^T1234btfhmj _____________________`).blocks.values() == [
+    :room, :balcony, :stairs(:left), :stairs(:right), :arch(:left), :arch(:right), :ladder(:left),
+    :ladder(:right), :stone, :roof, :tree, :home(:nora), :home(:leon), :home(:amir), :home(:iris),
+    :shop(:bread), :shop(:tea), :shop(:fish), :shop(:hats), :shop(:maps), :shop(:jam),
+  ]
+}
