@@ -13,12 +13,24 @@ pub data Progress {
 
 pub Progress is Json
 
-pub fn Progress.best(self, level: Level) -> Stars { @stars.get(level.name) else 0 }
+pub fn Progress.best(self, level: Level) -> Stars {
+  claim if @stars.has(level.name) { result == @stars[level.name] } else { result == 0 }
+
+  @stars.get(level.name) else 0
+}
 
 pub fn Progress.record(edit self, level: Level, town: Town, stars: Stars) {
   // A star that has been earned is never lost.
   claim every other: Level { @best(other) >= (old self).best(other) }
   claim @best(level) == max((old self).best(level), stars)
+
+  // No other level's town or stars are touched.
+  claim every other: Text {
+    if other != level.name {
+      @sketches.get(other) == (old @sketches).get(other)
+        and @stars.get(other) == (old @stars).get(other)
+    }
+  }
 
   @sketches[level.name] = sketch.sketch_of(town)
   @stars[level.name] = max(@best(level), stars)
