@@ -54,3 +54,17 @@ test "the game goes on when nothing can be saved" {
   for column in [2, 3] { player.click(column, 0) }
   expect player.stars() == 1
 }
+
+test "no change to a town is kept only where a crash can take it" {
+  set_time_limit(5m)
+  player = arrive()
+  tab = player.tab
+  for column in [2, 3, 5] { player.click(column, 0) }
+  for key in each("", "delete", "ctrl+z", "ctrl+z ctrl+shift+z").words() { tab.press(key) }
+  before = (player.stock(), player.lines())
+  for key in tab.stored_keys(:local) { tab.store(:local, key, none, is_heard: false) }
+  tab.reload()
+  expect (player.stock(), player.lines()) == before
+  tab.click("Puzzles")
+  expect tab.texts(css(".cards .earned"))[0] == "★★★"
+}
