@@ -16,7 +16,13 @@ import ./town { Cell }
 
 const levels: List<Level> = puzzles + [harbor]
 
-live saved = storage.slot("progress", Progress {}, on.outside_change: follow_other_tab())
+// Only the area :unsent outlasts a crash. A player may have a save in :local, which is read until
+// there's one in :unsent.
+live older_save = storage.slot("progress", Progress {}, on.outside_change: follow_other_tab())
+
+live saved =
+  storage.slot("progress", @older_save.value, area: :unsent, on.outside_change: follow_other_tab())
+
 pub live progress = @saved.value
 
 pub var level = levels.first_where(it => it.name == @progress.last_level) else levels[0]

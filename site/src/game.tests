@@ -1,4 +1,4 @@
-import test_tabs { css, wait }
+import test_tabs { css, open_blank_tab, wait }
 import ./player { Player, arrive }
 
 with test_tabs
@@ -67,4 +67,21 @@ test "no change to a town is kept only where a crash can take it" {
   expect (player.stock(), player.lines()) == before
   tab.click("Puzzles")
   expect tab.texts(css(".cards .earned"))[0] == "★★★"
+}
+
+const old_save: Str = embed "saved_progress.json"
+
+test "a save in :local is carried on, and never comes back over a newer one" {
+  set_time_limit(120s)
+  open_blank_tab(browser: "own").store(:local, "progress", old_save)
+  player = arrive()
+  tab = player.tab
+  expect tab.texts(css("#level")) == ["2. The Bowl"] and player.stars() == 3
+  tab.click("Clear")
+  tab.reload()
+  expect player.stock() == [2] and tab.browser_messages() == []
+  tab.click("Puzzles")
+  expect tab.texts(css(".cards .earned"))[..3] == ["★★★", "★★★", "☆☆☆"]
+  tab.click(css(".cards button", showing: "The Underside"))
+  expect player.stars() == 3
 }

@@ -23,7 +23,7 @@ test "whatever is built is there on the next visit, beside another level's town"
 }
 
 // Players' browsers hold saves like this one, so it mustn't be edited to suit a change.
-pub const old_save: Str = embed "saved_progress.json"
+const old_save: Str = embed "saved_progress.json"
 
 test "every town in an old save still fits its level" {
   saved = json.decode<Progress>(old_save)
