@@ -85,3 +85,13 @@ test "a save in :local is carried on, and never comes back over a newer one" {
   tab.click(css(".cards button", showing: "The Underside"))
   expect player.stars() == 3
 }
+
+test "a cleared town can be brought back after its own card is picked in the gallery" {
+  set_time_limit(120s)
+  player = arrive()
+  for column in [2, 3] { player.click(column, 0) }
+  for target in ["Clear", "Puzzles"] { player.tab.click(target) }
+  player.tab.click(css(".cards button", showing: "The Underside"))
+  player.tab.press("ctrl+z")
+  expect player.stock() == [1]
+}
