@@ -95,3 +95,35 @@ test "a cleared town can be brought back after its own card is picked in the gal
   player.tab.press("ctrl+z")
   expect player.stock() == [1]
 }
+
+test "Undo and Redo last for as long as the level stays open, and nobody else builds in it" {
+  set_time_limit(5m)
+  (player, other) = (arrive(), arrive())
+  tab = player.tab
+  for column in [2, 3] { player.click(column, 0) }
+  tab.click("Undo")
+  detours: List<Text> = [
+    "Help",
+    "Close",
+    "Hint",
+    "Mute",
+    css(".tool", showing: "Remove"),
+    "Puzzles",
+    "Close",
+    "Puzzles",
+    css(".cards [aria-current=true]"),
+  ]
+  for target in detours {
+    tab.click(target)
+    expect tab.is_enabled("Undo") and tab.is_enabled("Redo")
+  }
+
+  // One of these clicks is refused, and the other changes nothing.
+  for column in [1, 2] { player.click(column, 0) }
+  for target in ["Free build", "Clear"] { other.tab.click(target) }
+  wait(100ms)
+  tab.click("Redo")
+  expect player.stock() == [1]
+  for _ in 0..2 { tab.click("Undo") }
+  expect player.stock() == [3]
+}
