@@ -58,12 +58,13 @@ pub live puzzle_index = puzzles.find(@level)
 pub live next_level = if @puzzle_index is some(index) { levels.get(index + 1) } else { none }
 
 pub fn open(chosen: Level) {
+  @saved.change(it => it.last_level = chosen.name)
+  if chosen == @level { return }
   @level = chosen
   @project = @progress.resume(chosen)
   @tool = @toolbox[0]
   @cursor = none
   @history.clear()
-  @saved.change(it => it.last_level = chosen.name)
 }
 
 pub fn pick(chosen: Tool) { @tool = chosen }
