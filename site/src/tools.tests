@@ -58,3 +58,20 @@ test "a click builds a new block wherever one of its kind would be allowed" (see
     }
   }
 }
+
+// What the player is told if a click is refused.
+fn complaint(project: Project, kind: Kind, cell: Cell) -> Text? {
+  var trial = copy project
+  Tool.build(kind).apply(edit trial, cell) catch refusal { return explain(refusal, :build(kind)) }
+  none
+}
+
+test "stairs that have a wall beside them aren't said to need one" {
+  (sketch, reason) = each(
+    (`R\. _~~`, "Turned around, that would have nothing to hold it up."),
+    ("R(= _~~", "That block is holding another one up."),
+  )
+  var project = Project(town_of("... _~~"), Map.of(Kind.all, stocked => (stocked, 2)))
+  expect project.adopt(town_of(sketch))
+  expect complaint(project, :stairs, Cell { column: 1, story: 0 }) == reason
+}
