@@ -52,6 +52,17 @@ pub fn Project.blocks_used(self) -> Int { @town.blocks.size - @given.blocks.size
 
 // Why this block can't go there. It may take the place of one of the player's own.
 pub fn Project.refusal(self, cell: Cell, block: Block) -> Refusal? {
+  // Whatever the player is told is true.
+  claim (result == :given) == @given.blocks.has(cell) and result != :vacant
+  claim if result == :out_of_stock {
+    @remaining(block.kind()) <= 0 or @town.has_owner_elsewhere(cell, block)
+  }
+
+  claim if result == :load_bearing { @town.blocks.has(cell) }
+  claim if result == :unsupported {
+    every other: Block { other.kind() != block.kind() or not @town.holds(cell, other) }
+  }
+
   if @given.blocks.has(cell) { return :given }
   is_exchange = @town.blocks.get(cell)?.kind() == block.kind()
   if @remaining(block.kind()) <= 0 and not is_exchange { return :out_of_stock }
