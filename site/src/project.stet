@@ -2,7 +2,7 @@
 import ./blocks { Block, Kind }
 import ./town { Cell, Town, has_distinct_owners }
 
-pub type Refusal = given | unsupported | out_of_stock | load_bearing | vacant
+pub type Refusal = given | unsupported | wrong_way | out_of_stock | load_bearing | vacant
 
 pub type Project {
   pub readonly given: Town,
@@ -59,6 +59,10 @@ pub fn Project.refusal(self, cell: Cell, block: Block) -> Refusal? {
   }
 
   claim if result == :load_bearing { @town.blocks.has(cell) }
+  claim if result == :wrong_way {
+    @town.holds(cell, block.turned()) and not @town.holds(cell, block)
+  }
+
   claim if result == :unsupported {
     every other: Block { other.kind() != block.kind() or not @town.holds(cell, other) }
   }
@@ -67,7 +71,10 @@ pub fn Project.refusal(self, cell: Cell, block: Block) -> Refusal? {
   is_exchange = @town.blocks.get(cell)?.kind() == block.kind()
   if @remaining(block.kind()) <= 0 and not is_exchange { return :out_of_stock }
   if @town.has_owner_elsewhere(cell, block) { return :out_of_stock }
-  if not @town.holds(cell, block) { return :unsupported }
+  if not @town.holds(cell, block) {
+    return if @town.holds(cell, block.turned()) { :wrong_way } else { :unsupported }
+  }
+
   if not @town.including(cell, block).stands() { return :load_bearing }
   none
 }

@@ -59,9 +59,9 @@ pub fn choose_block(town: Town, cell: Cell, kind: Kind) -> Block {
   } else {
     choices.sort_by(block => {
       (
+        not town.holds(cell, block),
         loosens_others(town, cell, block),
         not faces_a_wall(town, cell, block),
-        not town.holds(cell, block),
       )
     })
   }
@@ -98,6 +98,7 @@ pub table explain(refusal: Refusal, tool: Tool) -> Str {
   :out_of_stock | _                => "There are none of those left. Remove one to use it again."
   :load_bearing | _                => "That block is holding another one up."
   :vacant       | _                => "There's nothing there to remove."
+  :wrong_way    | _                => "Turned around, that would have nothing to hold it up."
   :unsupported  | :build(:balcony) => "A balcony needs a wall, an arch or the top step beside it."
   :unsupported  | :build(:stairs)  => "Stairs need a firm floor under them, or a wall beside them."
   :unsupported  | :build(:arch)    => "An arch needs a firm floor under it, or a wall at its foot."

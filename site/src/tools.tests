@@ -55,6 +55,7 @@ test "a click builds a new block wherever one of its kind would be allowed" (see
       built = Tool.build(kind).outcome(project, cell)?.blocks.get(cell)
       is_allowed = blocks_of(kind).any(block => project.refusal(cell, block) is none)
       expect built?.kind() == if is_allowed { some(kind) } else { none }
+      expect project.refusal(cell, choose_block(project.town, cell, kind)) != :wrong_way
     }
   }
 }
