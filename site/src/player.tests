@@ -9,8 +9,9 @@ import ./sketch { town_of }
 // `given` is a sketch of the level's town, which says how large its cells are drawn.
 pub data Player { tab: BrowserTab, given: Text }
 
-pub fn arrive(address: Str = "/", device: Str = "own") -> Player {
+pub fn arrive(address: Str = "/", device: Str = "own", has_touch_screen: Bool = false) -> Player {
   tab = open_blank_tab(browser: device)
+  if has_touch_screen { tab.add_touch_screen() }
   tab.set_frame_rate(3)
   tab.visit(address)
   Player { tab, given: puzzles[0].given }

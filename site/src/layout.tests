@@ -1,0 +1,56 @@
+// What lies where, in windows of each shape.
+import test_tabs { BoundingBox, css }
+import ./harbor { harbor }
+import ./player { Player, arrive }
+import ./sketch { town_of }
+
+with test_tabs
+
+test "on a phone that's on its side, a tap on the top story doesn't clear the harbor" {
+  set_time_limit(120s)
+  player = Player { ..arrive(has_touch_screen: true), given: harbor.given }
+  player.tab.resize(844, 390)
+  player.tab.click("Free build")
+  pixel = player.pixel(570.0, -300.0)
+  player.tab.finger_down(css("#town"), pixel.x, pixel.y)
+  player.tab.finger_up()
+  expect player.tab.is_visible("That has to stand on the quay, a flat roof or an arch.")
+}
+
+// All the cells, above the water and in it.
+fn building_site(player: Player) -> BoundingBox {
+  town = town_of(player.given)
+  height = 10.0 + 60.0 * F64(town.stories)
+  (from, to) = (player.pixel(0.0, -height), player.pixel(60.0 * F64(town.columns()), height))
+  canvas = player.tab.bounding_box(css("#town"))
+  BoundingBox {
+    x: canvas.x + from.x,
+    y: canvas.y + from.y,
+    width: to.x - from.x,
+    height: to.y - from.y,
+  }
+}
+
+// Tries three times to remove the top left block, which isn't there, and scrolls to the top.
+fn make_mistakes(player: Player) {
+  player.tab.focus(css("#town"))
+  for _ in 0..5 { player.tab.press("up") }
+  for _ in 0..3 { player.tab.press("delete") }
+  player.tab.focus("Puzzles")
+}
+
+test "on a phone, a few mistakes don't hide the puddle" {
+  set_time_limit(120s)
+  player = arrive(has_touch_screen: true)
+  player.tab.resize(375, 600)
+  make_mistakes(player)
+  site = building_site(player)
+  expect not player.tab.bounding_boxes(css(".toast")).any(toast => toast.overlaps(site))
+}
+
+test "the narrowest phone shows all of the points" {
+  set_time_limit(120s)
+  tab = arrive().tab
+  tab.resize(320, 568)
+  expect not tab.overflows_horizontally(css(".ledger div:has(> table)"))
+}
