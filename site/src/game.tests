@@ -1,5 +1,5 @@
 import test_tabs { css, open_blank_tab, wait }
-import ./player { Player, arrive }
+import ./player { arrive, old_save }
 
 with test_tabs
 
@@ -68,8 +68,6 @@ test "no change to a town is kept only where a crash can take it" {
   tab.click("Puzzles")
   expect tab.texts(css(".cards .earned"))[0] == "★★★"
 }
-
-const old_save: Str = embed "saved_progress.json"
 
 test "a save in :local is carried on, and never comes back over a newer one" {
   set_time_limit(120s)

@@ -1,7 +1,8 @@
 // What lies where, in windows of each shape.
 import test_tabs { BoundingBox, css }
 import ./harbor { harbor }
-import ./player { Player, arrive }
+import ./player { Player, arrive, old_save }
+import ./puzzles { puzzles }
 import ./sketch { town_of }
 
 with test_tabs
@@ -53,4 +54,37 @@ test "the narrowest phone shows all of the points" {
   tab = arrive().tab
   tab.resize(320, 568)
   expect not tab.overflows_horizontally(css(".ledger div:has(> table)"))
+}
+
+const windows = [
+  (320, 568), (375, 600), (412, 840), (667, 375), (844, 390), (820, 1100), (900, 600), (1366, 620),
+  (1920, 1000),
+]
+
+test "in any window, nothing lies over a cell or a tool, and the table is whole" {
+  set_time_limit(5m)
+  level = each(puzzles[0], puzzles[puzzles.size - 1], harbor)
+  player = Player { ..arrive(has_touch_screen: true), given: level.given }
+  tab = player.tab
+  tab.store(:unsent, "progress", old_save.replace(`: "bowl"`, `: "` + level.name + `"`))
+  tab.reload()
+  expect tab.is_visible(css(".banner")) == (level != harbor)
+
+  var faults = List<Text>()
+  for (width, height) in windows {
+    tab.resize(width, height)
+    make_mistakes(player)
+    needed = tab.bounding_boxes(css(".tool")) + [building_site(player)]
+    for floating in [".stage > :not(.viewport, .sr-only)", ".toast"] {
+      if tab.bounding_boxes(css(floating)).any(box => needed.any(it => it.overlaps(box))) {
+        faults.push("{width}x{height} {floating}")
+      }
+    }
+
+    if tab.overflows_horizontally(css("html, .ledger div:has(> table)")) {
+      faults.push("{width}x{height} overflows")
+    }
+  }
+
+  expect faults == []
 }

@@ -6,6 +6,9 @@ import ./harbor { harbor }
 import ./puzzles { puzzles }
 import ./sketch { town_of }
 
+// Players' browsers hold saves like this one, so it mustn't be edited to suit a change.
+pub const old_save: Str = embed "saved_progress.json"
+
 // `given` is a sketch of the level's town, which says how large its cells are drawn.
 pub data Player { tab: BrowserTab, given: Text }
 

@@ -1,5 +1,6 @@
 import ./builder { build_at_random }
 import ./harbor { harbor }
+import ./player { old_save }
 import ./puzzles { puzzles }
 
 test "a saved town that's damaged, or is another level's, is passed over" {
@@ -21,9 +22,6 @@ test "whatever is built is there on the next visit, beside another level's town"
   expect saved.resume(later_level) == later_project
   expect saved.resume(level) == if level == later_level { later_project } else { project }
 }
-
-// Players' browsers hold saves like this one, so it mustn't be edited to suit a change.
-const old_save: Str = embed "saved_progress.json"
 
 test "every town in an old save still fits its level" {
   saved = json.decode<Progress>(old_save)
