@@ -18,7 +18,7 @@
   display: grid;
   grid-template: "intro stage" auto "ledger stage" minmax(0, 1fr) "ledger tray" auto / 22rem minmax(0, 1fr);
   height: 100dvh;
-  min-height: 34rem;
+  min-height: 36rem;
   background: var(--night);
   color: var(--paper);
 }
@@ -107,7 +107,7 @@ dialog, .toast { border: 1px solid var(--line); background: var(--night); color:
 .score { position: sticky; bottom: -1rem; padding-block: 0.3rem; background: var(--night); color: var(--mist); text-align: end }
 .score strong { color: var(--paper); font: 700 1.8rem/1 var(--font-heading) }
 
-/* What floats over the town */
+/* What floats over the sky and the puddle, in the room that camera.stet leaves for it */
 
 .controls { position: absolute; inset: 0.5rem 0.6rem auto auto; display: flex; gap: 0.3rem }
 .banner {
@@ -119,7 +119,7 @@ dialog, .toast { border: 1px solid var(--line); background: var(--night); color:
   width: fit-content;
   max-width: 97%;
   margin: auto;
-  padding: 0.35rem 0.4rem 0.35rem 1rem;
+  padding: 0.25rem 0.3rem 0.25rem 1rem;
   border: 1px solid var(--above);
   border-radius: 0.9rem;
   background: var(--night);
@@ -142,15 +142,16 @@ dialog, .toast { border: 1px solid var(--line); background: var(--night); color:
 /* A phone has one column, and scrolls. */
 
 @media (max-width: 52rem) {
-  .game { grid-template: "intro" auto "stage" max(24rem, 55dvh) "tray" auto "ledger" 1fr / minmax(0, 1fr); height: auto; min-height: 100dvh }
+  .game { grid-template: "intro" auto "stage" max(26rem, 55dvh) "tray" auto "ledger" 1fr / minmax(0, 1fr); height: auto; min-height: 100dvh }
   .intro { gap: 0.4rem; padding: 0.8rem 1rem }
   .intro h1 { margin-bottom: 0.5rem; font-size: 1.2rem }
   .intro h2 { font-size: 1.1rem }
   .intro p { font-size: 0.83rem }
+  .ledger { padding-inline: 0.6rem }
 
-  /* The sky is too small for buttons here, so they get a strip of their own. */
-  .viewport { top: 3rem }
-  .controls { top: 0 }
+  /* There's no room beside the town here, so only the newest notice shows, over the title. */
+  .toasts { --toasts-inset: 0.5rem auto auto 0.5rem }
+  .toast:not(:first-child) { display: none }
 }
 
 @media (prefers-reduced-motion: reduce) {

@@ -10,16 +10,23 @@ pub const cell_units = tile_units * F64(block_size)
 const side_margin = 12.0
 const sky_margin = 50.0
 
+// In style.css, the buttons and the banner float within this many pixels of the canvas's edge.
+const button_pixels = 60.0
+
 pub data Point { x: F64, y: F64 }
 
 // These are all in CSS pixels, and `zoom` is how many of them make a unit.
 pub data Camera { width: F64, height: F64, zoom: F64, origin: Point }
 
-// Fits the town and its reflection into the middle of a canvas.
-pub fn Camera.new(town: Town, width: F64, height: F64) -> Camera {
+// Fits the town and its reflection into the middle of a canvas, with at least `clearance` pixels
+// over the one and under the other.
+pub fn Camera.new(town: Town, width: F64, height: F64, clearance: F64 = button_pixels) -> Camera {
   town_width = F64(town.columns()) * cell_units
   town_height = tile_units + F64(town.stories) * cell_units
-  zoom = min(width / (town_width + 2.0 * side_margin), height / 2.0 / (town_height + sky_margin))
+  zoom_for_width = width / (town_width + 2.0 * side_margin)
+  zoom_for_sky = height / 2.0 / (town_height + sky_margin)
+  zoom_for_clearance = (height / 2.0 - clearance) / town_height
+  zoom = min(zoom_for_width, min(zoom_for_sky, zoom_for_clearance))
   Camera {
     width,
     height,

@@ -65,7 +65,7 @@ view Card(level: Level, number: Int, on.choose) {
 
 fn draw_thumbnail(pen: Pen, level: Level) {
   town = game.progress.resume(level).town
-  camera = Camera(town, thumbnail_size, thumbnail_size)
+  camera = Camera(town, thumbnail_size, thumbnail_size, clearance: 0.0)
   pen.set_transform(camera.zoom, 0, 0, camera.zoom, camera.origin.x, camera.origin.y)
   draw_town(pen, camera, town)
 }
