@@ -1,0 +1,38 @@
+#!/usr/bin/env python3
+"""The button on the notice that a save has failed can be read."""
+from support.chromium import expect, new_profile, open_page
+
+FILL_STORAGE = "Storage.prototype.setItem = () => { throw new DOMException('', 'QuotaExceededError') }"
+
+# Each button's label, its color and its background's. A canvas blends the layers and gives RGB.
+READ_BUTTONS = """{
+  const pen = new OffscreenCanvas(1, 1).getContext("2d")
+  const blend = colors => {
+    for (pen.fillStyle of ["white", ...colors]) pen.fillRect(0, 0, 1, 1)
+    return [...pen.getImageData(0, 0, 1, 1).data.slice(0, 3)]
+  }
+  const layers = e => e ? [...layers(e.parentElement), getComputedStyle(e).backgroundColor] : []
+  Array.from(document.querySelectorAll("button:enabled"), e =>
+    [e.ariaLabel ?? e.textContent, blend([getComputedStyle(e).color]), blend(layers(e))])
+}"""
+
+
+def luminance(rgb):
+    linear = [c / 255 / 12.92 if c <= 10 else ((c / 255 + 0.055) / 1.055) ** 2.4 for c in rgb]
+    return 0.2126 * linear[0] + 0.7152 * linear[1] + 0.0722 * linear[2]
+
+
+def is_legible(ink, paper):
+    """By WCAG's rule for small text."""
+    dark, light = sorted([luminance(ink), luminance(paper)])
+    return (light + 0.05) / (dark + 0.05) >= 4.5
+
+
+def illegible_buttons(page):
+    return [label for label, *colors in page.evaluate(READ_BUTTONS) if not is_legible(*colors)]
+
+
+with new_profile() as profile, open_page(profile, spy=FILL_STORAGE) as page:
+    page.build_after(3)
+    expect(lambda: "Dismiss" in page.texts("button"), True)
+    assert "Dismiss" not in illegible_buttons(page)
