@@ -1,5 +1,5 @@
 #!/usr/bin/env python3
-"""The button on the notice that a save has failed can be read."""
+"""Every button can be read, including those in the dialogs, the banner and the notices."""
 from support.chromium import expect, new_profile, open_page
 
 FILL_STORAGE = "Storage.prototype.setItem = () => { throw new DOMException('', 'QuotaExceededError') }"
@@ -28,11 +28,19 @@ def is_legible(ink, paper):
     return (light + 0.05) / (dark + 0.05) >= 4.5
 
 
-def illegible_buttons(page):
-    return [label for label, *colors in page.evaluate(READ_BUTTONS) if not is_legible(*colors)]
+def check_buttons(page):
+    page.evaluate("document.getAnimations().forEach(fade => fade.finish())")
+    faint = [label for label, *colors in page.evaluate(READ_BUTTONS) if not is_legible(*colors)]
+    assert not faint, f"these buttons are too faint: {faint}"
 
 
 with new_profile() as profile, open_page(profile, spy=FILL_STORAGE) as page:
-    page.build_after(3)
+    for steps in [3, 1, 1, 1]:
+        page.build_after(steps)
     expect(lambda: "Dismiss" in page.texts("button"), True)
-    assert "Dismiss" not in illegible_buttons(page)
+    assert len(page.texts(".met")) == 3
+    check_buttons(page)
+    for opener in [".intro button:first-of-type", ".intro button:last-of-type"]:
+        page.press_in(opener, "Enter")
+        check_buttons(page)
+        page.press_in("dialog header button", "Enter")
