@@ -23,8 +23,8 @@
   color: var(--paper);
 }
 
-button:not(.plain, .primary, .danger) { background: var(--line) }
-button:not(.plain, .primary, .danger):hover:enabled { background: #3b5675 }
+:where(.game) button:not(.plain, .primary, .danger) { background: var(--line); color: var(--paper) }
+:where(.game) button:not(.plain, .primary, .danger):hover:enabled { background: #3b5675 }
 dialog, .toast { border: 1px solid var(--line); background: var(--night); color: var(--paper) }
 
 /* The title and the level's brief */
