@@ -21,7 +21,7 @@ LOSE_CANVASES = """
 """
 
 # Nobody lives here, so with reduced motion the picture stands still.
-SKETCH = b"............ " * 4 + b"Rb=...#T.... ___~~~______"
+SKETCH = b"............ " * 4 + b"Rt=...#T.... ___~~~______"
 LINK = "/?town=" + base64.urlsafe_b64encode(SKETCH).decode()
 
 

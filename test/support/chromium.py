@@ -47,6 +47,7 @@ def open_page(profile, address="/", spy=""):
     command = [
         next(filter(None, map(shutil.which, names))),
         "--headless",
+        "--disable-gpu",
         "--window-size=1280,900",
         "--disable-background-networking",
         "--remote-debugging-pipe",
