@@ -8,9 +8,15 @@ Pick a block and click where it goes, above the water or in it. Click stairs, an
 
     stet run --watch                 # serves the page, and needs Node 22.15 or later
     stet prove --thorough
-    stet test --thorough --scripts   # the page tests need Chromium
+    stet test --thorough --scripts   # needs Chromium, and Python 3.10 or later
 
 It's written in Stet, whose pages are experimental. This one has only been tried in Chromium.
+
+## Questions for the owner
+
+- **Should a cleared town be recoverable for longer?** Clear doesn't ask first, and Undo ends with a reload, a change of level or another tab's work on the same level. The harbor holds one town, which a link replaces after asking. It could keep earlier towns instead.
+- **Should a player be told when a save can't be used?** One that's damaged, or a town that no longer fits its level, is passed over in silence. The next move overwrites such a town. Only a hand edit or a change to the levels is known to cause either.
+- **Should Share show its link?** It only copies it, so where the clipboard is refused, a town can't be sent.
 
 ## The rules
 
@@ -34,17 +40,17 @@ These hold for every town, for calls that return.
 - **Stars.** The first is earned exactly when every family can visit every other in both towns, the second when every shop has customers in both as well, and the third when the blocks used are also within par (`level.stet`). Counting the blocks used, and those in the answer, is only tested.
 - **Signs.** A sign's resting position is upright exactly where its shop is reached (`signs.stet`). Turning it and drawing it are only tested.
 - **Support.** A block counts as held up exactly when the rule above says so. In a town that stands, a chain of blocks joins each one to the quay (`town.stet`).
-- **Building and loading.** After any building, removing or loading, every block is held up, the given blocks are in place, no family or trade has two places, and the stock isn't exceeded. A block is refused only if its cell was given or it would break one of those rules, and a town only if it breaks one or has another quay or height. A refusal changes nothing (`project.stet`). Counting the blocks of a kind, choosing the block for a click, and reading a town from a save or a link are only tested.
+- **Building and loading.** After any building, removing or loading, every block is held up, the given blocks are in place, no family or trade has two places, and the stock isn't exceeded. A block is refused only if its cell was given or it would break one of those rules, and a town only if it breaks one or has another quay or height. A refusal changes nothing, and a block is only called unsupported if it wouldn't be held up facing either way (`project.stet`). Counting the blocks of a kind, choosing the block for a click, wording a refusal, and reading a town from a save or a link are only tested.
 - **Removing** is refused only for an empty or a given cell. It keeps every block that can stand without the one removed, and always ends (`project.stet`).
-- **Progress.** Recording a town never lowers a level's best stars (`progress.stet`).
+- **Progress.** Recording a town never lowers a level's best stars, and leaves every other level's town and stars alone (`progress.stet`). That the town itself is written, and reaches the browser's storage, is only tested.
 
 That a level's given town stands, and repeats no owner, is checked at run time when the level opens. The tests open them all.
 
 ## What's only tested
 
-Besides those, tests check that each puzzle has friends and a shop, that its answer works, and that hints lead to it. On generated towns, they check that a click builds wherever a block of its kind is allowed, that a saved town comes back, and that the animated people stay on legal steps while the town changes.
+Besides those, tests check that each puzzle has friends and a shop, that its answer works, and that hints lead to it. On generated towns, they check that a click builds wherever a block of its kind is allowed, that a saved town comes back, and that the animated people stay on legal steps while the town changes. A sample save and a sample link check that old ones still open.
 
-No proof says what the page shows. Page tests play all twelve puzzles, and read back the table, the score and each number of stars. They cover undo, saving, two tabs at once, links, the keyboard, touch and a phone's width. From the canvas, they read:
+No proof says what the page shows. Page tests play all twelve puzzles, and read back the table, the score and each number of stars. They cover undo, saving, two tabs at once, links, the keyboard and touch. In windows of nine shapes, scrolled to the top, they check that the buttons, the banner and the game's notices cover no cell or tool. From the canvas, they read:
 
 - Stairs, arches and ladders facing each way, and stone, roofs and balconies, tile by tile against what's walked, in both towns. That leaves out the tiles on an arch's curve, beside a ladder's rail and under a chimney.
 - Which end of a room, a home and a shop has its slab, in both towns.
@@ -52,7 +58,9 @@ No proof says what the page shows. Page tests play all twelve puzzles, and read 
 - The double badge, a few route lights and one walker.
 - That reduced motion stills the clouds, the boat, the ripples, a hint's pulse and the lanterns, while people still walk and signs still turn.
 
-The rest of the artwork has only been looked at. No test listens to the sound. None checks that reduced motion stops a new star from swelling, since the page tests don't see CSS animations.
+The rest of the artwork has only been looked at.
+
+The scripts in test/ play the built site, for what a page test can't see or cause. They check that progress outlasts a killed browser, that a lost canvas is painted again, that buttons have enough contrast, that reduced motion stops a new star from swelling, and which notes are played. Nobody has listened to the sound.
 
 ## The code
 
