@@ -1,4 +1,5 @@
 """Plays the built site in Chromium, for what a page test can't see or cause."""
+import base64
 import contextlib
 import functools
 import http.server
@@ -13,6 +14,10 @@ import threading
 import time
 
 PATIENCE = 60  # Seconds, since the gate runs much else at the same time.
+
+# The link to a harbor with two homes and a shop, which scores 14 of 14.
+SMALL_SKETCH = b"............ " * 4 + b"12b......... ___~~~______"
+SMALL_TOWN = "/?town=" + base64.urlsafe_b64encode(SMALL_SKETCH).decode().rstrip("=")
 
 
 def expect(ask, wanted):
@@ -129,3 +134,18 @@ class Page:
 
     def build_after(self, steps_right):
         self.press_in("#town", *["ArrowRight"] * steps_right, "Enter")
+
+    def press_button(self, label):
+        """Waits for the button, and presses it by the keyboard."""
+        expect(lambda: label in self.texts("button"), True)
+        buttons = "[...document.querySelectorAll('button')]"
+        self.evaluate(f"{buttons}.find(e => e.textContent == {label!r}).focus()")
+        self.press_in(":focus", "Enter")
+
+    def reload(self):
+        self.evaluate("window.isOld = true")
+        self.call("Page.reload")
+        expect(lambda: self.evaluate("!window.isOld && !!document.querySelector('#level')"), True)
+
+    def score(self):
+        return self.texts(".score")[0].removeprefix("Score ")

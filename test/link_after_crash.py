@@ -1,0 +1,21 @@
+#!/usr/bin/env python3
+"""A link that's the first thing opened after a crash asks, and gives the town that's chosen."""
+import time
+
+from support.chromium import SMALL_TOWN, expect, new_profile, open_page
+
+for answer, score in [("Open it", "14 of 14"), ("Keep mine", "29 of 74")]:
+    with new_profile() as profile:
+        with open_page(profile) as page:
+            page.press_button("Free build")
+            assert page.score() == "34 of 74"
+            page.press_in("#town", "ArrowRight", "Delete")
+            assert page.score() == "29 of 74"
+            time.sleep(3)
+
+        with open_page(profile, SMALL_TOWN) as page:
+            expect(lambda: page.texts("dialog h2"), ["Open the town from this link?"])
+            page.press_button(answer)
+            expect(page.score, score)
+            page.reload()
+            assert page.score() == score
