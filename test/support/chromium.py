@@ -72,8 +72,7 @@ def open_page(profile, address="/", spy=""):
     try:
         page = Page(process)
         page.call("Page.addScriptToEvaluateOnNewDocument", source=spy)
-        page.call("Page.navigate", url=site_address() + address)
-        expect(lambda: len(page.texts("#level")), 1)
+        page.visit(address)
         yield page
     finally:
         os.killpg(process.pid, signal.SIGKILL)
@@ -112,6 +111,13 @@ class Page:
         assert "exceptionDetails" not in reply, reply
         return reply["result"].get("value")
 
+    def visit(self, address):
+        self.call("Page.navigate", url=site_address() + address)
+        expect(lambda: len(self.texts("#level")), 1)
+
+    def reload(self):
+        self.visit(self.evaluate("location.pathname + location.search"))
+
     def texts(self, selector):
         return self.evaluate(f"[...document.querySelectorAll({selector!r})].map(e => e.textContent)")
 
@@ -141,11 +147,6 @@ class Page:
         buttons = "[...document.querySelectorAll('button')]"
         self.evaluate(f"{buttons}.find(e => e.textContent == {label!r}).focus()")
         self.press_in(":focus", "Enter")
-
-    def reload(self):
-        self.evaluate("window.isOld = true")
-        self.call("Page.reload")
-        expect(lambda: self.evaluate("!window.isOld && !!document.querySelector('#level')"), True)
 
     def score(self):
         return self.texts(".score")[0].removeprefix("Score ")
