@@ -24,8 +24,9 @@ live saved =
   storage.slot("progress", @older_save.value, area: :unsent, on.outside_change: follow_other_tab())
 
 pub live progress = @saved.value
+live last_level = levels.first_where(it => it.name == @progress.last_level) else levels[0]
 
-pub var level = levels.first_where(it => it.name == @progress.last_level) else levels[0]
+pub var level = @last_level
 pub var project = @progress.resume(@level)
 pub var tool = Tool.build(@level.stock[0].0)
 pub var history = History<Project>.new()
@@ -65,6 +66,15 @@ pub fn open(chosen: Level) {
   @tool = @toolbox[0]
   @cursor = none
   @history.clear()
+}
+
+// What a crash took from the save comes back a moment after the page opens. This waits for that,
+// and goes to the level that the page would have opened with.
+pub fn recover() {
+  // Nothing says when there was nothing to put back. But a tab's calls to the disk go in order, and
+  // the recovery's is first, so it's over once any file has been looked for.
+  _ = await Storage.get_file("recovery")
+  if @level != @last_level { open(@last_level) }
 }
 
 pub fn pick(chosen: Tool) { @tool = chosen }
