@@ -1,5 +1,5 @@
 #!/usr/bin/env python3
-"""A block and a star each play their notes, and nothing plays while the page is muted."""
+"""A block and a star each play their notes, and wake suspended audio, unless the page is muted."""
 from support.chromium import expect, new_profile, open_page
 
 LISTEN = """
@@ -21,3 +21,14 @@ with new_profile() as profile, open_page(profile, spy=LISTEN) as page:
     page.press_in("[aria-label=Mute]", "Enter")
     page.build_after(2)
     assert page.texts(".stock") == ["0 left"] and page.evaluate("notes") == []
+
+for is_muted, wanted in [(False, [523, 659, 784, 1047]), (True, [])]:
+    with new_profile() as profile, open_page(profile, spy=LISTEN) as page:
+        page.build_after(3)
+        expect(lambda: page.evaluate("audio.state"), "running")
+        page.evaluate("notes.length = 0; audio.suspend()")
+        if is_muted:
+            page.press_in("[aria-label=Mute]", "Enter")
+        page.build_after(1)
+        expect(lambda: page.evaluate("audio.state"), "suspended" if is_muted else "running")
+        expect(lambda: page.evaluate("notes"), wanted)
