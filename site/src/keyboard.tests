@@ -30,3 +30,17 @@ test "no key changes the town while the help is open" {
   for key in ["ctrl+z", "escape"] { player.tab.press(key) }
   expect player.stock() == [2]
 }
+
+test "the Menu key and Shift+F10 keep the cursor's place, and a right click still removes" {
+  set_time_limit(120s)
+  player = arrive()
+  tab = player.tab
+  tab.focus(css("#town"))
+  for key in ["right", "right", "right", "enter", "ContextMenu", "shift+f10"] { tab.press(key) }
+  expect tab.texts(css("#cursor")) == ["Column 3, story 1: Balcony"] and player.stock() == [2]
+  tab.press("right")
+  expect tab.texts(css("#cursor")) == ["Column 4, story 1: Empty"]
+  player.point(2, 0)
+  tab.right_click(css("#town"))
+  expect player.stock() == [3]
+}
