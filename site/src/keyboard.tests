@@ -44,3 +44,27 @@ test "the Menu key and Shift+F10 keep the cursor's place, and a right click stil
   tab.right_click(css("#town"))
   expect player.stock() == [3]
 }
+
+test "no key that has no job moves the cursor or changes the town, wherever the pointer rests" {
+  set_time_limit(5m)
+  player = arrive()
+  tab = player.tab
+  player.click(2, 0)
+  if each(false, true) {
+    tab.hover("Help")
+    for _ in 0..3 { tab.press("right") }
+  }
+
+  for key in ["right", "enter"] { tab.press(key) }
+  var faults = List<Text>()
+  for key in "ContextMenu f2 f10 escape home end pageup pagedown insert q".words() {
+    for held in ["", "shift+", "ctrl+"] {
+      before = (tab.texts(css("#cursor")), player.stock())
+      tab.press("{held}{key}")
+      if (tab.texts(css("#cursor")), player.stock()) != before { faults.push("{held}{key}") }
+    }
+  }
+
+  expect faults == []
+  expect tab.texts(css("#cursor")) == ["Column 4, story 1: Balcony"] and player.stock() == [1]
+}
