@@ -61,6 +61,12 @@ fn follow(event: PointerEvent) {
   game.point_at(Camera(game.project.town, event.width, event.height).cell_at(event.x, event.y))
 }
 
+// A right click, a Mac's Control-click and a long press all ask for a context menu. So do the Menu
+// key and Shift+F10, but the browser then makes up a position.
+fn is_from_pointer(menu: PointerEvent) -> Bool {
+  menu.button == 2 or (menu.button == 0 and menu.ctrl) or menu.touch or menu.pen
+}
+
 pub view Stage() {
   <div
     class="viewport"
@@ -72,6 +78,7 @@ pub view Stage() {
       game.use_tool(game.tool)
     }
     on.contextmenu.prevent={
+      if not is_from_pointer(event) { return }
       follow(event)
       game.use_tool(:erase)
     }
