@@ -12,12 +12,6 @@ Pick a block and click where it goes, above the water or in it. Click stairs, an
 
 It's written in Stet, whose pages are experimental. This one has only been tried in Chromium.
 
-## Questions for the owner
-
-- **Should a cleared town be recoverable for longer?** Clear doesn't ask first, and Undo ends with a reload, a change of level or another tab's work on the same level. The harbor holds one town, which a link replaces after asking. It could keep earlier towns instead.
-- **Should a player be told when a save can't be used?** One that's damaged, or a town that no longer fits its level, is passed over in silence. The next move overwrites such a town. Only a hand edit or a change to the levels is known to cause either.
-- **Should Share show its link?** It only copies it, so where the clipboard is refused, a town can't be sent.
-
 ## The rules
 
 - The reflection has exactly the same blocks, in reversed vertical order.
@@ -27,6 +21,25 @@ It's written in Stet, whose pages are experimental. This one has only been tried
 - A shop's sign reads correctly in each town that can reach it, and hangs upside down in each that can't, even above the water.
 - A block stands on the quay, a flat roof, stone or an arch. Stairs, arches and ladders may hang from a wall on the side that they face instead, and a ladder may stand on a balcony, or on a ladder that's on the same side. A balcony only hangs, beside a wall, an arch or a top step. Removing a block takes back whatever it alone held up.
 - A puzzle's first star is for joining all friends in both towns. The second is for doubling every shop as well, and the third for doing so with no more blocks than its stored answer.
+
+## Keeping and sending a town
+
+Two things must always hold:
+
+- Neither Clear nor a link costs you a harbor town that you built, unless you said yes, even just after a crash.
+- Share gives you a link that opens exactly the town that you saw when you pressed it.
+
+In detail:
+
+- **Clear asks first in the harbor,** and works at once in a puzzle. "Keep it" and Escape change nothing, and clearing is one step of Undo. The harbor holds one town, and Undo ends with a reload, a change of level or another tab's work on the same level. After that, a town that was cleared or replaced is gone for good.
+- **A link asks first** if the save has a harbor town. After a crash, the save comes back a moment after the page opens. A link waits for that, and stays in the address meanwhile. A move that's made in that moment, even a Clear, gives way to the recovered town.
+- **Share shows its link if the browser won't copy it,** whole and selected, until you press Close or Escape. It's the link to the town as it was when you pressed Share, even if another tab has changed it since. If the browser asks whether it may copy, nothing shows until you answer.
+- **A save that can't be used is passed over in silence.** That's one that's damaged, or a town that no longer fits its level, and the next move overwrites it. Only a hand edit or a change to the levels is known to cause either.
+
+## Sound and keys
+
+- If the browser has stopped the audio, the next move that has notes wakes it, unless the page is muted. Notes from earlier moves are dropped.
+- The Menu key and Shift+F10 do nothing in the town.
 
 ## What's proved
 
