@@ -44,3 +44,6 @@ with new_profile() as profile, open_page(profile, spy=FILL_STORAGE) as page:
         page.press_in(opener, "Enter")
         check_buttons(page)
         page.press_in("dialog header button", "Enter")
+    page.press_button("Free build")
+    page.press_button("Clear")
+    check_buttons(page)

@@ -1,6 +1,7 @@
 // The state of the game, and everything that the player can do to it.
 import storage
 import extra/undo { History }
+import widgets/dialog
 import widgets/toasts
 import ./harbor { harbor }
 import ./hints { Hint, next_hint }
@@ -111,9 +112,29 @@ pub fn redo() {
   if @history.redo(edit @project) { save() }
 }
 
-pub fn clear() { rebuild(@level.begin()) }
+pub action clear() {
+  skip if running
 
-pub fn rebuild(replacement: Project) {
+  if @level != harbor {
+    rebuild(@level.begin())
+    return
+  }
+
+  is_wanted = await dialog.confirm(
+    "Clear your harbor?",
+    accept: "Clear it",
+    decline: "Keep it",
+    is_destructive: true,
+  )
+  if is_wanted { replace_harbor(harbor.begin()) }
+}
+
+pub fn replace_harbor(replacement: Project) {
+  open(harbor)
+  rebuild(replacement)
+}
+
+fn rebuild(replacement: Project) {
   @history.change(edit @project, it => it = replacement)
   save()
 }

@@ -119,7 +119,7 @@ test "Undo and Redo last for as long as the level stays open, and nobody else bu
   // One of these clicks is refused, and the other changes nothing.
   player.pick("Balcony")
   for column in [1, 2] { player.click(column, 0) }
-  for target in ["Free build", "Clear"] { other.tab.click(target) }
+  for target in ["Free build", "Clear", "Clear it"] { other.tab.click(target) }
   wait(100ms)
   tab.click("Redo")
   expect player.stock() == [1]

@@ -1,12 +1,14 @@
 import test_tabs { css }
 import ./player { Player, arrive }
 
-test "the harbor opens with a town, which can be cleared and built again" with test_tabs {
+with test_tabs
+
+test "the harbor opens with a town, which can be cleared and built again" {
   set_time_limit(120s)
   player = Player { ..arrive(), given: harbor.given }
   player.tab.click("Free build")
   expect player.lines().size == 11
-  player.tab.click("Clear")
+  for target in ["Clear", "Clear it"] { player.tab.click(target) }
   player.tab.reload()
   expect player.tab.is_visible("Build a home and a shop.") and player.score() == "Score 0 of 0"
   for (tool, column) in [("Home", 0), ("Shop", 1), ("Shop", 7)] {
@@ -15,4 +17,52 @@ test "the harbor opens with a town, which can be cleared and built again" with t
   }
 
   expect player.lines() == ["Bread yes yes 10", "Tea no no 0"]
+}
+
+test "Clear asks first in the harbor, and both Keep it and Escape keep the town" {
+  set_time_limit(120s)
+  player = arrive()
+  tab = player.tab
+  tab.click("Free build")
+  for is_by_key in [false, true] {
+    tab.click("Clear")
+    expect tab.is_visible("Clear your harbor?") and player.score() == "Score 34 of 74"
+    expect tab.is_focused("Keep it")
+    if is_by_key { tab.press("escape") } else { tab.click("Keep it") }
+    expect not tab.is_visible("Clear your harbor?")
+    expect player.score() == "Score 34 of 74" and tab.is_disabled("Undo")
+  }
+}
+
+test "keeping the harbor leaves Undo, Redo and the save alone" {
+  set_time_limit(120s)
+  player = Player { ..arrive(), given: harbor.given }
+  tab = player.tab
+  tab.click("Free build")
+  player.pick("Remove")
+  for column in [0, 1] { player.click(column, 0) }
+  tab.click("Undo")
+  saved = tab.stored(:unsent, "progress")
+  tab.click("Clear")
+  for key in ["ctrl+z", each("enter", "escape")] { tab.press(key) }
+  expect player.score() == "Score 29 of 74" and tab.stored(:unsent, "progress") == saved
+  for target in ["Redo", "Undo", "Undo"] { tab.click(target) }
+  expect player.score() == "Score 34 of 74" and tab.is_disabled("Undo")
+}
+
+test "clearing the harbor is one step of Undo" {
+  set_time_limit(120s)
+  player = arrive()
+  for target in ["Free build", "Clear", "Clear it"] { player.tab.click(target) }
+  expect player.score() == "Score 0 of 0"
+  if each(false, true) { player.tab.press("ctrl+z") } else { player.tab.click("Undo") }
+  expect player.score() == "Score 34 of 74" and player.tab.is_disabled("Undo")
+}
+
+test "Clear asks nothing in a puzzle" {
+  set_time_limit(120s)
+  player = arrive()
+  player.click(2, 0)
+  player.tab.click("Clear")
+  expect player.tab.count(css("dialog")) == 0 and player.stock() == [3]
 }

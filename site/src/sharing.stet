@@ -42,7 +42,5 @@ pub fn follow_link() {
       accept: "Open it",
       decline: "Keep mine",
     )
-  if not is_wanted { return }
-  game.open(harbor)
-  game.rebuild(shared)
+  if is_wanted { game.replace_harbor(shared) }
 }

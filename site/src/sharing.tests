@@ -6,8 +6,7 @@ with test_tabs
 test "a link carries a town to a friend, and asks before it replaces one" {
   set_time_limit(120s)
   sender = Player { ..arrive(), given: harbor.given }
-  sender.tab.click("Free build")
-  sender.tab.click("Clear")
+  for target in ["Free build", "Clear", "Clear it"] { sender.tab.click(target) }
   sender.pick("Shop")
   sender.click(0, 0)
   sender.tab.click("Share")

@@ -42,7 +42,7 @@ test "stairs, arches and ladders are drawn on just the tiles that are walked, in
 
   player = inspect(stories)
   built = player.colors_at(middles)
-  player.tab.click("Clear")
+  for target in ["Clear", "Clear it"] { player.tab.click(target) }
   wait(1s)
   bare = player.colors_at(middles)
 
