@@ -1,67 +1,7 @@
 #!/usr/bin/env python3
 """Whatever a crash took, and however late it comes back, a link does what it does without one."""
-import json
-
-from support.chromium import SMALL_TOWN, expect, new_profile, open_page
-
-# A crash leaves localStorage as it was some time ago. What it took comes back from the first
-# database that the page opens, and this holds that one up until `recover` is called.
-CRASH = """(survived => {
-  localStorage.clear()
-  Object.assign(localStorage, survived)
-  const recovery = new Promise(resolve => window.recover = resolve)
-  indexedDB.open = (...options) => {
-    delete indexedDB.open
-    const request = indexedDB.open(...options)
-    request.addEventListener("success", event => {
-      event.stopImmediatePropagation()
-      recovery.then(() => request.dispatchEvent(new Event("success")))
-    }, { once: true })
-    return request
-  }
-})"""
-
-# Counts the writes that have reached the disk.
-WATCH_DISK = """
-  window.writes = 0
-  const put = IDBObjectStore.prototype.put
-  IDBObjectStore.prototype.put = function (...record) {
-    this.transaction.addEventListener("complete", () => writes += 1)
-    return put.apply(this, record)
-  }
-"""
-
-MOVES = [
-    lambda page: page.press_button("Free build"),
-    lambda page: page.press_in("#town", "ArrowRight", "Delete"),
-    lambda page: (page.press_button("Puzzles"), page.press_in(".cards > :nth-child(2)", "Enter")),
-]
-
-
-def play(page, moves):
-    """Returns what localStorage held at the start, and after each move."""
-    states = [{}]
-    for move in moves:
-        page.evaluate("writes = 0")
-        move(page)
-        expect(lambda: page.evaluate("writes > 0"), True)
-        states.append(page.evaluate("({ ...localStorage })"))
-    return states
-
-
-def crash_and_visit(page, survived, address):
-    source = f"{CRASH}({json.dumps(survived)})"
-    script = page.call("Page.addScriptToEvaluateOnNewDocument", source=source)
-    page.visit(address)
-    page.call("Page.removeScriptToEvaluateOnNewDocument", **script)
-
-
-def expect_to_last(page, wanted):
-    expect(lambda: (*page.texts("#level"), page.score()), wanted)
-    assert page.texts("dialog") == [] and "town" not in page.evaluate("location.search")
-    page.reload()
-    assert (*page.texts("#level"), page.score()) == wanted
-
+from support.chromium import SMALL_TOWN, new_profile, open_page
+from support.crash import MOVES, WATCH_DISK, crash_and_visit, expect_to_last, play
 
 for move_count, answer, outcome in [
     (1, None, ("The Open Harbor", "14 of 14")),
