@@ -19,12 +19,25 @@ const levels: List<Level> = puzzles + [harbor]
 
 // Only the area :unsent outlasts a crash. A player may have a save in :local, which is read until
 // there's one in :unsent.
-live older_save = storage.slot("progress", Progress {}, on.outside_change: follow_other_tab())
+live older_save = storage.slot("progress", Progress {}, on.outside_change: follow_save())
 
 live saved =
-  storage.slot("progress", @older_save.value, area: :unsent, on.outside_change: follow_other_tab())
+  storage.slot("progress", @older_save.value, area: :unsent, on.outside_change: follow_save())
 
-pub live progress = @saved.value
+// What a crash took from the save comes back a moment after the page opens. Anything that was saved
+// before then would take its place, harbor and all, so until then the progress is held back.
+var is_recovered = false
+var held_back: Progress? = none
+
+task await_recovery {
+  // Nothing says when there was nothing to put back. But a tab's calls to the disk go in order, and
+  // the recovery's is first, so it's over once any file has been looked for.
+  _ = await Storage.get_file("recovery")
+  @is_recovered = true
+  if @held_back.take() is some(early) { @saved.set(early) }
+}
+
+pub live progress = @held_back else @saved.value
 live last_level = levels.first_where(it => it.name == @progress.last_level) else levels[0]
 
 pub var level = @last_level
@@ -60,7 +73,7 @@ pub live puzzle_index = puzzles.find(@level)
 pub live next_level = if @puzzle_index is some(index) { levels.get(index + 1) } else { none }
 
 pub fn open(chosen: Level) {
-  @saved.change(it => it.last_level = chosen.name)
+  change_progress(it => it.last_level = chosen.name)
   if chosen == @level { return }
   @level = chosen
   @project = @progress.resume(chosen)
@@ -69,12 +82,10 @@ pub fn open(chosen: Level) {
   @history.clear()
 }
 
-// What a crash took from the save comes back a moment after the page opens. This waits for that,
-// and goes to the level that the page would have opened with.
-pub fn recover() {
-  // Nothing says when there was nothing to put back. But a tab's calls to the disk go in order, and
-  // the recovery's is first, so it's over once any file has been looked for.
-  _ = await Storage.get_file("recovery")
+// Waits for the recovery, and goes to the level that the page would have opened with but for a
+// crash.
+pub fn catch_up() {
+  await until @is_recovered
   if @level != @last_level { open(@last_level) }
 }
 
@@ -141,11 +152,23 @@ fn rebuild(replacement: Project) {
 
 fn save() {
   (played, town, earned) = (@level, @project.town, @stars)
-  @saved.change(it => it.record(played, town, earned))
+  change_progress(it => it.record(played, town, earned))
 }
 
-// The history goes, or else Undo would erase what the other tab has built.
-fn follow_other_tab() {
+fn change_progress(make_change: pure fn(edit Progress)) {
+  if @is_recovered {
+    @saved.change(make_change)
+  } else {
+    var early = @progress
+    make_change(edit early)
+    @held_back = early
+  }
+}
+
+// Takes on what was recovered, or what another tab has built. The history and whatever was held
+// back both go, since either could erase it.
+fn follow_save() {
+  @held_back = none
   latest = @progress.resume(@level)
   if latest == @project { return }
   @project = latest

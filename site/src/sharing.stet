@@ -28,7 +28,7 @@ fn read_link(code: Str) -> Project? {
 
 pub fn follow_link() {
   code = router.query("town") else return
-  await game.recover()
+  await game.catch_up()
   router.replace("?")
   shared = read_link(code) else {
     toasts.show("The town in that link couldn't be read.")
