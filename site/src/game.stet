@@ -17,6 +17,11 @@ import ./town { Cell }
 
 const levels: List<Level> = puzzles + [harbor]
 
+// Stet gives a recovery up after 20 seconds, without a word. So one that takes this long is doubted.
+const slow_recovery = 15s
+
+type Recovery = awaited | done | doubtful
+
 // Only the area :unsent outlasts a crash. A player may have a save in :local, which is read until
 // there's one in :unsent.
 live older_save = storage.slot("progress", Progress {}, on.outside_change: follow_save())
@@ -26,14 +31,16 @@ live saved =
 
 // What a crash took from the save comes back a moment after the page opens. Anything that was saved
 // before then would take its place, harbor and all, so until then the progress is held back.
-var is_recovered = false
+var recovery = Recovery.awaited
 var held_back: Progress? = none
 
 task await_recovery {
+  began = Clock.monotonic()
+
   // Nothing says when there was nothing to put back. But a tab's calls to the disk go in order, and
   // the recovery's is first, so it's over once any file has been looked for.
   _ = await Storage.get_file("recovery")
-  @is_recovered = true
+  @recovery = if Clock.monotonic() - began < slow_recovery { :done } else { :doubtful }
   if @held_back.take() is some(early) { @saved.set(early) }
 }
 
@@ -85,9 +92,11 @@ pub fn open(chosen: Level) {
 // Waits for the recovery, and goes to the level that the page would have opened with but for a
 // crash.
 pub fn catch_up() {
-  await until @is_recovered
+  await until @recovery != :awaited
   if @level != @last_level { open(@last_level) }
 }
+
+pub fn may_have_harbor_town() -> Bool { @recovery != :done or @progress.sketches.has(harbor.name) }
 
 pub fn pick(chosen: Tool) { @tool = chosen }
 
@@ -156,7 +165,7 @@ fn save() {
 }
 
 fn change_progress(make_change: pure fn(edit Progress)) {
-  if @is_recovered {
+  if @recovery != :awaited {
     @saved.change(make_change)
   } else {
     var early = @progress

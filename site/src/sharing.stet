@@ -35,7 +35,7 @@ pub fn follow_link() {
     return
   }
 
-  is_wanted = not game.progress.sketches.has(harbor.name)
+  is_wanted = not game.may_have_harbor_town()
     or await dialog.confirm(
       "Open the town from this link?",
       detail: "It will take the place of the one in your harbor.",
