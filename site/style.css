@@ -129,9 +129,11 @@ dialog, .toast { border: 1px solid var(--line); background: var(--night); color:
 @keyframes rise { from { opacity: 0 } }
 .earned { color: var(--above); letter-spacing: 0.1em; white-space: nowrap }
 
-/* The help, and the gallery of puzzles */
+/* The help, a link to copy by hand, and the gallery of puzzles */
 
 .help p { margin-top: 0.7rem; color: var(--mist) }
+.uncopied p { margin-block: 0.7rem; color: var(--mist) }
+.uncopied textarea { width: 100%; max-height: none; background: var(--slate); color: var(--paper); resize: none; word-break: break-all }
 .gallery { width: min(62rem, 94vw); max-width: none }
 .cards { display: grid; grid-template-columns: repeat(auto-fill, minmax(8.2rem, 1fr)); gap: 0.7rem; margin-top: 1rem }
 .cards button { display: grid; align-content: start; gap: 0.2rem; padding: 0 0 0.4rem; overflow: hidden; border: 2px solid transparent; border-radius: var(--radius); background: var(--slate); font-size: 0.78rem; text-align: center }

@@ -45,5 +45,8 @@ with new_profile() as profile, open_page(profile, spy=FILL_STORAGE) as page:
         check_buttons(page)
         page.press_in("dialog header button", "Enter")
     page.press_button("Free build")
-    page.press_button("Clear")
-    check_buttons(page)
+    page.evaluate("delete Navigator.prototype.clipboard; document.execCommand = () => false")
+    for opener, closer in [("Clear", "Keep it"), ("Share", "Close")]:
+        page.press_button(opener)
+        check_buttons(page)
+        page.press_button(closer)

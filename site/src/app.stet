@@ -8,7 +8,7 @@ import ./game
 import ./help { Help }
 import ./keyboard
 import ./ledger { Ledger }
-import ./sharing
+import ./sharing { UncopiedLink }
 import ./stage { Stage }
 import ./tray { Tray }
 
@@ -20,6 +20,7 @@ view Page() {
     <div class="stage"><Stage/><Controls/><Banner/></div>
     <Tray/>
     <Ledger/>
+    <UncopiedLink/>
     <dialog.ConfirmDialog/>
     <toasts.ToastList/>
     <tooltips.Tooltips/>

@@ -1,4 +1,5 @@
 import test_tabs { css }
+import ./builder { build_at_random }
 import ./player { Player, arrive }
 
 with test_tabs
@@ -39,4 +40,23 @@ test "a link that was sent long ago still opens" {
   code = "Li4uLi4uLi4uLi4uIC4uLi4uLi4uLi4uLiAuLi4uLi4uLi4uLi4g"
     + "Li4uLi4uLi4uLi4uIDE9Yi4uLi4uLi4uLiBfX19-fn5fX19fX18"
   expect arrive(address: "/?town={code}").lines() == ["Bread yes yes 10"]
+}
+
+test "any harbor town comes out of its link as it went in" (seed: u16) {
+  (level, built) = build_at_random(seed)
+  project = if level == harbor { built } else { harbor.begin() }
+  code = link_code(project)
+  expect read_link(code) == project
+
+  // An address leaves these letters as they are.
+  expect code.bytes.all(letter => letter is 'a'..='z' | 'A'..='Z' | '0'..='9' | '-' | '_')
+}
+
+test "a link that's copied isn't shown" {
+  set_time_limit(120s)
+  address = "/?town=" + codec.base64_url("............ ".repeat(4) + "12b......... ___~~~______")
+  tab = arrive(address: address).tab
+  tab.click("Share")
+  expect tab.is_visible("A link to this town is copied.") and tab.count(css("dialog")) == 0
+  expect (tab.copied() else "").ends_with(address)
 }

@@ -134,7 +134,8 @@ class Page:
         self.evaluate(f"document.querySelector({selector!r}).focus()")
         for key in keys:
             text = "\r" if key == "Enter" else ""
-            self.call("Input.dispatchKeyEvent", type="keyDown", key=key, text=text)
+            code = {"windowsVirtualKeyCode": 27} if key == "Escape" else {}
+            self.call("Input.dispatchKeyEvent", type="keyDown", key=key, text=text, **code)
             self.call("Input.dispatchKeyEvent", type="keyUp", key=key)
         self.settle()
 

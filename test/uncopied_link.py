@@ -1,0 +1,76 @@
+#!/usr/bin/env python3
+"""Where the browser won't copy a link, Share shows it, selected, until the player closes it."""
+from support.chromium import SMALL_TOWN, expect, new_profile, open_page, site_address
+
+REFUSE = "navigator.clipboard.writeText = () => Promise.reject(new DOMException())"
+NO_CLIPBOARD = "delete Navigator.prototype.clipboard; document.execCommand = () => false"
+REFUSE_LATER = """
+  const answer = new Promise((_, reject) => window.refuse = reject)
+  navigator.clipboard.writeText = () => answer
+"""
+
+SPEED_UP_TIMERS = """{
+  const wait = setTimeout
+  window.setTimeout = (then, time, ...rest) => wait(then, time / 30, ...rest)
+}"""
+
+FITS = """{
+  const [page, dialog, field] = document.querySelectorAll("html, dialog, textarea")
+  const box = dialog.getBoundingClientRect()
+  box.left >= 0 && box.right <= 320 && box.top >= 0 && box.bottom <= 568
+    && [page, dialog, field].every(e => e.scrollWidth <= e.clientWidth)
+    && [dialog, field].every(e => e.scrollHeight <= e.clientHeight)
+}"""
+
+
+def selection(page):
+    return page.evaluate("getSelection().toString()")
+
+
+def tap(page, selector):
+    box = page.evaluate(f"document.querySelector({selector!r}).getBoundingClientRect().toJSON()")
+    finger = {"x": box["x"] + 8, "y": box["y"] + 8}
+    page.call("Input.dispatchTouchEvent", type="touchStart", touchPoints=[finger])
+    page.call("Input.dispatchTouchEvent", type="touchEnd", touchPoints=[])
+    page.settle()
+
+
+link = site_address() + SMALL_TOWN
+
+# By touch, on a small phone.
+with new_profile() as profile, open_page(profile, SMALL_TOWN, spy=REFUSE) as page:
+    screen = {"width": 320, "height": 568, "deviceScaleFactor": 1, "mobile": True}
+    page.call("Emulation.setDeviceMetricsOverride", **screen)
+    page.call("Emulation.setTouchEmulationEnabled", enabled=True)
+    expect(page.score, "14 of 14")
+    page.evaluate(SPEED_UP_TIMERS)
+    tap(page, ".controls > :nth-child(4)")
+    expect(lambda: selection(page), link)
+    assert page.evaluate(FITS) and "copy by hand" in page.texts("dialog p")[0]
+    page.evaluate("new Promise(resolve => setTimeout(resolve, 61_000))")
+    assert selection(page) == link
+    for target in ["html", "textarea"]:
+        tap(page, target)
+    expect(lambda: selection(page), link)
+    tap(page, "dialog button")
+    expect(lambda: page.texts("dialog"), [])
+
+# By the keyboard, in another browser, which has no clipboard at all.
+with new_profile() as profile, open_page(profile, SMALL_TOWN, spy=NO_CLIPBOARD) as page:
+    expect(page.score, "14 of 14")
+    for close in [lambda: page.press_button("Close"), lambda: page.press_in(":focus", "Escape")]:
+        page.press_button("Share")
+        expect(lambda: selection(page), link)
+        assert page.evaluate("document.activeElement.ariaLabel") == "Link to this town"
+        close()
+        expect(lambda: (page.texts("dialog"), page.texts(":focus")), ([], ["Share"]))
+
+# The link is to the town as it was at the last press, however late the browser answers.
+with new_profile() as profile, open_page(profile, SMALL_TOWN, spy=REFUSE_LATER) as page:
+    expect(page.score, "14 of 14")
+    page.press_in("#town", "ArrowRight", "Delete")
+    for label in ["Undo", "Redo"]:
+        page.press_button("Share")
+        page.press_in(f"[aria-label={label}]", "Enter")
+    page.evaluate("refuse()")
+    expect(lambda: (selection(page), page.score()), (link, "10 of 10"))
