@@ -12,6 +12,13 @@ import ./sharing { UncopiedLink }
 import ./stage { Stage }
 import ./tray { Tray }
 
+// The harbor's town is only replaced after a yes, or once it's known that there's none to lose.
+claim before game.replace_harbor(_) {
+  dialog.confirm returned true or game.may_have_harbor_town returned false
+}
+
+claim never uses game.rebuild except [game.replace_harbor, game.clear]
+
 task open_shared_town { await sharing.follow_link() }
 
 view Page() {

@@ -17,7 +17,8 @@ import ./town { Cell }
 
 const levels: List<Level> = puzzles + [harbor]
 
-// Stet gives a recovery up after 20 seconds, without a word. So one that takes this long is doubted.
+// Stet gives a recovery up after 20 seconds, without a word. So one that takes this long is
+// doubted.
 const slow_recovery = 15s
 
 type Recovery = awaited | done | doubtful
