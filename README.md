@@ -32,7 +32,9 @@ Two things must always hold:
 In detail:
 
 - **Clear asks first in the harbor,** and works at once in a puzzle. "Keep it" and Escape change nothing, and clearing is one step of Undo. The harbor holds one town, and Undo ends with a reload, a change of level or another tab's work on the same level. After that, a town that was cleared or replaced is gone for good.
-- **A link asks first** if the save has a harbor town. After a crash, the save comes back a moment after the page opens. A link waits for that, and stays in the address meanwhile. A move that's made in that moment, even a Clear, gives way to the recovered town.
+- **A link asks first** if the save has a harbor town.
+- **After a crash, the save comes back a moment after the page opens.** The page can't tell that there was no crash, so it always waits for that before it saves or follows a link. The link stays in the address meanwhile. Moves that are made in that moment, even a Clear, are dropped if a recovered save or another tab's arrives, or the page is closed.
+- **Stet gives that recovery up if the disk takes 20 seconds.** A link then asks anyway, and a reload tries again, but any move before that reload replaces the save that wasn't recovered. If the browser refuses its database outright, the page takes it that there's nothing to recover.
 - **Share shows its link if the browser won't copy it,** whole and selected, until you press Close or Escape. It's the link to the town as it was when you pressed Share, even if another tab has changed it since. If the browser asks whether it may copy, nothing shows until you answer.
 - **A save that can't be used is passed over in silence.** That's one that's damaged, or a town that no longer fits its level, and the next move overwrites it. Only a hand edit or a change to the levels is known to cause either.
 
@@ -56,14 +58,15 @@ These hold for every town, for calls that return.
 - **Building and loading.** After any building, removing or loading, every block is held up, the given blocks are in place, no family or trade has two places, and the stock isn't exceeded. A block is refused only if its cell was given or it would break one of those rules, and a town only if it breaks one or has another quay or height. A refusal changes nothing, and a block is only called unsupported if it wouldn't be held up facing either way (`project.stet`). Counting the blocks of a kind, choosing the block for a click, wording a refusal, and reading a town from a save or a link are only tested.
 - **Removing** is refused only for an empty or a given cell. It keeps every block that can stand without the one removed, and always ends (`project.stet`).
 - **Progress.** Recording a town never lowers a level's best stars, and leaves every other level's town and stars alone (`progress.stet`). That the town itself is written, and reaches the browser's storage, is only tested.
+- **Asking first.** The harbor's Clear and a link only replace its town after a yes, or after the page has found that there's no town to lose (`app.stet`). Finding that, waiting for a crash's recovery, and telling the harbor's Clear from a puzzle's are only tested.
 
 That a level's given town stands, and repeats no owner, is checked at run time when the level opens. The tests open them all.
 
 ## What's only tested
 
-Besides those, tests check that each puzzle has friends and a shop, that its answer works, and that hints lead to it. On generated towns, they check that a click builds wherever a block of its kind is allowed, that a saved town comes back, and that the animated people stay on legal steps while the town changes. A sample save and a sample link check that old ones still open.
+Besides those, tests check that each puzzle has friends and a shop, that its answer works, and that hints lead to it. On generated towns, they check that a click builds wherever a block of its kind is allowed, that a town comes back from its save and from its link, and that the animated people stay on legal steps while the town changes. A sample save and a sample link check that old ones still open.
 
-No proof says what the page shows. Page tests play all twelve puzzles, and read back the table, the score and each number of stars. They cover undo, saving, two tabs at once, links, the keyboard and touch. In windows of nine shapes, scrolled to the top, they check that the buttons, the banner and the game's notices cover no cell or tool. From the canvas, they read:
+No proof says what the page shows. Page tests play all twelve puzzles, and read back the table, the score and each number of stars. They cover undo, clearing, saving, two tabs at once, links, the keyboard and touch. In windows of nine shapes, scrolled to the top, they check that the buttons, the banner and the game's notices cover no cell or tool. From the canvas, they read:
 
 - Stairs, arches and ladders facing each way, and stone, roofs and balconies, tile by tile against what's walked, in both towns. That leaves out the tiles on an arch's curve, beside a ladder's rail and under a chimney.
 - Which end of a room, a home and a shop has its slab, in both towns.
@@ -73,7 +76,14 @@ No proof says what the page shows. Page tests play all twelve puzzles, and read 
 
 The rest of the artwork has only been looked at.
 
-The scripts in test/ play the built site, for what a page test can't see or cause. They check that progress outlasts a killed browser, that a lost canvas is painted again, that buttons have enough contrast, that reduced motion stops a new star from swelling, and which notes are played. Nobody has listened to the sound.
+The scripts in test/ play the built site, for what a page test can't see or cause. They check that progress outlasts a killed browser, that a lost canvas is painted again, that buttons have enough contrast, that reduced motion stops a new star from swelling, and which notes are played. They also cover:
+
+- Links, Clear and other moves after a crash, with the recovery held up. The page knows that it's over by looking for a file, which Stet does only after it. That order and the 20 seconds were observed, and Stet doesn't promise them, so run these scripts on any new version.
+- Audio that's suspended, closed or slow to wake.
+- A link that can't be copied, by the keyboard, and by touch in a window 320 pixels wide.
+- Each way to ask for a context menu. The events for a long press, a Mac and Firefox are imitated.
+
+Nobody has listened to the sound, or copied a link by hand on a real phone.
 
 ## The code
 
