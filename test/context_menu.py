@@ -14,17 +14,21 @@ ASK_FOR_MENU = """(options => {
 REMOVED = ["Column 3, story 1: Empty", "2 left"]
 UNCHANGED = ["Column 4, story 1: Balcony", "1 left"]
 
-for way, event, wanted in [
+WAYS = [
     ("a right click", {"pointerType": "mouse", "button": 2}, REMOVED),
     ("a Mac's Control-click", {"pointerType": "mouse", "button": 0, "ctrlKey": True}, REMOVED),
     ("a finger's long press", {"pointerType": "touch", "button": -1}, REMOVED),
     ("a pen's long press", {"pointerType": "pen", "button": -1}, REMOVED),
     ("a key in Chromium", {"pointerType": "mouse", "button": -1}, UNCHANGED),
     ("a key in Firefox", {"pointerType": "", "button": 0}, UNCHANGED),
-]:
-    with new_profile() as profile, open_page(profile) as page:
-        page.build_after(3)
-        page.build_after(1)
+]
+
+with new_profile() as profile, open_page(profile) as page:
+    page.build_after(3)
+    page.build_after(1)
+    for way, event, wanted in WAYS:
         page.evaluate(f"{ASK_FOR_MENU}({json.dumps(event)})")
         page.settle()
         assert (shown := page.texts("#cursor, .stock")) == wanted, f"{way} left {shown}"
+        if wanted == REMOVED:
+            page.press_in("#town", "Enter", "ArrowRight")

@@ -3,13 +3,14 @@
 import time
 
 from support.chromium import SMALL_TOWN, expect, new_profile, open_page
+from support.crash import MOVES, WATCH_DISK, play
 
 for answer, score in [("Open it", "14 of 14"), ("Keep mine", "29 of 74")]:
     with new_profile() as profile:
-        with open_page(profile) as page:
-            page.press_button("Free build")
+        with open_page(profile, spy=WATCH_DISK) as page:
+            play(page, MOVES[:1])
             assert page.score() == "34 of 74"
-            page.press_in("#town", "ArrowRight", "Delete")
+            play(page, MOVES[1:2])
             assert page.score() == "29 of 74"
             time.sleep(3)
 

@@ -30,6 +30,7 @@ WATCH_DISK = """
   }
 """
 
+# Open the harbor, remove its first ladder, and go to the second puzzle.
 MOVES = [
     lambda page: page.press_button("Free build"),
     lambda page: page.press_in("#town", "ArrowRight", "Delete"),
@@ -38,7 +39,7 @@ MOVES = [
 
 
 def play(page, moves):
-    """Returns what localStorage held at the start, and after each move."""
+    """Lets each move reach the disk. Returns what localStorage held at first, and after each."""
     states = [{}]
     for move in moves:
         page.evaluate("writes = 0")
