@@ -2,7 +2,7 @@
 
 A building puzzle on a 2D canvas. Every block that you place beside the puddle appears upside down in it, where gravity still points down the screen. So an arch is a bowl, a roof is a ceiling, and a balcony's underside is a street. Build one town in which Nora can visit Leon, and Aron can visit Noel.
 
-There are twelve puzzles with hints, and an open harbor where you build what you like and can send it to a friend as a link. Progress is kept in the browser.
+There are twelve puzzles with hints, and an open harbor where you build what you like and can send it to a friend as a link, whole or taken apart as a puzzle. Progress is kept in the browser.
 
 Pick a block and click where it goes, above the water or in it. Click stairs, an arch or a ladder again to turn it, and right-click a block to take it back. Help lists the keys.
 
@@ -37,6 +37,31 @@ In detail:
 - **Stet gives that recovery up if the disk takes 20 seconds.** A link then asks anyway, and a reload tries again, but any move before that reload replaces the save that wasn't recovered. If the browser refuses its database outright, the page takes it that there's nothing to recover.
 - **Share shows its link if the browser won't copy it,** whole and selected, until you press Close or Escape. It's the link to the town as it was when you pressed Share, even if another tab has changed it since. If the browser asks whether it may copy, nothing shows until you answer.
 - **A save that can't be used is passed over in silence.** That's one that's damaged, or a town that no longer fits its level, and the next move overwrites it. Only a hand edit or a change to the levels is known to cause either.
+
+## Making a puzzle, and playing a friend's
+
+Three things must always hold:
+
+- Every puzzle that opens from a link, even a hand-edited one, starts with no star and can be solved for three with its own stock. Following its hints gets there from any position.
+- A puzzle's link opens exactly the puzzle that you saw when you sent it.
+- Making, opening, playing or forgetting a puzzle never changes your harbor, or another puzzle's town or stars.
+
+To make one:
+
+- **Press "Make a puzzle" in the harbor.** The town needs two homes or more, a shop and its highest score, and a notice says what's missing. The maker works on a copy, which another tab's work doesn't change.
+- **Click a block to lift it** into the puzzle's tray, with whatever it alone held up. A lift that would take a home or a shop is refused, and nothing can be built. Each lift is one step of Undo, and so is Clear, which puts them all back. Neither changes the spares or the title.
+- **Add up to 3 spares** of each kind but homes and shops.
+- **Type a title** of up to 40 characters, which is sent just as it's typed. A letter with its marks, or an emoji, counts as one, unless the title takes over 1,600 bytes, which no ordinary writing does. A blank one becomes "A friend's puzzle".
+- **"Send puzzle"** copies or shows a link, as Share does. It's refused while what's left would earn a star, or the title is too long.
+- **"Back to the harbor", a change of level or a reload drops the draft,** title and spares included. The harbor's own Undo is still there after "Back to the harbor".
+
+To play one:
+
+- **Its link opens it with no question.** What was left is given, the stock is the lifted blocks and the spares, and par is the number lifted. Any town that meets the goals counts. Share gives the puzzle's link, without your moves.
+- **It's kept in Puzzles, under "From friends",** newest first, with its own town and best stars. The same link resumes it, and doesn't move it. A puzzle that differs in anything, even its title or a spare, is a separate one.
+- **"Forget" asks first,** and then drops the puzzle, its town and its stars. Puzzle 1 opens in every tab that had it open.
+- **A link that's cut short,** or holds a puzzle that the maker couldn't have sent, gives a notice and changes nothing.
+- **After a crash, its link waits for the recovery,** as a town's does. If that was given up, the puzzle opens but isn't saved until your first move, and the link stays in the address until then. So the link alone never replaces the save that wasn't recovered.
 
 ## Sound and keys
 
