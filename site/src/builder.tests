@@ -5,6 +5,7 @@ import ./level { Level }
 import ./progress { Progress }
 import ./project { Project }
 import ./puzzles { puzzles }
+import ./sketch { town_of }
 import ./tools { Tool }
 import ./town { Cell, Town }
 
@@ -27,4 +28,19 @@ pub fn cells_of(town: Town) -> List<Cell> {
   List.filled_by(town.columns() * town.stories, i => {
     Cell { column: i % town.columns(), story: i / town.columns() }
   })
+}
+
+// The ticket's street, and its town in which the hat shop holds up a room and an arch.
+pub const street = "............ ......1==2=b"
+pub const hatters = "......^.R(2. ......1=h/#."
+
+// A sketch of the harbor, from one of its lowest stories.
+pub fn harbor_sketch(stories: Str) -> Text {
+  "............ ".repeat(5 - stories.words().list().size) + "{stories} ___~~~______"
+}
+
+pub fn in_harbor(stories: Str) -> Project {
+  var project = harbor.begin()
+  expect project.adopt(town_of(harbor_sketch(stories)))
+  project
 }
