@@ -1,7 +1,10 @@
 // Towns that a player might build, for the tests that take generated inputs.
+import codec
+import json
 import random
 import ./harbor { harbor }
 import ./level { Level }
+import ./parcel { Parcel }
 import ./progress { Progress }
 import ./project { Project }
 import ./puzzles { puzzles }
@@ -44,3 +47,16 @@ pub fn in_harbor(stories: Str) -> Project {
   expect project.adopt(town_of(harbor_sketch(stories)))
   project
 }
+
+// The ticket's street puzzle, with its one spare balcony.
+pub fn street_puzzle() -> Parcel {
+  Parcel {
+    title: "Café <b>水</b> & 1+1",
+    given: harbor_sketch("......1..2.b"),
+    answer: harbor_sketch(street),
+    spares: [0, 1, 0, 0, 0, 0, 0, 0],
+  }
+}
+
+// A well-formed link's code, whatever the parcel holds.
+pub fn code_of(parcel: Parcel) -> Text { codec.base64_url(json.encode(parcel)) }

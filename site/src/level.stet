@@ -17,6 +17,13 @@ pub data Level {
   opening: Text = "",
 }
 
+// The name of a friend's puzzle is this, and then the code in its link.
+pub const friend_prefix = "friend/"
+
+pub fn Level.link_code(self) -> Str? { @name.strip_prefix(friend_prefix) }
+
+pub fn Level.is_from_friend(self) -> Bool { @name.starts_with(friend_prefix) }
+
 pub type Stars = Int where 0 <= it <= 3
 
 pub fn Level.begin(self) -> Project { Project(town_of(@given), Map.of(@stock, entry => entry)) }

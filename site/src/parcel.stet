@@ -1,0 +1,107 @@
+// A puzzle as it travels in a link. The maker and the friend put it through the same check, so the
+// one can send just what the other can open.
+import codec
+import json { Json }
+import unicode
+import ./blocks { Kind }
+import ./draft { Draft, keeps_owners, lacks }
+import ./harbor { harbor }
+import ./level { Level, friend_prefix }
+import ./project { Project }
+import ./sketch
+import ./survey { Survey }
+
+pub const spare_kinds: List<Kind> = Kind.all.filter(kind => kind is not :home | :shop)
+pub const most_spares = 3
+
+pub const longest_title = 40
+pub const default_title = "A friend's puzzle"
+
+// One letter can carry any number of marks, and the title goes in the save. The longest emoji takes
+// 35 bytes.
+const most_title_bytes = 40 * longest_title
+
+// `given` and `answer` are sketches, and `spares` has a count for each of the `spare_kinds`. Links
+// hold this, and friends' towns are saved under it, so the way that it's written mustn't change.
+pub data Parcel { title: Text, given: Text, answer: Text, spares: List<Int> }
+pub Parcel is Json { is_saved = true }
+
+pub table Flaw | wording: Str {
+  too_easy     | "All friends can still meet, which earns a star. Lift more blocks."
+  long_title   | "The title is too long. It can have up to 40 characters."
+  malformed    | "The puzzle couldn't be read."
+}
+
+pub fn Parcel.new(draft: Draft, title: Str, spares: [Int]) -> Parcel {
+  Parcel {
+    title: if is_blank(title) { default_title } else { title },
+    given: sketch.sketch_of(draft.left.town),
+    answer: sketch.sketch_of(draft.answer),
+    spares,
+  }
+}
+
+fn is_blank(title: Str) -> Bool {
+  for letter in title.chars {
+    if not letter.is_space() and not unicode.is_default_ignorable(letter) { return false }
+  }
+
+  true
+}
+
+pub fn is_too_long(title: Str) -> Bool {
+  title.size > most_title_bytes or unicode.grapheme_count(title) > longest_title
+}
+
+// Cut anywhere, this loses the brace that closes it.
+fn Parcel.code(self) -> Text { codec.base64_url(json.encode(self)) }
+
+fn decode(code: Str) -> Parcel? {
+  json.try_decode<Parcel>(try (try codec.from_base64(code)).utf8())
+}
+
+// A town has just one sketch here, so that a puzzle has just one name.
+fn read_town(drawn: Str) -> Project? {
+  town = try sketch.parse(drawn)
+  var project = harbor.begin()
+  if sketch.sketch_of(town) == drawn and project.adopt(town) { project } else { none }
+}
+
+// The level that a friend plays. Fails unless the maker may send this.
+pub fn Parcel.unpack(self) -> Level {
+  if is_too_long(@title) { fail Flaw.long_title }
+
+  // The title's field has one line.
+  if is_blank(@title) or @title.has('\n') or @title.has('\r') { fail Flaw.malformed }
+  if @spares.size != spare_kinds.size { fail Flaw.malformed }
+  if not @spares.all(count => 0 <= count <= most_spares) { fail Flaw.malformed }
+
+  left = read_town(@given) else fail Flaw.malformed
+  whole = read_town(@answer) else fail Flaw.malformed
+  if not lacks(whole).is_empty() or not keeps_owners(left.town, whole.town) { fail Flaw.malformed }
+
+  var stock = List<(Kind, Size)>()
+  for index, kind in spare_kinds {
+    count = whole.town.count(kind) - left.town.count(kind) + @spares[index]
+    if count > 0 { stock.push((kind, count)) }
+  }
+
+  level = Level {
+    name: friend_prefix + @code(),
+    title: @title,
+    brief: "A friend took this town apart. Put it together again, their way or yours.",
+    stock,
+    given: @given,
+    answer: @answer,
+  }
+
+  var solved = level.begin()
+  if not solved.adopt(whole.town) { fail Flaw.malformed }
+  if Survey(left.town).unites_all_friends() { fail Flaw.too_easy }
+  level
+}
+
+// The puzzle that a link's code holds, if the maker could have sent it.
+pub fn open_code(code: Str) -> Level? {
+  (try decode(code)).unpack() catch _ { none }
+}
