@@ -1,10 +1,12 @@
 // Towns that a player might build, for the tests that take generated inputs.
 import codec
 import json
-import random
+import random { Rng }
+import ./blocks { Kind }
+import ./draft { Draft, lacks }
 import ./harbor { harbor }
 import ./level { Level }
-import ./parcel { Parcel }
+import ./parcel { Parcel, spare_kinds }
 import ./progress { Progress }
 import ./project { Project }
 import ./puzzles { puzzles }
@@ -60,3 +62,33 @@ pub fn street_puzzle() -> Parcel {
 
 // A well-formed link's code, whatever the parcel holds.
 pub fn code_of(parcel: Parcel) -> Text { codec.base64_url(json.encode(parcel)) }
+
+// Clicks at random with these kinds. `is_kept` says which clicks to keep.
+pub fn tinker(
+  edit project: Project,
+  kinds: [Kind],
+  clicks: Int,
+  edit rng: Rng,
+  is_kept: fn(Project) -> Bool,
+) {
+  cells = cells_of(project.town)
+  for _ in 0..clicks {
+    var trial = copy project
+    tool = Tool.build(kinds[rng.below(kinds.size)])
+    tool.apply(edit trial, cells[rng.below(cells.size)]) catch _ { continue }
+    if is_kept(trial) { project = trial }
+  }
+}
+
+// A town with its highest score, which has been altered at random, and then had some blocks lifted.
+pub fn draft_at_random(edit rng: Rng) -> Draft {
+  var built = in_harbor(if rng.below(2) == 0 { street } else { hatters })
+  tinker(edit built, spare_kinds, rng.below(120), edit rng, trial => lacks(trial).is_empty())
+  var made = Draft(built)
+  cells = built.town.blocks.keys()
+  for _ in 0..rng.below(2 * cells.size) {
+    made.lift(cells[rng.below(cells.size)]) catch _ { continue }
+  }
+
+  made
+}

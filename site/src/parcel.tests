@@ -1,4 +1,8 @@
-import ./builder { code_of, harbor_sketch, hatters, in_harbor, street, street_puzzle }
+import random
+import ./builder {
+  code_of, draft_at_random, harbor_sketch, hatters, in_harbor, street, street_puzzle,
+}
+import ./level { count_stars }
 import ./town { Cell }
 
 const no_spares = [0; 8]
@@ -93,4 +97,23 @@ test "a puzzle has one name however its link is spelled, and any other puzzle ha
     Parcel { ..sent, given: harbor_sketch("......1..2=b"), spares: [0, 2, 0, 0, 0, 0, 0, 0] },
   )
   expect other.unpack().name != name
+}
+
+test "any draft with no star can be sent, and opens as it was made" (seed: u16, typed: Text) {
+  set_time_limit(120s)
+  var rng = random.new(seed)
+  made = draft_at_random(edit rng)
+  spares = spare_kinds.map(_ => rng.below(4))
+  title = "a" + unicode.first_graphemes(typed.replace("\n", "").replace("\r", ""), 39)
+  parcel = Parcel(made, title, spares)
+  if count_stars(Survey(made.left.town), 0, made.par()) > 0 {
+    expect parcel.unpack() fails Flaw.too_easy
+    return
+  }
+
+  level = open_code(parcel.unpack().link_code() else "") else panic("the link doesn't open")
+  expect level.title == title and level.par() == made.par()
+  expect level.begin().town == made.left.town and sketch.parse(level.answer else "") == made.answer
+  expect spare_kinds.map(kind => level.begin().remaining(kind) - made.lifted(kind)) == spares
+  expect level.stock.all(((kind, count)) => count > 0 and spare_kinds.has(kind))
 }
