@@ -38,6 +38,9 @@ dialog, .toast { border: 1px solid var(--line); background: var(--night); color:
   -webkit-box-reflect: below 0 linear-gradient(transparent 10%, rgb(0 0 0 / 0.35));
 }
 .intro h2 { margin: 0.5rem 0 0; font: 700 1.35rem var(--font-heading) }
+/* A friend's title may have any spaces, or none, and marks that are piled high. */
+bdi { white-space: pre-wrap; overflow-wrap: anywhere }
+:has(> bdi) { overflow: hidden }
 .intro p { color: var(--mist); font-size: 0.9rem; line-height: 1.45 }
 
 /* The town */

@@ -19,7 +19,7 @@ claim before game.replace_harbor(_) {
 
 claim never uses game.rebuild except [game.replace_harbor, game.clear]
 
-task open_shared_town { await sharing.follow_link() }
+task open_link { await sharing.follow_link() }
 
 view Page() {
   <main class="game dark" on.keydown={keyboard.press_anywhere(event)}>
@@ -40,7 +40,7 @@ view Intro() {
     <div class="row"><Chooser/><Help/></div>
     <h2 id="level">
       if game.puzzle_index is some(index) { "{index + 1}. " }
-      {game.level.title}
+      <bdi>{game.level.title}</bdi>
     </h2>
     <p>{game.level.brief}</p>
   </header>

@@ -27,8 +27,9 @@ pub view Controls() {
     <button disabled={game.project.blocks_used() == 0} on.click={game.clear()}>"Clear"</button>
     if game.level.answer is not none {
       <button disabled={game.stars == 3} on.click={game.ask_for_hint()}>"Hint"</button>
-    } else {
-      <button on.click={sharing.copy_link()}>"Share"</button>
+    }
+    if game.puzzle_index is none {
+      <button on.click={sharing.share()}>"Share"</button>
     }
     <button
       class="icon"

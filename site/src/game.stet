@@ -6,6 +6,7 @@ import widgets/toasts
 import ./harbor { harbor }
 import ./hints { Hint, next_hint }
 import ./level { Level, Stars, count_stars }
+import ./parcel
 import ./progress { Progress }
 import ./project { Project }
 import ./puzzles { puzzles }
@@ -46,9 +47,8 @@ task await_recovery {
 }
 
 pub live progress = @held_back else @saved.value
-live last_level = levels.first_where(it => it.name == @progress.last_level) else levels[0]
 
-pub var level = @last_level
+pub var level = last_level(@progress)
 pub var project = @progress.resume(@level)
 pub var tool = Tool.build(@level.stock[0].0)
 pub var history = History<Project>.new()
@@ -80,8 +80,24 @@ pub live toolbox = @level.stock.map(((kind, _)) => Tool.build(kind)) + [Tool.era
 pub live puzzle_index = puzzles.find(@level)
 pub live next_level = if @puzzle_index is some(index) { levels.get(index + 1) } else { none }
 
+fn last_level(kept: Progress) -> Level {
+  name = kept.last_level
+  if kept.from_friends.has(name) and parcel.open_name(name) is some(puzzle) { return puzzle }
+  levels.first_where(it => it.name == name) else levels[0]
+}
+
 pub fn open(chosen: Level) {
   change_progress(it => it.last_level = chosen.name)
+  go_to(chosen)
+}
+
+// Opens a friend's puzzle, and keeps it.
+pub fn receive(puzzle: Level) {
+  change_progress(it => it.keep(puzzle))
+  go_to(puzzle)
+}
+
+fn go_to(chosen: Level) {
   if chosen == @level { return }
   @level = chosen
   @project = @progress.resume(chosen)
@@ -94,7 +110,8 @@ pub fn open(chosen: Level) {
 // crash.
 pub fn catch_up() {
   await until @recovery != :awaited
-  if @level != @last_level { open(@last_level) }
+  last = last_level(@progress)
+  if @level != last { open(last) }
 }
 
 pub fn may_have_harbor_town() -> Bool { @recovery != :done or @progress.sketches.has(harbor.name) }

@@ -101,6 +101,8 @@ pub fn Parcel.unpack(self) -> Level {
   level
 }
 
+pub fn open_name(name: Str) -> Level? { open_code(try name.strip_prefix(friend_prefix)) }
+
 // The puzzle that a link's code holds, if the maker could have sent it.
 pub fn open_code(code: Str) -> Level? {
   (try decode(code)).unpack() catch _ { none }

@@ -1,8 +1,10 @@
 // What a player does, for the page tests.
 import codec
 import test_tabs { BrowserTab, TestColor, css, open_blank_tab, wait }
+import ./builder { code_of }
 import ./camera { Camera, Point }
 import ./harbor { harbor }
+import ./parcel { Parcel }
 import ./puzzles { puzzles }
 import ./sketch { town_of }
 
@@ -18,6 +20,13 @@ pub fn arrive(address: Str = "/", device: Str = "own", has_touch_screen: Bool = 
   tab.set_frame_rate(3)
   tab.visit(address)
   Player { tab, given: puzzles[0].given }
+}
+
+pub fn address_of(parcel: Parcel) -> Text { "/?puzzle={code_of(parcel)}" }
+
+// Opens a link to a town or a puzzle, both of which are as large as the harbor.
+pub fn follow(address: Str, device: Str = "own", has_touch_screen: Bool = false) -> Player {
+  Player { ..arrive(address, device, has_touch_screen), given: harbor.given }
 }
 
 // Opens a town in the harbor, large enough for its details to be read, and with still scenery.
@@ -80,5 +89,12 @@ pub fn Player.lines(self) -> List<Text> {
 }
 
 pub fn Player.score(self) -> Text { @tab.texts(css(".score"))[0] }
+
+pub fn Player.title(self) -> Text { @tab.texts(css("#level"))[0] }
+
+pub fn Player.goal(self) -> Text { @tab.texts(css(".goals li"))[2] }
+
+// The address in the link that was last copied.
+pub fn Player.copied_address(self) -> Text { "/?{(@tab.copied() else "").cut('?').1 else ""}" }
 
 pub fn Player.stars(self) -> Int { @tab.count(css(".goals .met")) }

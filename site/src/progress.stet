@@ -9,6 +9,8 @@ pub data Progress {
   last_level: Text = "",
   sketches: Map<Text, Text> = Map(),
   stars: Map<Text, Stars> = Map(),
+  // The names of friends' puzzles, newest first. Each name holds the whole puzzle.
+  from_friends: List<Text> = [],
 }
 
 pub Progress is Json
@@ -34,6 +36,16 @@ pub fn Progress.record(edit self, level: Level, town: Town, stars: Stars) {
 
   @sketches[level.name] = sketch.sketch_of(town)
   @stars[level.name] = max(@best(level), stars)
+}
+
+// The game's own levels are always there, and a friend's puzzle is once it has been kept.
+pub fn Progress.has(self, level: Level) -> Bool {
+  not level.is_from_friend() or @from_friends.has(level.name)
+}
+
+pub fn Progress.keep(edit self, puzzle: Level) {
+  if not @from_friends.has(puzzle.name) { @from_friends.insert(0, puzzle.name) }
+  @last_level = puzzle.name
 }
 
 // A saved town that no longer fits its level is passed over.

@@ -1,4 +1,5 @@
-// A harbor town can be sent to a friend, in a link that holds its sketch.
+// A harbor town can be sent to a friend, in a link that holds its sketch. So can a puzzle, in one
+// that holds its parcel.
 import browser
 import codec
 import router
@@ -6,42 +7,53 @@ import widgets/dialog
 import widgets/toasts
 import ./game
 import ./harbor { harbor }
+import ./parcel
 import ./project { Project }
 import ./sketch
 
-// A link that the browser wouldn't copy, which shows until the player closes it.
-var uncopied: Text? = none
+// What a link leads to. Its code is in the query, under this name.
+type Subject = town | puzzle
 
-pub action copy_link() {
+// A link that the browser wouldn't copy, which shows until the player closes it.
+var uncopied: (Subject, Text)? = none
+
+pub fn share() {
+  match game.level.link_code() {
+    some(code) => copy_link(:puzzle, code)
+    none => copy_link(:town, link_code(game.project))
+  }
+}
+
+action copy_link(subject: Subject, code: Text) {
   // The browser may be slow to answer, and the town may have changed since an earlier press.
   restart if running
 
-  link = "{window.location.origin}{window.location.pathname}?town={link_code(game.project)}"
+  link = "{window.location.origin}{window.location.pathname}?{subject.name}={code}"
   if await Clipboard.write(link) {
-    toasts.show("A link to this town is copied.")
+    toasts.show("A link to this {subject.name} is copied.")
   } else {
-    @uncopied = link
+    @uncopied = (subject, link)
   }
 }
 
 // A click outside doesn't close this, since it may be the second of a double click on Share.
 pub view UncopiedLink() {
-  if @uncopied is some(link) {
+  if @uncopied is some((subject, link)) {
     <dialog.AlertDialog
       class="uncopied"
-      aria-label="Share this town"
+      aria-label="Share this {subject.name}"
       aria-describedby="why-uncopied"
       on.close={@uncopied = none}
     >
       <header class="row">
-        <h2>"Share this town"</h2>
+        <h2>"Share this {subject.name}"</h2>
         <button class="small end" on.click={@uncopied = none}>"Close"</button>
       </header>
       <p id="why-uncopied">
         "This browser wouldn't copy the link, so here it is, selected for you to copy by hand."
       </p>
       <textarea
-        aria-label="Link to this town"
+        aria-label="Link to this {subject.name}"
         readonly
         autofocus
         rows="7"
@@ -67,7 +79,25 @@ fn read_link(code: Str) -> Project? {
 }
 
 pub fn follow_link() {
-  code = router.query("town") else return
+  if router.query("town") is some(code) {
+    await open_town(code)
+  } else if router.query("puzzle") is some(code) {
+    await open_puzzle(code)
+  }
+}
+
+fn open_puzzle(code: Str) {
+  await game.catch_up()
+  router.replace("?")
+  puzzle = parcel.open_code(code) else {
+    toasts.show("The puzzle in that link couldn't be read.")
+    return
+  }
+
+  game.receive(puzzle)
+}
+
+fn open_town(code: Str) {
   await game.catch_up()
   router.replace("?")
   shared = read_link(code) else {

@@ -37,7 +37,7 @@ view ToolButton(tool: Tool) {
           aria-hidden="true"
           on.mount={await keep_painted(element, pen => draw_sample(pen, kind))}
         ></canvas>
-        if remaining <= most_worth_counting {
+        if game.level.is_from_friend() or remaining <= most_worth_counting {
           <span class="stock" class.spent={remaining == 0}>
             "{remaining}" <span class="sr-only">" left"</span>
           </span>
