@@ -139,10 +139,14 @@ bdi { white-space: pre-wrap; overflow-wrap: anywhere }
 .uncopied textarea { width: 100%; max-height: none; background: var(--slate); color: var(--paper); resize: none; word-break: break-all }
 .gallery { width: min(62rem, 94vw); max-width: none }
 .cards { display: grid; grid-template-columns: repeat(auto-fill, minmax(8.2rem, 1fr)); gap: 0.7rem; margin-top: 1rem }
-.cards button { display: grid; align-content: start; gap: 0.2rem; padding: 0 0 0.4rem; overflow: hidden; border: 2px solid transparent; border-radius: var(--radius); background: var(--slate); font-size: 0.78rem; text-align: center }
-.cards button:hover { border-color: var(--mist) }
-.cards button[aria-current="true"] { border-color: var(--above) }
+.cards .plain { display: grid; align-content: start; gap: 0.2rem; padding: 0 0 0.4rem; overflow: hidden; border: 2px solid transparent; border-radius: var(--radius); background: var(--slate); font-size: 0.78rem; text-align: center }
+.cards .plain:hover { border-color: var(--mist) }
+.cards .plain[aria-current="true"] { border-color: var(--above) }
 .cards canvas { width: 100%; background: linear-gradient(#9a9ec4, #fbcfa6 50%, #256276 50%, #0f2747) }
+.friends { margin-top: 1.4rem; outline: none }
+.friends > p { margin-top: 0.4rem; color: var(--mist) }
+.received { display: grid; grid-template: 1fr auto / minmax(0, 1fr); gap: 0.3rem }
+dialog.confirm { overflow-wrap: anywhere }
 
 /* A phone has one column, and scrolls. */
 

@@ -19,6 +19,9 @@ claim before game.replace_harbor(_) {
 
 claim never uses game.rebuild except [game.replace_harbor, game.clear]
 
+// Nor is a friend's puzzle forgotten without a yes.
+claim before game.forget(_) { dialog.confirm returned true }
+
 task open_link { await sharing.follow_link() }
 
 view Page() {

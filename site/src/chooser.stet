@@ -6,6 +6,7 @@ import ./camera { Camera }
 import ./game
 import ./harbor { harbor }
 import ./level { Level }
+import ./parcel
 import ./picture/brush { Pen }
 import ./picture/easel { keep_painted }
 import ./picture/town_art { draw_town }
@@ -15,6 +16,11 @@ const thumbnail_size = 280.0
 
 pub view Chooser() {
   var is_open = false
+
+  fn choose(level: Level) {
+    game.open(level)
+    @is_open = false
+  }
 
   <button class="small" on.click={@is_open = true}>
     <Icon name={icons.layout_grid}/>"Puzzles"
@@ -32,21 +38,49 @@ pub view Chooser() {
       </header>
       <div class="cards">
         for index, puzzle in puzzles {
-          <Card
-            level={puzzle}
-            number={index + 1}
-            on.choose={
-              game.open(puzzle)
-              @is_open = false
-            }
-          />
+          <Card level={puzzle} label="{index + 1}. {puzzle.title}" on.choose={choose(puzzle)}/>
         }
       </div>
+      <FromFriends on.choose={choose(value)}/>
     </dialog.Dialog>
   }
 }
 
-view Card(level: Level, number: Int, on.choose) {
+view FromFriends(on.choose: Level) {
+  live names = game.progress.from_friends
+  live received = @names.filter_map(name => parcel.open_name(name))
+
+  // This takes the focus when a card that had it is forgotten.
+  <section class="friends" aria-labelledby="from-friends" tabindex="-1">
+    <h3 id="from-friends">"From friends"</h3>
+    if @received.is_empty() { <p>"A puzzle that you open from a link is kept here."</p> }
+    <div class="cards">
+      for puzzle in @received {
+        <div class="received">
+          <Card level={puzzle} label={puzzle.title} on.choose={on.choose(puzzle)}/>
+          <button class="small" aria-label="Forget {puzzle.title}" on.click={ask_to_forget(puzzle)}>
+            "Forget"
+          </button>
+        </div>
+      }
+    </div>
+  </section>
+}
+
+action ask_to_forget(puzzle: Level) {
+  skip if running
+
+  is_wanted = await dialog.confirm(
+    "Forget this puzzle?",
+    detail: "“{puzzle.title}” will go, and so will its town and its stars.",
+    accept: "Forget it",
+    decline: "Keep it",
+    is_destructive: true,
+  )
+  if is_wanted { game.forget(puzzle) }
+}
+
+view Card(level: Level, label: Str, on.choose) {
   best = game.progress.best(level)
 
   <button class="plain" aria-current={level == game.level} on.click={on.choose()}>
@@ -56,7 +90,7 @@ view Card(level: Level, number: Int, on.choose) {
       aria-hidden="true"
       on.mount={await keep_painted(element, pen => draw_thumbnail(pen, level))}
     ></canvas>
-    <span>"{number}. {level.title}"</span>
+    <span><bdi>{label}</bdi></span>
     <span class="earned" role="img" aria-label={best.with_noun("star", "stars")}>
       {"★".repeat(best) + "☆".repeat(3 - best)}
     </span>

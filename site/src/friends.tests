@@ -17,6 +17,23 @@ fn remove_first_ladder() -> Player {
   player
 }
 
+// The stars on each card under "From friends".
+fn cards(player: Player) -> List<Text> { player.tab.texts(css(".friends .earned")) }
+
+fn solve_street() -> Player {
+  player = follow(address_of(street_puzzle()))
+  for column in [7, 8, 10] { player.click(column, 0) }
+  expect player.stars() == 3
+  player
+}
+
+fn without_spare() -> Text { address_of(Parcel { ..street_puzzle(), spares: [0; 8] }) }
+
+fn forget(player: Player, card: Int, answer: Str) {
+  player.tab.click(css(".received:nth-child({card}) > .small"))
+  player.tab.click(answer)
+}
+
 test "a link opens its puzzle with no question, and the harbor is left alone" {
   set_time_limit(120s)
   player = remove_first_ladder()
@@ -59,6 +76,10 @@ test "a link that's cut short or forged gives a notice, and changes nothing" {
     expect player.tab.is_visible("The puzzle in that link couldn't be read.")
     expect player.score() == "Score 29 of 74" and player.tab.stored(:unsent, "progress") == saved
   }
+
+  player.tab.click("Puzzles")
+  expect cards(player) == []
+  expect player.tab.is_visible("A puzzle that you open from a link is kept here.")
 }
 
 test "every count shows, even above 9, and a town that isn't the maker's earns its stars" {
@@ -74,13 +95,79 @@ test "every count shows, even above 9, and a town that isn't the maker's earns i
   expect player.stock() == [9, 3] and player.stars() == 3
 }
 
-test "Share gives the puzzle's link, without the player's moves" {
+test "the same link resumes a puzzle, and Share gives that link without the player's moves" {
   set_time_limit(120s)
-  player = follow(address_of(street_puzzle()))
+  player = solve_street()
+  player.tab.click("Clear")
   player.click(10, 0)
+  player.tab.visit(address_of(street_puzzle()))
+  expect player.score() == "Score 12 of 14" and player.stock() == [3]
+  player.tab.click("Puzzles")
+  expect cards(player) == ["★★★"] and player.tab.texts(css(".friends bdi")) == [title]
+  player.tab.click("Close")
   player.tab.click("Share")
   expect player.tab.is_visible("A link to this puzzle is copied.")
   expect player.copied_address() == address_of(street_puzzle())
+  friend = follow(player.copied_address(), device: "friend")
+  expect friend.score() == "Score 7 of 14" and friend.stock() == [4]
+}
+
+test "a puzzle that differs is a separate one, and each can be forgotten after a yes" {
+  set_time_limit(120s)
+  player = solve_street()
+  tab = player.tab
+  tab.visit(without_spare())
+  expect player.score() == "Score 7 of 14" and player.stock() == [3]
+  tab.click("Puzzles")
+  expect cards(player) == ["☆☆☆", "★★★"]
+  forget(player, 2, "Keep it")
+  expect cards(player) == ["☆☆☆", "★★★"]
+  forget(player, 2, "Forget it")
+  expect cards(player) == ["☆☆☆"] and player.title() == title
+  expect tab.is_focused(css(".friends"))
+  tab.reload()
+  tab.click("Puzzles")
+  expect cards(player) == ["☆☆☆"]
+  tab.visit(address_of(street_puzzle()))
+  expect player.score() == "Score 7 of 14" and player.stars() == 0
+  tab.click("Puzzles")
+  expect cards(player) == ["☆☆☆", "☆☆☆"]
+}
+
+test "neither a link nor a card moves a puzzle in the list" {
+  set_time_limit(120s)
+  player = solve_street()
+  for address in [without_spare(), address_of(street_puzzle())] { player.tab.visit(address) }
+  for (card, stock) in [(1, 3), (2, 1)] {
+    player.tab.click("Puzzles")
+    expect cards(player) == ["☆☆☆", "★★★"]
+    player.tab.click(css(".received:nth-child({card}) > .plain"))
+    expect player.stock() == [stock]
+  }
+}
+
+test "forgetting a puzzle opens puzzle 1 in each tab that had it open, and nothing is left of it" {
+  set_time_limit(120s)
+  player = solve_street()
+  other = follow("/")
+  expect other.title() == title
+  player.tab.click("Puzzles")
+  forget(player, 1, "Forget it")
+  wait(100ms)
+  expect player.title() == "1. The Underside" and other.title() == "1. The Underside"
+  expect other.tab.is_disabled("Undo") and player.tab.is_disabled("Undo")
+  expect not (player.tab.stored(:unsent, "progress") else "").contains("friend/")
+  player.tab.reload()
+  expect player.title() == "1. The Underside"
+}
+
+test "a move in a tab that hasn't yet heard of a Forget doesn't bring the stars back" {
+  set_time_limit(120s)
+  player = solve_street()
+  player.tab.store(:unsent, "progress", `{"last_level":"bowl"}`, is_heard: false)
+  player.tab.click("Undo")
+  expect not (player.tab.stored(:unsent, "progress") else "").contains("friend/")
+  expect player.title() == "1. The Underside"
 }
 
 test "two tabs build in one friend's puzzle, and neither can undo the other's work" {

@@ -97,6 +97,11 @@ pub fn receive(puzzle: Level) {
   go_to(puzzle)
 }
 
+pub fn forget(puzzle: Level) {
+  change_progress(it => it.forget(puzzle))
+  if @level == puzzle { open(levels[0]) }
+}
+
 fn go_to(chosen: Level) {
   if chosen == @level { return }
   @level = chosen
@@ -179,7 +184,9 @@ fn rebuild(replacement: Project) {
 
 fn save() {
   (played, town, earned) = (@level, @project.town, @stars)
-  change_progress(it => it.record(played, town, earned))
+
+  // Another tab may have just forgotten this puzzle.
+  change_progress(it => if it.has(played) { it.record(played, town, earned) })
 }
 
 fn change_progress(make_change: pure fn(edit Progress)) {
@@ -196,6 +203,7 @@ fn change_progress(make_change: pure fn(edit Progress)) {
 // back both go, since either could erase it.
 fn follow_save() {
   @held_back = none
+  if not @progress.has(@level) { go_to(levels[0]) }
   latest = @progress.resume(@level)
   if latest == @project { return }
   @project = latest

@@ -48,6 +48,13 @@ pub fn Progress.keep(edit self, puzzle: Level) {
   @last_level = puzzle.name
 }
 
+pub fn Progress.forget(edit self, puzzle: Level) {
+  @from_friends.retain(name => name != puzzle.name)
+  @sketches.swap_remove(puzzle.name)
+  @stars.swap_remove(puzzle.name)
+  if @last_level == puzzle.name { @last_level = "" }
+}
+
 // A saved town that no longer fits its level is passed over.
 pub fn Progress.resume(self, level: Level) -> Project {
   var project = level.begin()
