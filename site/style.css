@@ -42,6 +42,7 @@ dialog, .toast { border: 1px solid var(--line); background: var(--night); color:
 bdi { white-space: pre-wrap; overflow-wrap: anywhere }
 :has(> bdi) { overflow: hidden }
 .intro p { color: var(--mist); font-size: 0.9rem; line-height: 1.45 }
+.intro > button { justify-self: start }
 
 /* The town */
 
@@ -70,7 +71,7 @@ bdi { white-space: pre-wrap; overflow-wrap: anywhere }
   background: var(--line);
   font-size: 0.75rem;
 }
-.tool:hover { border-color: var(--mist) }
+button.tool:hover { border-color: var(--mist) }
 .tool[aria-pressed="true"] { border-color: var(--above); background: #48607d }
 .tool canvas, .tool svg { width: 2.2rem; height: 2.2rem }
 .tool svg { padding: 0.3rem }

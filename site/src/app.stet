@@ -5,9 +5,12 @@ import widgets/tooltips
 import ./chooser { Banner, Chooser }
 import ./controls { Controls }
 import ./game
+import ./harbor { harbor }
 import ./help { Help }
 import ./keyboard
 import ./ledger { Ledger }
+import ./maker { MakeButton, MakerIntro, PuzzleTray }
+import ./making
 import ./sharing { UncopiedLink }
 import ./stage { Stage }
 import ./tray { Tray }
@@ -28,7 +31,7 @@ view Page() {
   <main class="game dark" on.keydown={keyboard.press_anywhere(event)}>
     <Intro/>
     <div class="stage"><Stage/><Controls/><Banner/></div>
-    <Tray/>
+    if making.draft is some(draft) { <PuzzleTray draft={draft}/> } else { <Tray/> }
     <Ledger/>
     <UncopiedLink/>
     <dialog.ConfirmDialog/>
@@ -41,10 +44,15 @@ view Intro() {
   <header class="intro">
     <h1>"The Town in the Puddle"</h1>
     <div class="row"><Chooser/><Help/></div>
-    <h2 id="level">
-      if game.puzzle_index is some(index) { "{index + 1}. " }
-      <bdi>{game.level.title}</bdi>
-    </h2>
-    <p>{game.level.brief}</p>
+    if making.is_open { <MakerIntro/> } else { <LevelIntro/> }
   </header>
+}
+
+view LevelIntro() {
+  <h2 id="level">
+    if game.puzzle_index is some(index) { "{index + 1}. " }
+    <bdi>{game.level.title}</bdi>
+  </h2>
+  <p>{game.level.brief}</p>
+  if game.level == harbor { <MakeButton/> }
 }

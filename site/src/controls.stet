@@ -1,6 +1,7 @@
 // The buttons that float over the sky.
 import icons { Icon }
 import ./game
+import ./making
 import ./sharing
 import ./sound
 
@@ -10,7 +11,7 @@ pub view Controls() {
       class="icon"
       aria-label="Undo"
       data-tip="Undo"
-      disabled={not game.history.can_undo()}
+      disabled={not game.can_undo}
       on.click={game.undo()}
     >
       <Icon name={icons.undo_2}/>
@@ -19,16 +20,16 @@ pub view Controls() {
       class="icon"
       aria-label="Redo"
       data-tip="Redo"
-      disabled={not game.history.can_redo()}
+      disabled={not game.can_redo}
       on.click={game.redo()}
     >
       <Icon name={icons.redo_2}/>
     </button>
-    <button disabled={game.project.blocks_used() == 0} on.click={game.clear()}>"Clear"</button>
+    <button disabled={not game.can_clear} on.click={game.clear()}>"Clear"</button>
     if game.level.answer is not none {
       <button disabled={game.stars == 3} on.click={game.ask_for_hint()}>"Hint"</button>
     }
-    if game.puzzle_index is none {
+    if game.puzzle_index is none and not making.is_open {
       <button on.click={sharing.share()}>"Share"</button>
     }
     <button

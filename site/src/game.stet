@@ -6,6 +6,7 @@ import widgets/toasts
 import ./harbor { harbor }
 import ./hints { Hint, next_hint }
 import ./level { Level, Stars, count_stars }
+import ./making
 import ./parcel
 import ./progress { Progress }
 import ./project { Project }
@@ -51,7 +52,7 @@ pub live progress = @held_back else @saved.value
 pub var level = last_level(@progress)
 pub var project = @progress.resume(@level)
 pub var tool = Tool.build(@level.stock[0].0)
-pub var history = History<Project>.new()
+var history = History<Project>.new()
 
 // The cell that the player is pointing at.
 pub var cursor: Cell? = none
@@ -67,7 +68,13 @@ pub live hint: Hint? = if @asked is some((hint, about))
   none
 }
 
-pub live survey = Survey(@project.town)
+// While the maker is open, the page shows what's left of its draft, and the moves go there.
+pub live shown = making.draft?.left else @project
+pub live can_undo = if making.is_open { making.history.can_undo() } else { @history.can_undo() }
+pub live can_redo = if making.is_open { making.history.can_redo() } else { @history.can_redo() }
+pub live can_clear = (making.draft?.par() else @project.blocks_used()) > 0
+
+pub live survey = Survey(@shown.town)
 pub live par = @level.par()
 
 pub live stars: Stars = if @par is some(par) {
@@ -76,7 +83,12 @@ pub live stars: Stars = if @par is some(par) {
   0
 }
 
-pub live toolbox = @level.stock.map(((kind, _)) => Tool.build(kind)) + [Tool.erase]
+pub live toolbox: List<Tool> = if making.is_open {
+  []
+} else {
+  @level.stock.map(((kind, _)) => Tool.build(kind)) + [Tool.erase]
+}
+
 pub live puzzle_index = puzzles.find(@level)
 pub live next_level = if @puzzle_index is some(index) { levels.get(index + 1) } else { none }
 
@@ -104,6 +116,7 @@ pub fn forget(puzzle: Level) {
 
 fn go_to(chosen: Level) {
   if chosen == @level { return }
+  making.end()
   @level = chosen
   @project = @progress.resume(chosen)
   @tool = @toolbox[0]
@@ -129,6 +142,7 @@ pub fn point_at(cell: Cell?) {
 
 pub fn use_tool(used: Tool) {
   cell = @cursor else return
+  if making.is_open { return making.lift(cell) }
   stars_before = @stars
   @history.change(edit @project, it => used.apply(edit it, cell)) catch refusal {
     toasts.show(explain(refusal, used))
@@ -148,16 +162,19 @@ pub fn ask_for_hint() {
 }
 
 pub fn undo() {
+  if making.is_open { return making.undo() }
   if @history.undo(edit @project) { save() }
 }
 
 pub fn redo() {
+  if making.is_open { return making.redo() }
   if @history.redo(edit @project) { save() }
 }
 
 pub action clear() {
   skip if running
 
+  if making.is_open { return making.put_all_back() }
   if @level != harbor {
     rebuild(@level.begin())
     return
@@ -173,6 +190,7 @@ pub action clear() {
 }
 
 pub fn replace_harbor(replacement: Project) {
+  making.end()
   open(harbor)
   rebuild(replacement)
 }

@@ -1,7 +1,7 @@
 // What a player does, for the page tests.
 import codec
 import test_tabs { BrowserTab, TestColor, css, open_blank_tab, wait }
-import ./builder { code_of }
+import ./builder { code_of, harbor_sketch }
 import ./camera { Camera, Point }
 import ./harbor { harbor }
 import ./parcel { Parcel }
@@ -27,6 +27,11 @@ pub fn address_of(parcel: Parcel) -> Text { "/?puzzle={code_of(parcel)}" }
 // Opens a link to a town or a puzzle, both of which are as large as the harbor.
 pub fn follow(address: Str, device: Str = "own", has_touch_screen: Bool = false) -> Player {
   Player { ..arrive(address, device, has_touch_screen), given: harbor.given }
+}
+
+// Opens a harbor that has only these lowest stories.
+pub fn settle(stories: Str, has_touch_screen: Bool = false) -> Player {
+  follow("/?town={codec.base64_url(harbor_sketch(stories))}", has_touch_screen: has_touch_screen)
 }
 
 // Opens a town in the harbor, large enough for its details to be read, and with still scenery.

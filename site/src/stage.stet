@@ -4,12 +4,14 @@ import ./camera { Camera }
 import ./crowd { Crowd }
 import ./game
 import ./keyboard
+import ./making
 import ./picture/easel { Easel }
 import ./picture/people_art { draw_people, draw_thoughts }
 import ./picture/plan_art { draw_hint, draw_open_cells, draw_preview }
 import ./picture/scenery { draw_boat, draw_festival, draw_scenery }
 import ./picture/sign_art { draw_nameplates, draw_signs, draw_trail, trail_of }
 import ./signs { Signs }
+import ./town { Cell, Town }
 
 // A hidden tab gets no frames, so a long gap counts as one of this many seconds.
 const longest_frame = 0.25
@@ -20,8 +22,13 @@ var signs = Signs {}
 live trail_above = trail_of(game.survey.above)
 live trail_below = trail_of(game.survey.below)
 live is_perfect = 0 < game.survey.score() and game.survey.score() == game.survey.highest_score()
-live open_cells = game.tool.open_cells(game.project)
-live outcome = if game.cursor is some(cell) { game.tool.outcome(game.project, cell) } else { none }
+live open_cells: List<Cell> = if making.is_open { [] } else { game.tool.open_cells(game.project) }
+
+live outcome: Town? = match (game.cursor, making.draft) {
+  (some(cell), some(draft)) => draft.outcome(cell)
+  (some(cell), none) => game.tool.outcome(game.project, cell)
+  (none, _) => none
+}
 
 fn animate(canvas: HTMLCanvasElement) {
   var easel = Easel.on(canvas) else return
@@ -32,7 +39,7 @@ fn animate(canvas: HTMLCanvasElement) {
     last_frame = seconds
     @crowd.advance(game.survey, elapsed)
     @signs.advance(game.survey.shops, elapsed)
-    camera = easel.prepare(game.project.town) else continue
+    camera = easel.prepare(game.shown.town) else continue
 
     // For someone who prefers less motion, the people walk but the scenery's clock is stopped.
     is_calm = Window.matches_media("(prefers-reduced-motion: reduce)")
@@ -49,16 +56,16 @@ fn draw_frame(easel: Easel, camera: Camera, seconds: F64) {
   draw_boat(pen, camera, seconds)
   draw_trail(pen, :above, @trail_above)
   draw_trail(pen, :below, @trail_below)
-  draw_nameplates(pen, game.project.town)
-  draw_people(pen, game.project.town, @crowd.walkers)
+  draw_nameplates(pen, game.shown.town)
+  draw_people(pen, game.shown.town, @crowd.walkers)
   draw_signs(pen, game.survey.shops, @signs)
-  draw_thoughts(pen, game.project.town, @crowd.walkers)
+  draw_thoughts(pen, game.shown.town, @crowd.walkers)
   if game.hint is some(hint) { draw_hint(pen, hint.cell, seconds) }
-  if game.cursor is some(cell) { draw_preview(pen, cell, game.project.town, @outcome) }
+  if game.cursor is some(cell) { draw_preview(pen, cell, game.shown.town, @outcome) }
 }
 
 fn follow(event: PointerEvent) {
-  game.point_at(Camera(game.project.town, event.width, event.height).cell_at(event.x, event.y))
+  game.point_at(Camera(game.shown.town, event.width, event.height).cell_at(event.x, event.y))
 }
 
 // A right click, a Mac's Control-click and a long press all ask for a context menu. So do the Menu
@@ -68,6 +75,8 @@ fn is_from_pointer(menu: PointerEvent) -> Bool {
 }
 
 pub view Stage() {
+  keys = if making.is_open { " and Enter lifts" } else { ", Enter builds and Delete removes" }
+
   <div
     class="viewport"
     role="presentation"
@@ -87,14 +96,14 @@ pub view Stage() {
       id="town"
       role="application"
       tabindex="0"
-      aria-label="The town and its reflection. The arrows move, Enter builds and Delete removes."
+      aria-label="The town and its reflection. The arrows move{keys}."
       on.mount={await animate(element)}
       on.keydown={keyboard.press_in_town(event)}
     ></canvas>
   </div>
   <p id="cursor" class="sr-only" role="status">
     if game.cursor is some(cell) {
-      contents = game.project.town.blocks.get(cell)?.kind().label else "Empty"
+      contents = game.shown.town.blocks.get(cell)?.kind().label else "Empty"
       "Column {cell.column + 1}, story {cell.story + 1}: {contents}"
     }
   </p>

@@ -31,12 +31,7 @@ view ToolButton(tool: Tool) {
     match tool {
       :build(kind) => {
         remaining = game.project.remaining(kind)
-        <canvas
-          width="120"
-          height="120"
-          aria-hidden="true"
-          on.mount={await keep_painted(element, pen => draw_sample(pen, kind))}
-        ></canvas>
+        <Sample kind={kind}/>
         if game.level.is_from_friend() or remaining <= most_worth_counting {
           <span class="stock" class.spent={remaining == 0}>
             "{remaining}" <span class="sr-only">" left"</span>
@@ -46,6 +41,15 @@ view ToolButton(tool: Tool) {
       :erase => <Icon name={icons.eraser}/>
     }
   </button>
+}
+
+pub view Sample(kind: Kind) {
+  <canvas
+    width="120"
+    height="120"
+    aria-hidden="true"
+    on.mount={await keep_painted(element, pen => draw_sample(pen, kind))}
+  ></canvas>
 }
 
 fn draw_sample(pen: Pen, kind: Kind) {

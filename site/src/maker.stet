@@ -1,0 +1,61 @@
+// What the page shows of the puzzle maker, besides the town.
+import icons { Icon }
+import ./blocks { Kind }
+import ./draft { Draft }
+import ./game
+import ./making
+import ./parcel { spare_kinds }
+import ./tray { Sample }
+
+pub view MakeButton() {
+  <button id="make" class="small" on.click={open_maker()}>
+    <Icon name={icons.puzzle}/>"Make a puzzle"
+  </button>
+}
+
+// The button that had the focus goes, on the way in and on the way out.
+fn open_maker() {
+  making.begin(game.project)
+  if making.is_open { Window.focus("town") }
+}
+
+fn close_maker() {
+  making.end()
+  Window.focus("make")
+}
+
+pub view MakerIntro() {
+  <h2 id="level">"The Puzzle Maker"</h2>
+  <p>
+    "Lift blocks out of this copy of your town, until some friends can't meet. Then send it to be "
+    "put together again."
+  </p>
+  <button class="small" on.click={close_maker()}>
+    <Icon name={icons.anchor}/>"Back to the harbor"
+  </button>
+}
+
+pub view PuzzleTray(draft: Draft) {
+  <section class="tray" aria-label="The puzzle's tray">
+    <div class="tools">
+      for kind in spare_kinds { <Pile kind={kind} lifted={draft.lifted(kind)}/> }
+    </div>
+    <p class="advice" role="status">
+      if draft.par() == 0 {
+        "Click a block to lift it into this tray, with whatever it alone holds up."
+      } else {
+        "You've lifted {draft.par().with_noun("block", "blocks")}, and that's the par."
+      }
+    </p>
+  </section>
+}
+
+view Pile(kind: Kind, lifted: Int) {
+  <div class="tool pile">
+    <span class="name">{kind.label}</span>
+    <Sample kind={kind}/>
+    <span class="stock" class.spent={lifted == 0}>
+      "{lifted}" <span class="sr-only">" lifted"</span>
+    </span>
+  </div>
+}

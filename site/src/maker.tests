@@ -1,0 +1,108 @@
+import test_tabs { css, wait }
+import ./builder { hatters, street }
+import ./player { Player, follow, settle }
+
+with test_tabs
+
+fn make(stories: Str) -> Player {
+  player = settle(stories)
+  player.tab.click("Make a puzzle")
+  expect player.title() == "The Puzzle Maker"
+  player
+}
+
+// How many rooms, balconies, stairs, arches, ladders, stones, roofs and trees are in the tray.
+fn lifted(player: Player) -> List<Int> {
+  player.tab.texts(css(".stock")).filter_map(text => text.replace("lifted", "").trim().to_int())
+}
+
+test "a town that isn't ready gets a notice of what's missing, and the harbor stays open" {
+  set_time_limit(120s)
+  player = follow("/")
+  expect not player.tab.is_visible("Make a puzzle")
+  for target in ["Free build", "Make a puzzle"] { player.tab.click(target) }
+  expect player.tab.has_text(css(".toast"), "Not everyone is reached")
+  expect player.title() == "The Open Harbor" and player.score() == "Score 34 of 74"
+
+  alone = settle("......1b....")
+  alone.tab.click("Make a puzzle")
+  expect alone.tab.is_visible("A puzzle needs a second home.")
+  expect alone.title() == "The Open Harbor" and alone.score() == "Score 10 of 10"
+}
+
+test "a lift takes what the block alone held up, but never a home or a shop" {
+  set_time_limit(120s)
+  player = make(hatters)
+  player.click(10, 0)
+  expect player.tab.is_visible("That holds up a home or a shop, so it stays.")
+  player.click(8, 0)
+  expect player.tab.is_visible("Homes and shops stay where they are.")
+  player.click(0, 0)
+  expect player.tab.is_visible("There's nothing there to lift.")
+  expect player.score() == "Score 14 of 14" and player.tab.is_disabled("Undo")
+  player.click(8, 1, in_water: true)
+  expect player.score() == "Score 12 of 14" and lifted(player) == [1, 0, 0, 1, 0, 0, 0, 0]
+  expect player.lines() == ["Nora & Leon Aron & Noel yes no 2", "Hats yes yes 10"]
+  player.tab.click("Undo")
+  expect lifted(player) == [0; 8] and player.tab.is_disabled("Undo")
+}
+
+test "no move in the maker reaches the harbor, its Undo or the save" {
+  set_time_limit(120s)
+  player = settle(street)
+  tab = player.tab
+  player.pick("Tree")
+  player.click(0, 0)
+  saved = tab.stored(:unsent, "progress")
+  tab.click("Make a puzzle")
+  expect tab.is_disabled("Undo") and tab.is_disabled("Clear")
+  player.click(1, 0)
+  player.click(7, 0)
+  player.point(8, 0)
+  tab.right_click(css("#town"))
+  for key in ["1", "x", "h", "right", "right", "delete"] { tab.press(key) }
+  expect lifted(player) == [0, 3, 0, 0, 0, 0, 0, 0] and player.score() == "Score 7 of 14"
+  tab.click("Clear")
+  expect tab.count(css("dialog")) == 0 and lifted(player) == [0; 8]
+  for key in ["ctrl+z", "ctrl+z", "ctrl+z", "ctrl+shift+z"] { tab.press(key) }
+  expect lifted(player)[1] == 2 and tab.stored(:unsent, "progress") == saved
+
+  tab.click("Back to the harbor")
+  expect player.score() == "Score 14 of 14" and tab.is_disabled("Redo")
+  tab.click("Undo")
+  player.point(0, 0)
+  expect tab.texts(css("#cursor")) == ["Column 1, story 1: Empty"]
+  expect player.score() == "Score 14 of 14"
+}
+
+test "going back, a change of level and a reload each drop the draft" {
+  set_time_limit(5m)
+  player = make(street)
+  tab = player.tab
+  ways_out: List<List<Text>> = [
+    ["Back to the harbor"],
+    ["Puzzles", css(".cards button", showing: "The Bowl"), "Free build"],
+    [],
+  ]
+  for targets in ways_out {
+    player.click(7, 0)
+    for target in targets { tab.click(target) }
+    if targets.is_empty() { tab.reload() }
+    expect player.title() == "The Open Harbor" and player.score() == "Score 14 of 14"
+    tab.click("Make a puzzle")
+    expect lifted(player) == [0; 8] and tab.is_disabled("Undo")
+  }
+}
+
+test "another tab's work in the harbor leaves the draft alone, and is there afterward" {
+  set_time_limit(120s)
+  (player, other) = (make(street), follow("/"))
+  player.click(10, 0)
+  for target in ["Clear", "Clear it"] { other.tab.click(target) }
+  wait(100ms)
+  expect player.score() == "Score 9 of 14"
+  player.tab.click("Undo")
+  expect player.score() == "Score 14 of 14"
+  player.tab.click("Back to the harbor")
+  expect player.score() == "Score 0 of 0" and other.score() == "Score 0 of 0"
+}
