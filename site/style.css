@@ -42,6 +42,8 @@ dialog, .toast { border: 1px solid var(--line); background: var(--night); color:
 bdi { white-space: pre-wrap; overflow-wrap: anywhere }
 :has(> bdi) { overflow: hidden }
 .intro p { color: var(--mist); font-size: 0.9rem; line-height: 1.45 }
+.intro input { background: var(--slate); color: var(--paper) }
+.intro [role="alert"] { color: var(--above) }
 .intro > button { justify-self: start }
 
 /* The town */
@@ -88,6 +90,9 @@ button.tool:hover { border-color: var(--mist) }
   text-align: center;
 }
 .stock.spent { background: var(--slate); color: var(--mist) }
+.pile { display: grid; gap: 0.2rem; width: 4.2rem }
+.pile .tool { background: var(--slate) }
+.pile select { min-width: 0; padding-inline: 0; border-color: transparent; background: var(--line); color: var(--paper); font-size: 0.75rem; text-align: center; appearance: none; cursor: pointer }
 .advice { color: var(--mist); font-size: 0.85rem; text-align: center }
 .advice strong { color: var(--above) }
 

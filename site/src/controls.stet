@@ -29,8 +29,10 @@ pub view Controls() {
     if game.level.answer is not none {
       <button disabled={game.stars == 3} on.click={game.ask_for_hint()}>"Hint"</button>
     }
-    if game.puzzle_index is none and not making.is_open {
-      <button on.click={sharing.share()}>"Share"</button>
+    if making.is_open {
+      <button class="primary" on.click={sharing.send_puzzle()}>"Send puzzle"</button>
+    } else if game.puzzle_index is none {
+      <button on.click={sharing.share(game.level)}>"Share"</button>
     }
     <button
       class="icon"

@@ -1,6 +1,6 @@
 import test_tabs { css, wait }
-import ./builder { hatters, street }
-import ./player { Player, follow, settle }
+import ./builder { hatters, street, street_puzzle }
+import ./player { Player, address_of, follow, settle }
 
 with test_tabs
 
@@ -86,11 +86,14 @@ test "going back, a change of level and a reload each drop the draft" {
   ]
   for targets in ways_out {
     player.click(7, 0)
+    tab.type("Title", "Mine")
+    tab.type("Tree spares", "2 spares")
     for target in targets { tab.click(target) }
     if targets.is_empty() { tab.reload() }
     expect player.title() == "The Open Harbor" and player.score() == "Score 14 of 14"
     tab.click("Make a puzzle")
     expect lifted(player) == [0; 8] and tab.is_disabled("Undo")
+    expect tab.value("Title") == "" and tab.value("Tree spares") == "0"
   }
 }
 
@@ -105,4 +108,79 @@ test "another tab's work in the harbor leaves the draft alone, and is there afte
   expect player.score() == "Score 14 of 14"
   player.tab.click("Back to the harbor")
   expect player.score() == "Score 0 of 0" and other.score() == "Score 0 of 0"
+}
+
+const too_easy = "All friends can still meet, which earns a star. Lift more blocks."
+
+test "a puzzle is only sent once what's left would earn no star" {
+  set_time_limit(120s)
+  player = make(street)
+  tab = player.tab
+  tab.click("Send puzzle")
+  expect tab.is_visible(too_easy)
+  player.click(10, 0)
+  tab.click("Send puzzle")
+  expect player.score() == "Score 9 of 14" and tab.copied() is none
+  player.click(7, 0)
+  tab.click("Send puzzle")
+  expect player.score() == "Score 7 of 14" and tab.is_visible("A link to this puzzle is copied.")
+  expect follow(player.copied_address(), device: "friend").stock() == [2]
+  tab.click("Undo")
+  expect player.score() == "Score 9 of 14"
+  tab.click("Back to the harbor")
+  expect player.score() == "Score 14 of 14"
+  tab.reload()
+  expect player.score() == "Score 14 of 14"
+}
+
+test "a puzzle with a blank title opens as A friend's puzzle, and its hints give three stars" {
+  set_time_limit(120s)
+  maker = make(hatters)
+  maker.click(8, 1)
+  maker.tab.click("Send puzzle")
+  friend = follow(maker.copied_address(), device: "friend")
+  expect friend.title() == "A friend's puzzle" and friend.goal().contains("at most 2 blocks")
+  expect friend.tab.texts(css(".tool .name")) == ["Room", "Arch", "Remove"]
+  expect friend.stock() == [1, 1]
+  for (column, hint) in [
+    (8, "Hint: build the room in the marked place."),
+    (9, "Hint: build the arch in the marked place."),
+    (9, "Hint: click the marked block to turn it."),
+  ] {
+    friend.tab.click("Hint")
+    expect friend.tab.is_visible(hint)
+    friend.click(column, 1)
+  }
+
+  expect friend.stars() == 3
+}
+
+test "the street puzzle is made by the keyboard, and neither Clear nor Undo touches its title" {
+  set_time_limit(120s)
+  player = settle(street)
+  tab = player.tab
+  tab.press_in("Make a puzzle", "enter")
+  expect tab.is_focused(css("#town"))
+  for _ in 0..8 { tab.press("right") }
+  for key in "enter right space right right enter".words() { tab.press(key) }
+  tab.press_in("Balcony spares", "down")
+  tab.type("Title", street_puzzle().title)
+  for target in ["Clear", "Undo", "Send puzzle"] { tab.press_in(target, "enter") }
+  expect player.copied_address() == address_of(street_puzzle())
+  tab.press_in("Back to the harbor", "enter")
+  expect tab.is_focused("Make a puzzle")
+}
+
+test "a title that's too long says so, and isn't sent" {
+  set_time_limit(120s)
+  player = make(street)
+  tab = player.tab
+  player.click(7, 0)
+  tab.type("Title", "𠮷".repeat(41))
+  expect tab.is_visible("A title can have up to 40 characters.")
+  tab.click("Send puzzle")
+  expect tab.has_text(css(".toast"), "too long") and tab.copied() is none
+  tab.type("Title", "𠮷".repeat(40))
+  tab.click("Send puzzle")
+  expect follow(player.copied_address(), device: "friend").title() == "𠮷".repeat(40)
 }

@@ -2,6 +2,7 @@
 import extra/undo { History }
 import widgets/toasts
 import ./draft { Draft, lacks }
+import ./parcel { Parcel, spare_kinds }
 import ./project { Project }
 import ./sound
 import ./town { Cell }
@@ -11,6 +12,9 @@ pub var history = History<Draft?>.new()
 
 // The draft as it was before any lift.
 var untouched: Draft? = none
+
+pub var title = ""
+pub var spares: List<Int> = []
 
 pub live is_open = @draft is not none
 
@@ -23,6 +27,8 @@ pub fn begin(built: Project) {
 
   @draft = Draft(built)
   @untouched = @draft
+  @title = ""
+  @spares = spare_kinds.map(_ => 0)
 }
 
 pub fn end() {
@@ -46,5 +52,11 @@ pub fn put_all_back() { change_to(@untouched) }
 pub fn undo() { @history.undo(edit @draft) }
 
 pub fn redo() { @history.redo(edit @draft) }
+
+pub fn set_title(typed: Str) { @title = typed }
+
+pub fn set_spares(index: Int, count: Int) { @spares[index] = count }
+
+pub fn pack() -> Parcel? { Parcel(try @draft, @title, @spares) }
 
 fn change_to(next: Draft?) { @history.change(edit @draft, it => it = next) }

@@ -7,6 +7,8 @@ import widgets/dialog
 import widgets/toasts
 import ./game
 import ./harbor { harbor }
+import ./level { Level }
+import ./making
 import ./parcel
 import ./project { Project }
 import ./sketch
@@ -17,8 +19,19 @@ type Subject = town | puzzle
 // A link that the browser wouldn't copy, which shows until the player closes it.
 var uncopied: (Subject, Text)? = none
 
-pub fn share() {
-  match game.level.link_code() {
+pub fn send_puzzle() {
+  packed = making.pack() else return
+  puzzle = packed.unpack() catch flaw {
+    toasts.show(flaw.wording)
+    return
+  }
+
+  share(puzzle)
+}
+
+// A friend's puzzle is shared without the player's moves. In the harbor, it's the town.
+pub fn share(level: Level) {
+  match level.link_code() {
     some(code) => copy_link(:puzzle, code)
     none => copy_link(:town, link_code(game.project))
   }
