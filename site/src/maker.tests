@@ -1,5 +1,6 @@
 import test_tabs { css, wait }
 import ./builder { hatters, street, street_puzzle }
+import ./camera { Point }
 import ./player { Player, address_of, follow, settle }
 
 with test_tabs
@@ -183,4 +184,28 @@ test "a title that's too long says so, and isn't sent" {
   tab.type("Title", "𠮷".repeat(40))
   tab.click("Send puzzle")
   expect follow(player.copied_address(), device: "friend").title() == "𠮷".repeat(40)
+}
+
+// How much the green varies along the lower edge of a balcony in column 9, in each town. A dashed
+// line makes it vary, and neither sky does.
+fn dashes(player: Player) -> List<Int> {
+  player.tab.set_reduced_motion(true)
+  player.tab.hover("Help")
+  wait(1s)
+  [-60.0, 60.0].map(y => {
+    points = List.filled_by(20, i => Point { x: 505.0 + F64(i), y })
+    greens = player.colors_at(points).map(color => Int(color.g))
+    (greens.max() else 0) - (greens.min() else 0)
+  })
+}
+
+test "a lifted block is outlined in both towns for the maker, and in neither for the friend" {
+  set_time_limit(120s)
+  maker = make(street)
+  for column in [7, 8] { maker.click(column, 0) }
+  expect dashes(maker).all(contrast => contrast > 40)
+  maker.tab.click("Send puzzle")
+  friend = follow(maker.copied_address(), device: "friend")
+  friend.pick("Remove")
+  expect dashes(friend).all(contrast => contrast < 20)
 }

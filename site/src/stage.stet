@@ -7,7 +7,7 @@ import ./keyboard
 import ./making
 import ./picture/easel { Easel }
 import ./picture/people_art { draw_people, draw_thoughts }
-import ./picture/plan_art { draw_hint, draw_open_cells, draw_preview }
+import ./picture/plan_art { draw_hint, draw_lifted, draw_open_cells, draw_preview }
 import ./picture/scenery { draw_boat, draw_festival, draw_scenery }
 import ./picture/sign_art { draw_nameplates, draw_signs, draw_trail, trail_of }
 import ./signs { Signs }
@@ -52,6 +52,7 @@ fn draw_frame(easel: Easel, camera: Camera, seconds: F64) {
   draw_scenery(pen, camera, seconds)
   if @is_perfect { draw_festival(pen, camera, seconds) }
   draw_open_cells(pen, @open_cells)
+  if making.draft is some(draft) { draw_lifted(pen, draft.answer, draft.left.town) }
   easel.draw_buildings(seconds)
   draw_boat(pen, camera, seconds)
   draw_trail(pen, :above, @trail_above)

@@ -1,6 +1,6 @@
 // A drawing of each block, in a square of 60 units. Whatever is solid is drawn as masonry.
 import browser
-import ../blocks { Block, Family, Trade }
+import ../blocks { Block, Family, Kind, Trade }
 import ./brush { Pen, cream, disc, family_color, fill, glow, lamplight, stroke, trade_color }
 
 const masonry = "#b9806a"
@@ -13,9 +13,7 @@ pub const plasters: List<Text> = ["#f7e3bd", "#f5cdb4", "#dfe3bf", "#f3d79b", "#
 
 pub fn draw_block(pen: Pen, block: Block, plaster: Str) {
   pen.save()
-
-  // The drawings are of blocks whose side is the right.
-  if block.side() == :left { pen.transform(-1, 0, 0, 1, 60, 0) }
+  face(pen, block)
   match block {
     :room => draw_room(pen, plaster)
     :balcony => draw_balcony(pen)
@@ -30,6 +28,31 @@ pub fn draw_block(pen: Pen, block: Block, plaster: Str) {
   }
 
   pen.restore()
+}
+
+// The drawings are of blocks whose side is the right.
+fn face(pen: Pen, block: Block) {
+  if block.side() == :left { pen.transform(-1, 0, 0, 1, 60, 0) }
+}
+
+pub fn draw_outline(pen: Pen, block: Block, color: Str) {
+  pen.save()
+  face(pen, block)
+  fill(pen, "rgb(255 255 255 / 0.1)", outline(block.kind()))
+  pen.set_line_dash([4.0, 4.0])
+  stroke(pen, color, 1.6, outline(block.kind()))
+  pen.restore()
+}
+
+table outline(kind: Kind) -> Str {
+  :room or :home or :shop => "M0 0h60v60H0z M20 45V29a10 10 0 0 1 20 0v16z"
+  :balcony                => "M0 0h60v10H0z"
+  :stairs                 => "M0 60V50h10V40h10V30h10V20h10V10h10V0h10v60z"
+  :arch                   => "M0 0h60v60h-7C49 32 28 10 0 10z"
+  :ladder                 => "M47 0h12v60H47z M47 15h12 M47 30h12 M47 45h12"
+  :stone                  => "M0 0h60v60H0z M0 30h60"
+  :roof                   => "M0 60v-4l30-29 30 29v4z"
+  :tree                   => "M28 60V42a19 19 0 1 1 4 0v18z"
 }
 
 const room_panes =

@@ -2,7 +2,7 @@
 import browser
 import ../camera { corner_of }
 import ../town { Cell, Town }
-import ./block_art { draw_block }
+import ./block_art { draw_block, draw_outline }
 import ./brush { Pen, cream, fill, from_point, in_both_towns, stroke }
 import ./town_art { plaster_of }
 
@@ -15,6 +15,17 @@ pub fn draw_open_cells(pen: Pen, cells: [Cell]) {
       stroke(pen, "rgb(110 70 90 / 0.55)", 1.4, "M26 30h8 M30 26v8")
     })
   }
+}
+
+// The blocks of `whole` that have been lifted out of it.
+pub fn draw_lifted(pen: Pen, whole: Town, left: Town) {
+  in_both_towns(pen, realm => {
+    color = if realm == :above { "rgb(84 44 70 / 0.6)" } else { "rgb(200 240 250 / 0.6)" }
+    for cell, block in whole.blocks {
+      if left.blocks.has(cell) { continue }
+      from_point(pen, corner_of(cell), () => draw_outline(pen, block, color))
+    }
+  })
 }
 
 pub fn draw_hint(pen: Pen, cell: Cell, seconds: F64) {
