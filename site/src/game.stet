@@ -44,7 +44,7 @@ task await_recovery {
   // the recovery's is first, so it's over once any file has been looked for.
   _ = await Storage.get_file("recovery")
   @recovery = if Clock.monotonic() - began < slow_recovery { :done } else { :doubtful }
-  if @held_back.take() is some(early) { @saved.set(early) }
+  save_held_back()
 }
 
 pub live progress = @held_back else @saved.value
@@ -103,11 +103,19 @@ pub fn open(chosen: Level) {
   go_to(chosen)
 }
 
-// Opens a friend's puzzle, and keeps it.
+// Opens a friend's puzzle, and keeps it. Nobody was asked, so if the recovery may have been given
+// up, it's left to the first move to replace the save.
 pub fn receive(puzzle: Level) {
-  change_progress(it => it.keep(puzzle))
+  if @recovery == :done {
+    change_progress(it => it.keep(puzzle))
+  } else {
+    hold_back(it => it.keep(puzzle))
+  }
+
   go_to(puzzle)
 }
+
+pub fn until_saved(puzzle: Level) { await until @held_back is none and @progress.has(puzzle) }
 
 pub fn forget(puzzle: Level) {
   change_progress(it => it.forget(puzzle))
@@ -208,13 +216,19 @@ fn save() {
 }
 
 fn change_progress(make_change: pure fn(edit Progress)) {
-  if @recovery != :awaited {
-    @saved.change(make_change)
-  } else {
-    var early = @progress
-    make_change(edit early)
-    @held_back = early
-  }
+  if @recovery == :awaited { return hold_back(make_change) }
+  save_held_back()
+  @saved.change(make_change)
+}
+
+fn hold_back(make_change: pure fn(edit Progress)) {
+  var early = @progress
+  make_change(edit early)
+  @held_back = early
+}
+
+fn save_held_back() {
+  if @held_back.take() is some(early) { @saved.set(early) }
 }
 
 // Takes on what was recovered, or what another tab has built. The history and whatever was held

@@ -35,7 +35,8 @@ pub view Ledger() {
         <Goal is_met={game.stars >= 1}>"All friends meet, in both towns"</Goal>
         <Goal is_met={game.stars >= 2}>"…and every shop scores double"</Goal>
         <Goal is_met={game.stars >= 3}>
-          "…with at most {par.with_noun("block", "blocks")} " <small>"({game.project.blocks_used()} used)"</small>
+          "…with at most {par.with_noun("block", "blocks")} "
+          <small>"({game.project.blocks_used()} used)"</small>
         </Goal>
       </ul>
     }

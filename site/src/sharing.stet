@@ -101,13 +101,16 @@ pub fn follow_link() {
 
 fn open_puzzle(code: Str) {
   await game.catch_up()
-  router.replace("?")
-  puzzle = parcel.open_code(code) else {
+  if parcel.open_code(code) is some(puzzle) {
+    game.receive(puzzle)
+
+    // Until then, a reload would lose it.
+    await game.until_saved(puzzle)
+  } else {
     toasts.show("The puzzle in that link couldn't be read.")
-    return
   }
 
-  game.receive(puzzle)
+  router.replace("?")
 }
 
 fn open_town(code: Str) {

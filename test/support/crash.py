@@ -58,6 +58,6 @@ def crash_and_visit(page, survived, address):
 
 def expect_to_last(page, wanted):
     expect(lambda: (*page.texts("#level"), page.score()), wanted)
-    assert page.texts("dialog") == [] and "town" not in page.evaluate("location.search")
+    assert page.texts("dialog") == [] and page.evaluate("location.search") == ""
     page.reload()
     assert (*page.texts("#level"), page.score()) == wanted
