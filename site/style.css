@@ -169,6 +169,13 @@ dialog.confirm { overflow-wrap: anywhere }
   .toast:not(:first-child) { display: none }
 }
 
+/* A friend's puzzle has six buttons in a row, and its card comes after twelve others. */
+@media (max-width: 23rem) {
+  .controls { gap: 0.2rem }
+  .controls button:not(.icon) { padding-inline: 0.5rem }
+  .cards { grid-template-columns: repeat(2, minmax(0, 1fr)) }
+}
+
 @media (prefers-reduced-motion: reduce) {
   .met .star { animation: none }
 }

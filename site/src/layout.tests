@@ -1,7 +1,9 @@
 // What lies where, in windows of each shape.
 import test_tabs { BoundingBox, css }
+import ./builder { street, street_puzzle }
 import ./harbor { harbor }
-import ./player { Player, arrive, old_save }
+import ./parcel { Parcel }
+import ./player { Player, address_of, arrive, old_save, settle }
 import ./puzzles { puzzles }
 import ./sketch { town_of }
 
@@ -69,7 +71,11 @@ test "in any window, nothing lies over a cell or a tool, and the table is whole"
   tab.store(:unsent, "progress", old_save.replace(`: "bowl"`, `: "` + level.name + `"`))
   tab.reload()
   expect tab.is_visible(css(".banner")) == (level != harbor)
+  expect faults_in_each_window(player) == []
+}
 
+fn faults_in_each_window(player: Player) -> List<Text> {
+  tab = player.tab
   var faults = List<Text>()
   for (width, height) in windows {
     tab.resize(width, height)
@@ -84,7 +90,56 @@ test "in any window, nothing lies over a cell or a tool, and the table is whole"
     if tab.overflows_horizontally(css("html, .ledger div:has(> table)")) {
       faults.push("{width}x{height} overflows")
     }
+
+    stage = tab.bounding_box(css(".stage"))
+    if tab.bounding_boxes(css(".controls button")).any(box => box.x < stage.x or box.width < 30.0) {
+      faults.push("{width}x{height} has no room for a button")
+    }
   }
 
-  expect faults == []
+  faults
+}
+
+test "in any window, the maker fits, and so does a friend's puzzle with the widest title" {
+  set_time_limit(5m)
+  player = settle(street, has_touch_screen: true)
+  if each(false, true) {
+    player.tab.click("Make a puzzle")
+  } else {
+    player.tab.visit(address_of(Parcel {
+      ..street_puzzle(),
+      title: "W".repeat(40),
+      spares: [3; 8],
+    }))
+  }
+
+  expect faults_in_each_window(player) == []
+}
+
+fn tap_cell(player: Player, column: Int) {
+  player.tab.focus(css("#town"))
+  pixel = player.pixel(30.0 + 60.0 * F64(column), 40.0)
+  player.tab.finger_down(css("#town"), pixel.x, pixel.y)
+  player.tab.finger_up()
+}
+
+test "by touch, on the narrowest phone, a puzzle is made, sent, solved and forgotten" {
+  set_time_limit(5m)
+  player = settle(street, has_touch_screen: true)
+  tab = player.tab
+  tab.resize(320, 568)
+  tab.tap("Make a puzzle")
+  tap_cell(player, 7)
+  tab.type("Title", "W".repeat(40))
+  tab.type("Stone spares", "3 spares")
+  tab.tap("Send puzzle")
+  tab.visit(player.copied_address())
+  expect player.stock() == [1, 3] and player.goal().contains("at most 1 block ")
+  tap_cell(player, 7)
+  expect player.stars() == 3
+  tab.tap("Puzzles")
+  tab.tap(css(".received > .small"))
+  expect not tab.overflows_horizontally(css("html, dialog, .received"))
+  tab.tap("Forget it")
+  expect player.title() == "1. The Underside"
 }
