@@ -94,3 +94,19 @@ test "Aron's red coat is seen crossing a balcony's underside, even with reduced 
 
   expect colors.any(color => color.r > 200 and color.g < 140)
 }
+
+test "an open cell is marked clearly in both towns, and no other cell is" {
+  set_time_limit(120s)
+  player = arrive()
+  player.tab.set_reduced_motion(true)
+  wait(1s)
+  for y in [-100.0, 100.0] {
+    // How much a cell's middle stands out, in columns 3 and 4. Only the second has a wall beside
+    // it.
+    [closed, open] = [150.0, 210.0].map(x => {
+      (Int(player.color_at(x, y).g) - player.color_at(x + 14.0, y).g).abs()
+    }) else panic("there are two")
+
+    expect closed < 20 and open > 100
+  }
+}

@@ -8,13 +8,25 @@ import ./town_art { plaster_of }
 
 const frame = "M7 2h46q5 0 5 5v46q0 5-5 5H7q-5 0-5-5V7q0-5 5-5z"
 
+// This leaves the frame to the cursor and the hint.
+const inner_frame = "M13 8h34q5 0 5 5v34q0 5-5 5H13q-5 0-5-5V13q0-5 5-5z"
+
 pub fn draw_open_cells(pen: Pen, cells: [Cell]) {
-  for cell in cells {
-    from_point(pen, corner_of(cell), () => {
-      fill(pen, "rgb(255 255 255 / 0.2)", frame)
-      stroke(pen, "rgb(110 70 90 / 0.55)", 1.4, "M26 30h8 M30 26v8")
-    })
-  }
+  in_both_towns(pen, realm => {
+    (tint, line) = if realm == :above {
+      ("rgb(255 255 255 / 0.3)", "#7a4560")
+    } else {
+      ("rgb(40 220 200 / 0.2)", "#84ecdc")
+    }
+
+    for cell in cells {
+      from_point(pen, corner_of(cell), () => {
+        fill(pen, tint, inner_frame)
+        stroke(pen, line, 1.2, inner_frame)
+        stroke(pen, line, 3.0, "M23 30h14 M30 23v14")
+      })
+    }
+  })
 }
 
 // The blocks of `whole` that have been lifted out of it.
