@@ -8,7 +8,7 @@ import ./making
 import ./picture/easel { Easel }
 import ./picture/people_art { draw_people, draw_thoughts }
 import ./picture/plan_art { draw_hint, draw_lifted, draw_open_cells, draw_preview }
-import ./picture/scenery { draw_boat, draw_festival, draw_scenery }
+import ./picture/scenery { draw_boat, draw_festival, draw_scenery, draw_waterline }
 import ./picture/sign_art { draw_nameplates, draw_signs, draw_trail, trail_of }
 import ./signs { Signs }
 import ./town { Cell, Town }
@@ -51,10 +51,11 @@ fn draw_frame(easel: Easel, camera: Camera, seconds: F64) {
   pen = easel.pen
   draw_scenery(pen, camera, seconds)
   if @is_perfect { draw_festival(pen, camera, seconds) }
+  draw_boat(pen, camera, game.shown.town, seconds)
   draw_open_cells(pen, @open_cells)
   if making.draft is some(draft) { draw_lifted(pen, draft.answer, draft.left.town) }
   easel.draw_buildings(seconds)
-  draw_boat(pen, camera, seconds)
+  draw_waterline(pen, camera)
   draw_trail(pen, :above, @trail_above)
   draw_trail(pen, :below, @trail_below)
   draw_nameplates(pen, game.shown.town)

@@ -1,6 +1,7 @@
 // What lies behind the town: an evening sky above, and a night sky in the puddle.
 import browser
-import ../camera { Camera, Point }
+import ../camera { Camera, Point, cell_units }
+import ../town { Town }
 import ./brush { Pen, disc, fill, from_point, glow, in_both_towns, oval, stroke }
 
 const sky_colors: List<(F64, Text)> = [
@@ -110,10 +111,44 @@ fn draw_rain_rings(pen: Pen, camera: Camera, seconds: F64) {
   }
 }
 
-// This sails in front of the quay, so it is drawn after the buildings.
-pub fn draw_boat(pen: Pen, camera: Camera, seconds: F64) {
+pub fn draw_waterline(pen: Pen, camera: Camera) {
   stroke(pen, "rgb(255 246 224 / 0.6)", 0.8, "M{camera.left()} 0h{camera.span()}")
-  from_point(pen, Point { x: drifting(camera, 0.42 + seconds * 0.006), y: 0.0 }, () => {
+}
+
+// The boat reaches 15 units each way from its middle, and turns back a little short of the stones.
+const boat_berth = 19.0
+const boat_units_a_second = 5.0
+
+// The two ends of the widest open water that's in view.
+fn widest_water(camera: Camera, town: Town) -> (F64, F64) {
+  var stretches = List<(F64, F64)>()
+  var from = camera.left()
+  for column, has_ground in town.quay {
+    if not has_ground { continue }
+    stretches.push((from, F64(column) * cell_units))
+    from = F64(column + 1) * cell_units
+  }
+
+  var widest = (from, across(camera, 1.0))
+  for (left, right) in stretches {
+    if right - left > widest.1 - widest.0 { widest = (left, right) }
+  }
+
+  widest
+}
+
+// The boat sails to and fro there. It stays away if there's no room.
+fn boat_x(camera: Camera, town: Town, seconds: F64) -> F64? {
+  (left, right) = widest_water(camera, town)
+  run = right - left - 2.0 * boat_berth
+  if run < 1.0 { return none }
+  sailed = (run / 2.0 + seconds * boat_units_a_second).floor_mod(2.0 * run)
+  right - boat_berth - (run - sailed).abs()
+}
+
+pub fn draw_boat(pen: Pen, camera: Camera, town: Town, seconds: F64) {
+  x = boat_x(camera, town, seconds) else return
+  from_point(pen, Point { x, y: 0.0 }, () => {
     in_both_towns(pen, realm => {
       pen.global_alpha = if realm == :above { 1.0 } else { 0.18 }
       fill(pen, "white", "M-7-4L0-15 7-4z")
