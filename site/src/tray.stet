@@ -3,8 +3,8 @@ import browser
 import icons { Icon }
 import ./blocks { Kind }
 import ./game
-import ./picture/block_art { draw_block, plasters }
-import ./picture/brush { Pen }
+import ./picture/block_art { draw_block, draw_railing, plasters }
+import ./picture/brush { Pen, cream }
 import ./picture/easel { keep_painted }
 import ./tools { Tool, advice, blocks_of }
 
@@ -59,4 +59,7 @@ fn draw_sample(pen: Pen, kind: Kind) {
   if kind == :balcony { pen.translate(0, 30) }
   if kind == :ladder { pen.translate(-23, 0) }
   draw_block(pen, blocks_of(kind)[0], plasters[0])
+
+  // Dark timber is lost against the tray.
+  if kind == :balcony { draw_railing(pen, cream, 2.4) }
 }

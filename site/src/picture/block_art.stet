@@ -128,9 +128,13 @@ table wares(trade: Trade) -> Str {
   :jam   => "M16 32h11v3H16z M17 36h9l2 2v7l-2 2h-9l-2-2v-7z"
 }
 
+pub fn draw_railing(pen: Pen, color: Str, thickness: F64) {
+  stroke(pen, color, 1.5 * thickness, "M0-11h60")
+  for post in 0..8 { stroke(pen, color, thickness, "M{3.75 + F64(post) * 7.5} 0v-11") }
+}
+
 fn draw_balcony(pen: Pen) {
-  stroke(pen, timber, 1.5, "M0-11h60")
-  for post in 0..8 { stroke(pen, timber, 1.0, "M{3.75 + F64(post) * 7.5} 0v-11") }
+  draw_railing(pen, timber, 1.0)
   draw_slab(pen)
   for joist in 0..6 { fill(pen, mortar, "M{3 + joist * 10} 4h4v3h-4z") }
 }
