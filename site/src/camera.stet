@@ -40,6 +40,10 @@ pub fn Camera.left(self) -> F64 { -@origin.x / @zoom }
 pub fn Camera.span(self) -> F64 { @width / @zoom }
 pub fn Camera.depth(self) -> F64 { @origin.y / @zoom }
 
+// How much larger than usual the names and signs are drawn, so that letters of 10 units get 10
+// pixels. Any larger than this, and they'd hide their houses.
+pub fn Camera.label_growth(self) -> F64 { (1.0 / @zoom).clamp(1.0, 2.4) }
+
 // The cell that's drawn at a pixel, whether above the water or in it. It may be outside the town.
 pub fn Camera.cell_at(self, x: F64, y: F64) -> Cell {
   across = (x - @origin.x) / @zoom

@@ -100,3 +100,24 @@ test "a sign only wears its gold badge while the shop scores double" with test_t
   wait(1s)
   expect player.color_at(415.0, -75.0) == gold
 }
+
+// How many pixels tall the lettering is, on the label that's within 15 units of this point.
+fn letter_height(player: Player, x: F64, y: F64, is_ink: fn(TestColor) -> Bool) -> F64 {
+  rows = List.filled_by(30, row => {
+    player.colors_at(List.filled_by(30, i => Point { x: x + F64(i - 15), y: y + F64(row - 15) }))
+  })
+
+  F64(rows.count(row => row.any(is_ink))) * (player.pixel(0.0, 1.0).y - player.pixel(0.0, 0.0).y)
+}
+
+test "on the narrowest phone, a name's and a sign's capitals are over 5 pixels tall"
+    with test_tabs {
+  set_time_limit(5m)
+  player = inspect("1.t......... ###.........")
+  player.tab.resize(320, 568, pixel_ratio: 2.0)
+  wait(1s)
+  for y in [-115.5, 131.5] {
+    expect letter_height(player, 30.0, y, color => color.r > 250 and color.b > 240) > 5.0
+    expect letter_height(player, 150.0, y, color => color.r < 70 and color.b < 65) > 5.0
+  }
+}

@@ -49,6 +49,7 @@ fn animate(canvas: HTMLCanvasElement) {
 
 fn draw_frame(easel: Easel, camera: Camera, seconds: F64) {
   pen = easel.pen
+  growth = camera.label_growth()
   draw_scenery(pen, camera, seconds)
   if @is_perfect { draw_festival(pen, camera, seconds) }
   draw_boat(pen, camera, game.shown.town, seconds)
@@ -58,9 +59,9 @@ fn draw_frame(easel: Easel, camera: Camera, seconds: F64) {
   draw_waterline(pen, camera)
   draw_trail(pen, :above, @trail_above)
   draw_trail(pen, :below, @trail_below)
-  draw_nameplates(pen, game.shown.town)
+  draw_nameplates(pen, game.shown.town, growth)
   draw_people(pen, game.shown.town, @crowd.walkers)
-  draw_signs(pen, game.survey.shops, @signs)
+  draw_signs(pen, game.survey.shops, @signs, growth)
   draw_thoughts(pen, game.shown.town, @crowd.walkers)
   if game.hint is some(hint) { draw_hint(pen, hint.cell, seconds) }
   if game.cursor is some(cell) { draw_preview(pen, cell, game.shown.town, @outcome) }

@@ -130,7 +130,9 @@ table wares(trade: Trade) -> Str {
 
 pub fn draw_railing(pen: Pen, color: Str, thickness: F64) {
   stroke(pen, color, 1.5 * thickness, "M0-11h60")
-  for post in 0..8 { stroke(pen, color, thickness, "M{3.75 + F64(post) * 7.5} 0v-11") }
+  for post in 0..8 {
+    stroke(pen, color, thickness, "M{3.75 + F64(post) * 7.5} 0v-11")
+  }
 }
 
 fn draw_balcony(pen: Pen) {

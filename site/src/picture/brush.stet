@@ -51,11 +51,14 @@ pub fn disc(pen: Pen, color: Str, x: F64, y: F64, radius: F64) {
   oval(pen, color, x, y, radius, radius)
 }
 
-pub fn write(pen: Pen, color: Str, size: F64, words: Str, x: F64, y: F64) {
+// Words are squeezed to fit a cell, so that two neighbors' never run together. Serifs would blur
+// where they're small on the screen, which is where they have grown.
+pub fn write(pen: Pen, color: Str, size: F64, words: Str, x: F64, y: F64, growth: F64 = 1.0) {
+  face = if growth > 1.2 { "Arial, sans-serif" } else { "Georgia, serif" }
   pen.fill_style = color
-  pen.font = "bold {size}px Georgia, serif"
+  pen.font = "bold {size * growth}px {face}"
   pen.text_align = :center
-  pen.fill_text(words, x, y)
+  pen.fill_text(words, x, y * growth, 54.0)
 }
 
 // A light that fades toward its edge. `rgb` is three numbers, such as "255 200 0".
