@@ -1,6 +1,6 @@
 #!/usr/bin/env python3
 """Every button can be read, including those in the dialogs, the banner and the notices."""
-from support.chromium import expect, new_profile, open_page
+from support.chromium import SMALL_TOWN, STREET_PUZZLE, expect, new_profile, open_page
 
 FILL_STORAGE = "Storage.prototype.setItem = () => { throw new DOMException('', 'QuotaExceededError') }"
 
@@ -12,7 +12,7 @@ READ_BUTTONS = """{
     return [...pen.getImageData(0, 0, 1, 1).data.slice(0, 3)]
   }
   const layers = e => e ? [...layers(e.parentElement), getComputedStyle(e).backgroundColor] : []
-  Array.from(document.querySelectorAll("button:enabled"), e =>
+  Array.from(document.querySelectorAll("button:enabled, select, input"), e =>
     [e.ariaLabel ?? e.textContent, blend([getComputedStyle(e).color]), blend(layers(e))])
 }"""
 
@@ -50,3 +50,11 @@ with new_profile() as profile, open_page(profile, spy=FILL_STORAGE) as page:
         page.press_button(opener)
         check_buttons(page)
         page.press_button(closer)
+
+with new_profile() as profile, open_page(profile, STREET_PUZZLE) as page:
+    for label in ["Share", "Puzzles", "Forget"]:
+        page.press_button(label)
+        check_buttons(page)
+    page.visit(SMALL_TOWN)
+    page.press_button("Make a puzzle")
+    check_buttons(page)

@@ -1,6 +1,9 @@
 #!/usr/bin/env python3
 """Where the browser won't copy a link, Share shows it, selected, until the player closes it."""
-from support.chromium import SMALL_TOWN, expect, new_profile, open_page, site_address
+import base64
+
+from support.chromium import SMALL_TOWN, STREET_PUZZLE, STREET_SKETCH, STREET_TITLE
+from support.chromium import expect, new_profile, open_page, site_address
 
 REFUSE = "navigator.clipboard.writeText = () => Promise.reject(new DOMException())"
 NO_CLIPBOARD = "delete Navigator.prototype.clipboard; document.execCommand = () => false"
@@ -35,13 +38,17 @@ def tap(page, selector):
     page.settle()
 
 
+def use_small_phone(page):
+    screen = {"width": 320, "height": 568, "deviceScaleFactor": 1, "mobile": True}
+    page.call("Emulation.setDeviceMetricsOverride", **screen)
+    page.call("Emulation.setTouchEmulationEnabled", enabled=True)
+
+
 link = site_address() + SMALL_TOWN
 
 # By touch, on a small phone.
 with new_profile() as profile, open_page(profile, SMALL_TOWN, spy=REFUSE) as page:
-    screen = {"width": 320, "height": 568, "deviceScaleFactor": 1, "mobile": True}
-    page.call("Emulation.setDeviceMetricsOverride", **screen)
-    page.call("Emulation.setTouchEmulationEnabled", enabled=True)
+    use_small_phone(page)
     expect(page.score, "14 of 14")
     page.evaluate(SPEED_UP_TIMERS)
     tap(page, ".controls > :nth-child(4)")
@@ -74,3 +81,21 @@ with new_profile() as profile, open_page(profile, SMALL_TOWN, spy=REFUSE_LATER) 
         page.press_in(f"[aria-label={label}]", "Enter")
     page.evaluate("refuse()")
     expect(lambda: (selection(page), page.score()), (link, "10 of 10"))
+
+# A puzzle's link is longer, and shows whole too, from Share and from the maker.
+with new_profile() as profile, open_page(profile, STREET_PUZZLE, spy=REFUSE) as page:
+    use_small_phone(page)
+    page.press_button("Share")
+    expect(lambda: selection(page), site_address() + STREET_PUZZLE)
+    assert page.evaluate(FITS) and page.texts("dialog h2") == ["Share this puzzle"]
+
+    page.visit("/?town=" + base64.urlsafe_b64encode(STREET_SKETCH.encode()).decode())
+    page.press_button("Make a puzzle")
+    for steps in [8, 1, 2]:
+        page.build_after(steps)
+    page.press_in("[aria-label='Balcony spares']")
+    page.call("Input.dispatchKeyEvent", type="keyDown", key="1", text="1")
+    page.press_in("input")
+    page.call("Input.insertText", text=STREET_TITLE)
+    page.press_button("Send puzzle")
+    expect(lambda: selection(page), site_address() + STREET_PUZZLE)

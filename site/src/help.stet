@@ -3,6 +3,7 @@ import icons { Icon }
 import widgets/dialog
 import widgets/shortcuts
 import ./keyboard
+import ./parcel { most_spares }
 import ./score { shop_points, visit_points }
 
 pub view Help() {
@@ -29,8 +30,22 @@ pub view Help() {
         "scores {shop_points}, or {2 * shop_points} if it has them in both towns. Its sign is only "
         "the right way up for those who can reach it."
       </p>
+      <h3>"Puzzles for friends"</h3>
+      <p>
+        "In Free build, give a town two homes or more, a shop and its highest score, and press Make "
+        "a puzzle. Click blocks to lift them out of a copy of it, until some friends can't meet. "
+        "Add up to {most_spares} spares of each kind to mislead, type a title, and press Send puzzle "
+        "for a link. The draft goes when you leave or reload, and your harbor stays as it was."
+      </p>
+      <p>
+        "A friend's link opens their puzzle. Any town that meets its goals counts, and Share passes "
+        "it on without your moves. It's kept in Puzzles, under From friends, until you press Forget."
+      </p>
       <h3>"Keys"</h3>
-      <p>"Tab to the town. The arrows move, Enter builds and Delete removes."</p>
+      <p>
+        "Tab to the town. The arrows move, Enter builds and Delete removes. In the puzzle maker, "
+        "both lift."
+      </p>
       <shortcuts.Sheet commands={keyboard.commands}/>
     </dialog.Dialog>
   }

@@ -172,6 +172,14 @@ test "the street puzzle is made by the keyboard, and neither Clear nor Undo touc
   expect tab.is_focused("Make a puzzle")
 }
 
+test "Help explains the maker, and lists no tools while it's open" {
+  set_time_limit(120s)
+  tab = make(street).tab
+  tab.click("Help")
+  expect tab.has_text(css(".help"), "Add up to 3 spares")
+  expect tab.has_text(css(".shortcuts"), "Undo") and not tab.has_text(css(".shortcuts"), "Room")
+}
+
 test "a title that's too long says so, and isn't sent" {
   set_time_limit(120s)
   player = make(street)

@@ -22,9 +22,11 @@ SMALL_TOWN = "/?town=" + base64.urlsafe_b64encode(SMALL_SKETCH).decode().rstrip(
 # The link to the street puzzle, which scores 7 of 14. Friends hold links like this one, so it
 # mustn't be edited to suit a change.
 STREET_TITLE = "Café <b>水</b> & 1+1"
-STREET_PARCEL = (
-    '{"title":"%s","given":"%s......1..2.b ___~~~______","answer":"%s......1==2=b ___~~~______",'
-    '"spares":[0,1,0,0,0,0,0,0]}' % (STREET_TITLE, "............ " * 4, "............ " * 4)
+STREET_SKETCH = "............ " * 4 + "......1==2=b ___~~~______"
+STREET_PARCEL = '{"title":"%s","given":"%s","answer":"%s","spares":[0,1,0,0,0,0,0,0]}' % (
+    STREET_TITLE,
+    STREET_SKETCH.replace("=", "."),
+    STREET_SKETCH,
 )
 STREET_PUZZLE = "/?puzzle=" + base64.urlsafe_b64encode(STREET_PARCEL.encode()).decode().rstrip("=")
 
