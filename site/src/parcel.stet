@@ -4,12 +4,13 @@ import codec
 import json { Json }
 import unicode
 import ./blocks { Kind }
-import ./draft { Draft, keeps_owners, lacks }
+import ./draft { Draft, has_owners_of, is_finished, keeps_owners, lacks }
 import ./harbor { harbor }
 import ./level { Level, friend_prefix }
-import ./project { Project }
+import ./project { Project, is_allowed }
 import ./sketch
-import ./survey { Survey }
+import ./survey { Survey, all_friends_meet }
+import ./town { Town }
 
 pub const spare_kinds: List<Kind> = Kind.all.filter(kind => kind is not :home | :shop)
 pub const most_spares = 3
@@ -54,7 +55,11 @@ pub fn is_too_long(title: Str) -> Bool {
 }
 
 // Cut anywhere, this loses the brace that closes it.
-fn Parcel.code(self) -> Text { codec.base64_url(json.encode(self)) }
+fn Parcel.code(self) -> Text {
+  claim decode(result) == self
+
+  codec.base64_url(json.encode(self))
+}
 
 fn decode(code: Str) -> Parcel? {
   json.try_decode<Parcel>(try (try codec.from_base64(code)).utf8())
@@ -62,13 +67,46 @@ fn decode(code: Str) -> Parcel? {
 
 // A town has just one sketch here, so that a puzzle has just one name.
 fn read_town(drawn: Str) -> Project? {
+  claim if result is some(project) { identical(sketch.parse(drawn), some(project.town)) }
+
   town = try sketch.parse(drawn)
   var project = harbor.begin()
   if sketch.sketch_of(town) == drawn and project.adopt(town) { project } else { none }
 }
 
+fn count_stock(left: Town, whole: Town, spares: [Int]) -> List<(Kind, Size)> {
+  var stock = List<(Kind, Size)>()
+  for index, kind in spare_kinds {
+    count = whole.count(kind) - left.count(kind) + spares[index]
+    if count > 0 { stock.push((kind, count)) }
+  }
+
+  stock
+}
+
+// It starts with no star, and its answer can be built from its stock, within par, for all three.
+spec fn is_fair(level: Level) -> Bool {
+  start = level.begin()
+  drawn = level.answer else return false
+  answer = sketch.parse(drawn) else return false
+  not all_friends_meet(start.town)
+    and is_allowed(start, answer)
+    and is_finished(answer)
+    and has_owners_of(start.town, answer)
+    and level.par() == answer.blocks.size - start.given.blocks.size
+}
+
 // The level that a friend plays. Fails unless the maker may send this.
 pub fn Parcel.unpack(self) -> Level {
+  claim if succeeds { is_fair(result) }
+  claim if succeeds {
+    (result.title, result.given, result.answer) == (@title, @given, some(@answer))
+  }
+
+  // Its name holds all of it. So no other puzzle is saved under that name, and nor is the harbor.
+  claim if succeeds { result.link_code() is some(code) and decode(code) == self }
+  claim if succeeds { result.name != harbor.name }
+
   if is_too_long(@title) { fail Flaw.long_title }
 
   // The title's field has one line.
@@ -80,17 +118,11 @@ pub fn Parcel.unpack(self) -> Level {
   whole = read_town(@answer) else fail Flaw.malformed
   if not lacks(whole).is_empty() or not keeps_owners(left.town, whole.town) { fail Flaw.malformed }
 
-  var stock = List<(Kind, Size)>()
-  for index, kind in spare_kinds {
-    count = whole.town.count(kind) - left.town.count(kind) + @spares[index]
-    if count > 0 { stock.push((kind, count)) }
-  }
-
   level = Level {
     name: friend_prefix + @code(),
     title: @title,
     brief: "A friend took this town apart. Put it together again, their way or yours.",
-    stock,
+    stock: count_stock(left.town, whole.town, @spares),
     given: @given,
     answer: @answer,
   }
@@ -105,5 +137,16 @@ pub fn open_name(name: Str) -> Level? { open_code(try name.strip_prefix(friend_p
 
 // The puzzle that a link's code holds, if the maker could have sent it.
 pub fn open_code(code: Str) -> Level? {
+  claim if result is some(level) { is_fair(level) }
+
   (try decode(code)).unpack() catch _ { none }
+}
+
+// Whatever is sent opens, and is the same level.
+pub proof fn opens_as_sent(parcel: Parcel, code: Str) {
+  claim if parcel.unpack() returns sent {
+    if sent.link_code() == code {
+      if open_code(code) returns opened { opened == sent }
+    }
+  }
 }

@@ -21,18 +21,22 @@ pub fn Progress.best(self, level: Level) -> Stars {
   @stars.get(level.name) else 0
 }
 
+// No other level's town or stars are touched.
+spec fn spares_others(after: Progress, before: Progress, level: Level) -> Bool {
+  every other: Text {
+    if other != level.name {
+      after.sketches.get(other) == before.sketches.get(other)
+        and after.stars.get(other) == before.stars.get(other)
+    }
+  }
+}
+
 pub fn Progress.record(edit self, level: Level, town: Town, stars: Stars) {
   // A star that has been earned is never lost.
   claim every other: Level { @best(other) >= (old self).best(other) }
   claim @best(level) == max((old self).best(level), stars)
 
-  // No other level's town or stars are touched.
-  claim every other: Text {
-    if other != level.name {
-      @sketches.get(other) == (old @sketches).get(other)
-        and @stars.get(other) == (old @stars).get(other)
-    }
-  }
+  claim spares_others(self, old self, level) and @from_friends == old @from_friends
 
   @sketches[level.name] = sketch.sketch_of(town)
   @stars[level.name] = max(@best(level), stars)
@@ -44,11 +48,20 @@ pub fn Progress.has(self, level: Level) -> Bool {
 }
 
 pub fn Progress.keep(edit self, puzzle: Level) {
+  // A new puzzle goes first, and one that's there already doesn't move.
+  spec before = old @from_friends
+  claim @from_friends == if before.has(puzzle.name) { before } else { [puzzle.name] + before }
+  claim identical(@sketches, old @sketches) and identical(@stars, old @stars)
+
   if not @from_friends.has(puzzle.name) { @from_friends.insert(0, puzzle.name) }
   @last_level = puzzle.name
 }
 
 pub fn Progress.forget(edit self, puzzle: Level) {
+  claim @from_friends == (old @from_friends).filter(name => name != puzzle.name)
+  claim not @sketches.has(puzzle.name) and not @stars.has(puzzle.name)
+  claim spares_others(self, old self, puzzle)
+
   @from_friends.retain(name => name != puzzle.name)
   @sketches.swap_remove(puzzle.name)
   @stars.swap_remove(puzzle.name)

@@ -31,7 +31,7 @@ pub spec fn is_allowed(project: Project, town: Town) -> Bool {
     }
 }
 
-spec fn is_part_of(part: Town, whole: Town) -> Bool {
+pub spec fn is_part_of(part: Town, whole: Town) -> Bool {
   part.quay == whole.quay
     and part.stories == whole.stories
     and every cell, block in part.blocks { whole.blocks.get(cell) == block }
@@ -106,11 +106,11 @@ pub fn Project.place(edit self, cell: Cell, block: Block) {
 }
 
 // `rest` is some of the town's blocks, which would stand by themselves if this cell were empty.
-spec fn stands_without(rest: Town, town: Town, cell: Cell) -> Bool {
+pub spec fn stands_without(rest: Town, town: Town, cell: Cell) -> Bool {
   is_part_of(rest, town) and not rest.blocks.has(cell) and rest.stands()
 }
 
-spec fn keeps_what_stands(after: Town, before: Town, removed: Cell) -> Bool {
+pub spec fn keeps_what_stands(after: Town, before: Town, removed: Cell) -> Bool {
   every rest: Town {
     if stands_without(rest, before, removed) { is_part_of(rest, after) }
   }

@@ -148,3 +148,27 @@ pub proof fn nothing_floats(town: Town, cell: Cell, links: Int) {
   require links >= 3 * cell.story + overhang(town.blocks[cell])
   claim is_grounded(town, cell, links)
 }
+
+pub spec fn has_same_site(a: Town, b: Town) -> Bool { a.quay == b.quay and a.stories == b.stories }
+
+// Whether the neighbor on that side is nearer to a footing than the block in this cell.
+spec fn is_sturdier(town: Town, cell: Cell, side: Side) -> Bool {
+  town.blocks.get(cell) is some(block)
+    and town.blocks.get(cell.beside(side)) is some(neighbor)
+    and overhang(neighbor) < overhang(block)
+}
+
+// A town that has each block of a plan that it could hold up has them all.
+pub proof fn can_be_built_in_order(town: Town, plan: Town, cell: Cell) {
+  require plan.stands() and has_same_site(town, plan) and plan.blocks.has(cell)
+  require every other, block in plan.blocks {
+    town.blocks.get(other) == block or not town.holds(other, block)
+  }
+
+  claim town.blocks.get(cell) == plan.blocks[cell]
+  decreases 3 * cell.story + overhang(plan.blocks[cell])
+
+  if plan.blocks.has(cell.under()) { can_be_built_in_order(town, plan, cell.under()) }
+  if is_sturdier(plan, cell, :left) { can_be_built_in_order(town, plan, cell.beside(:left)) }
+  if is_sturdier(plan, cell, :right) { can_be_built_in_order(town, plan, cell.beside(:right)) }
+}
