@@ -48,23 +48,29 @@ pub view Chooser() {
 
 view FromFriends(on.choose: Level) {
   live names = game.progress.from_friends
-  live received = @names.filter_map(name => parcel.open_name(name))
 
   // This takes the focus when a card that had it is forgotten.
   <section class="friends" aria-labelledby="from-friends" tabindex="-1">
     <h3 id="from-friends">"From friends"</h3>
-    if @received.is_empty() { <p>"A puzzle that you open from a link is kept here."</p> }
+    if @names.is_empty() { <p>"A puzzle that you open from a link is kept here."</p> }
     <div class="cards">
-      for puzzle in @received {
-        <div class="received">
-          <Card level={puzzle} label={puzzle.title} on.choose={on.choose(puzzle)}/>
-          <button class="small" aria-label="Forget {puzzle.title}" on.click={ask_to_forget(puzzle)}>
-            "Forget"
-          </button>
-        </div>
-      }
+      for name in @names { <Received name={name} on.choose={on.choose(value)}/> }
     </div>
   </section>
+}
+
+// Opening a puzzle surveys its towns, so each card does that once, for itself.
+view Received(name: Str, on.choose: Level) {
+  live opened = parcel.open_name(name)
+
+  if @opened is some(puzzle) {
+    <div class="received">
+      <Card level={puzzle} label={puzzle.title} on.choose={on.choose(puzzle)}/>
+      <button class="small" aria-label="Forget {puzzle.title}" on.click={ask_to_forget(puzzle)}>
+        "Forget"
+      </button>
+    </div>
+  }
 }
 
 action ask_to_forget(puzzle: Level) {
