@@ -82,6 +82,17 @@ test "a link that's cut short or forged gives a notice, and changes nothing" {
   expect player.tab.is_visible("A puzzle that you open from a link is kept here.")
 }
 
+test "a puzzle that's overwritten by another tab's link is kept again, beside that one" {
+  set_time_limit(120s)
+  player = follow(without_spare())
+  overwriting = player.tab.stored(:unsent, "progress")
+  player.tab.visit(address_of(street_puzzle()))
+  player.tab.store(:unsent, "progress", overwriting)
+  player.tab.reload()
+  player.tab.click("Puzzles")
+  expect player.stock() == [4] and cards(player).size == 2
+}
+
 test "every count shows, even above 9, and a town that isn't the maker's earns its stars" {
   set_time_limit(120s)
   player = follow(address_of(Parcel {
@@ -164,7 +175,7 @@ test "forgetting a puzzle opens puzzle 1 in each tab that had it open, and nothi
 test "a move in a tab that hasn't yet heard of a Forget doesn't bring the stars back" {
   set_time_limit(120s)
   player = solve_street()
-  player.tab.store(:unsent, "progress", `{"last_level":"bowl"}`, is_heard: false)
+  player.tab.store(:unsent, "progress", `{"times_forgotten":1}`, is_heard: false)
   player.tab.click("Undo")
   expect not (player.tab.stored(:unsent, "progress") else "").contains("friend/")
   expect player.title() == "1. The Underside"

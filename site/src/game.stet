@@ -54,6 +54,9 @@ pub var project = @progress.resume(@level)
 pub var tool = Tool.build(@level.stock[0].0)
 var history = History<Project>.new()
 
+// How many puzzles had been forgotten when this level was opened.
+var times_forgotten = @progress.times_forgotten
+
 // The cell that the player is pointing at.
 pub var cursor: Cell? = none
 
@@ -126,6 +129,7 @@ fn go_to(chosen: Level) {
   if chosen == @level { return }
   making.end()
   @level = chosen
+  @times_forgotten = @progress.times_forgotten
   @project = @progress.resume(chosen)
   @tool = @toolbox[0]
   @cursor = none
@@ -235,7 +239,11 @@ fn save_held_back() {
 // back both go, since either could erase it.
 fn follow_save() {
   @held_back = none
-  if not @progress.has(@level) { go_to(levels[0]) }
+  if not @progress.has(@level) {
+    // If no puzzle was forgotten, this one was lost to another link that opened at the same moment.
+    if @progress.times_forgotten == @times_forgotten { receive(@level) } else { go_to(levels[0]) }
+  }
+
   latest = @progress.resume(@level)
   if latest == @project { return }
   @project = latest

@@ -80,6 +80,7 @@ def open_page(profile, address="/", spy=""):
         bufsize=0,
         start_new_session=True,
     )
+    process.calls, process.unread = 0, b""  # All of its tabs share the one pipe.
     try:
         page = Page(process)
         page.call("Page.addScriptToEvaluateOnNewDocument", source=spy)
@@ -94,27 +95,27 @@ class Page:
     """A tab, driven by the DevTools protocol."""
 
     def __init__(self, process):
-        self.process, self.unread, self.calls, self.session = process, b"", 0, {}
+        self.process, self.session = process, {}
         target = self.call("Target.createTarget", url="about:blank")
         self.session = self.call("Target.attachToTarget", flatten=True, **target)
         self.call("Page.enable")
 
     def call(self, method, **params):
-        self.calls += 1
-        request = {"id": self.calls, "method": method, "params": params, **self.session}
+        self.process.calls += 1
+        request = {"id": self.process.calls, "method": method, "params": params, **self.session}
         self.process.stdin.write(json.dumps(request).encode() + b"\0")
-        while (reply := self.receive()).get("id") != self.calls:
+        while (reply := self.receive()).get("id") != self.process.calls:
             pass
         assert "result" in reply, reply
         return reply["result"]
 
     def receive(self):
-        while b"\0" not in self.unread:
+        while b"\0" not in self.process.unread:
             assert select.select([self.process.stdout], [], [], PATIENCE)[0], "Chromium hung"
             more = self.process.stdout.read(1 << 20)
             assert more, "Chromium ended"
-            self.unread += more
-        message, self.unread = self.unread.split(b"\0", 1)
+            self.process.unread += more
+        message, self.process.unread = self.process.unread.split(b"\0", 1)
         return json.loads(message)
 
     def evaluate(self, code):
