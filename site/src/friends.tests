@@ -93,6 +93,17 @@ test "a puzzle that's overwritten by another tab's link is kept again, beside th
   expect player.stock() == [4] and cards(player).size == 2
 }
 
+test "a hint doesn't show in another puzzle that starts the same, but has another answer" {
+  set_time_limit(120s)
+  answer = harbor_sketch(".....=1==2=b")
+  player = follow(address_of(Parcel { ..street_puzzle(), answer, spares: [0; 8] }))
+  player.tab.visit(address_of(street_puzzle()))
+  player.tab.click("Hint")
+  expect player.tab.has_text(css(".advice"), "Hint")
+  for target in ["Puzzles", css(".received:nth-child(2) > .plain")] { player.tab.click(target) }
+  expect player.stock() == [4] and not player.tab.has_text(css(".advice"), "Hint")
+}
+
 test "every count shows, even above 9, and a town that isn't the maker's earns its stars" {
   set_time_limit(120s)
   player = follow(address_of(Parcel {

@@ -133,6 +133,7 @@ fn go_to(chosen: Level) {
   @project = @progress.resume(chosen)
   @tool = @toolbox[0]
   @cursor = none
+  @asked = none
   @history.clear()
 }
 
