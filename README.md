@@ -59,6 +59,7 @@ To play one:
 
 - **Its link opens it with no question.** What was left is given, the stock is the lifted blocks and the spares, and par is the number lifted. Any town that meets the goals counts. Share gives the puzzle's link, without your moves.
 - **It's kept in Puzzles, under "From friends",** newest first, with its own town and best stars. The same link resumes it, and doesn't move it. A puzzle that differs in anything, even its title or a spare, is a separate one.
+- **Links that open at the same moment are all kept,** each in its own tab.
 - **"Forget" asks first,** and then drops the puzzle, its town and its stars. Puzzle 1 opens in every tab that had it open.
 - **A link that's cut short,** or holds a puzzle that the maker couldn't have sent, gives a notice and changes nothing.
 - **After a crash, its link waits for the recovery,** as a town's does. If that was given up, the puzzle opens but isn't saved until your first move, and the link stays in the address until then. So the link alone never replaces the save that wasn't recovered.
@@ -67,6 +68,12 @@ To play one:
 
 - If the browser has stopped the audio, the next move that has notes wakes it, unless the page is muted. Notes from earlier moves are dropped.
 - The Menu key and Shift+F10 do nothing in the town.
+
+## Looks
+
+- The cells where the picked block can go are marked in both towns.
+- The paper boat sails to and fro on the widest open water in view, and stays away if there's no room.
+- Names and signs grow as the town gets smaller on the screen, but no wider than a cell.
 
 ## What's proved
 
@@ -82,28 +89,33 @@ These hold for every town, for calls that return.
 - **Support.** A block counts as held up exactly when the rule above says so. In a town that stands, a chain of blocks joins each one to the quay (`town.stet`).
 - **Building and loading.** After any building, removing or loading, every block is held up, the given blocks are in place, no family or trade has two places, and the stock isn't exceeded. A block is refused only if its cell was given or it would break one of those rules, and a town only if it breaks one or has another quay or height. A refusal changes nothing, and a block is only called unsupported if it wouldn't be held up facing either way (`project.stet`). Counting the blocks of a kind, choosing the block for a click, wording a refusal, and reading a town from a save or a link are only tested.
 - **Removing** is refused only for an empty or a given cell. It keeps every block that can stand without the one removed, and always ends (`project.stet`).
-- **Progress.** Recording a town never lowers a level's best stars, and leaves every other level's town and stars alone (`progress.stet`). That the town itself is written, and reaches the browser's storage, is only tested.
-- **Asking first.** The harbor's Clear and a link only replace its town after a yes, or after the page has found that there's no town to lose (`app.stet`). Finding that, waiting for a crash's recovery, and telling the harbor's Clear from a puzzle's are only tested.
+- **Progress.** Recording a town never lowers a level's best stars, and leaves every other level's town and stars alone (`progress.stet`). Keeping a friend's puzzle touches no town or stars, and puts it first unless it's there already. Forgetting one drops just its own place in the list, town and stars. That the town itself is written, that the page passes the right level, and that it all reaches the browser's storage, are only tested.
+- **Making a puzzle.** A town is found to lack nothing exactly when it has two homes, a shop, and everyone reached in both towns. A draft never gains a block, or loses a home or a shop. A lift keeps every block that can stand without the one lifted, and a block is only refused if the homes and shops couldn't all stand without it (`draft.stet`). That the maker's moves never reach the harbor or the save is only tested.
+- **A friend's puzzle.** Each link is checked as it opens, and any puzzle that passes starts with no star, and has an answer that its stock can build, with everyone reached, in par blocks. A link that's sent opens as the same level that was checked. Its name holds all of it, so it's saved apart from every other puzzle and from the harbor (`parcel.stet`). That the level has the draft's own towns and counts, that every good draft can be sent, and that the check refuses all that the maker couldn't send, are only tested.
+- **Hints** never run out before the answer is built (`hints.stet`). That each can be followed, and that they never go round in circles, are only tested.
+- **Asking first.** The harbor's Clear and a link only replace its town after a yes, or after the page has found that there's no town to lose (`app.stet`). Finding that, waiting for a crash's recovery, and telling the harbor's Clear from a puzzle's are only tested. A friend's puzzle is only forgotten after a yes.
 
 That a level's given town stands, and repeats no owner, is checked at run time when the level opens. The tests open them all.
 
 ## What's only tested
 
-Besides those, tests check that each puzzle has friends and a shop, that its answer works, and that hints lead to it. On generated towns, they check that a click builds wherever a block of its kind is allowed, that a town comes back from its save and from its link, and that the animated people stay on legal steps while the town changes. A sample save and a sample link check that old ones still open.
+Besides those, tests check that each puzzle has friends and a shop, that its answer works, and that hints lead to it. On generated towns, they check that a click builds wherever a block of its kind is allowed, that a town comes back from its save and from its link, and that the animated people stay on legal steps while the town changes. On generated drafts, they check that each one with no star opens as it was made, and that hints solve it from a random position, as they do small, crowded towns whose blocks face the wrong way. A sample save and sample links check that old ones still open.
 
-No proof says what the page shows. Page tests play all twelve puzzles, and read back the table, the score and each number of stars. They cover undo, clearing, saving, two tabs at once, links, the keyboard and touch. In windows of nine shapes, scrolled to the top, they check that the buttons, the banner and the game's notices cover no cell or tool. From the canvas, they read:
+No proof says what the page shows. Page tests play all twelve puzzles, and read back the table, the score and each number of stars. They cover undo, clearing, saving, two tabs at once, links, the keyboard and touch, and making, playing and forgetting a friend's puzzle. In windows of nine shapes, scrolled to the top, they check that the buttons, the banner and the game's notices cover no cell or tool. From the canvas, they read:
 
 - Stairs, arches and ladders facing each way, and stone, roofs and balconies, tile by tile against what's walked, in both towns. That leaves out the tiles on an arch's curve, beside a ladder's rail and under a chimney.
 - Which end of a room, a home and a shop has its slab, in both towns.
 - The tea shop's lettering, upright and upside down in each town. The other signs are drawn by the same code.
 - The double badge, a few route lights and one walker.
+- An open cell's mark and a lifted balcony's outline in both towns, the railing in the tray, and the height of one name and one sign on a phone.
 - That reduced motion stills the clouds, the boat, the ripples, a hint's pulse and the lanterns, while people still walk and signs still turn.
 
-The rest of the artwork has only been looked at.
+The boat's course is tested against every level's quay. The rest of the artwork has only been looked at.
 
 The scripts in test/ play the built site, for what a page test can't see or cause. They check that progress outlasts a killed browser, that a lost canvas is painted again, that buttons have enough contrast, that reduced motion stops a new star from swelling, and which notes are played. They also cover:
 
 - Links, Clear and other moves after a crash, with the recovery held up. The page knows that it's over by looking for a file, which Stet does only after it. That order and the 20 seconds were observed, and Stet doesn't promise them, so run these scripts on any new version.
+- Four puzzles' links, opened in four tabs at the same moment.
 - Audio that's suspended, closed or slow to wake.
 - A link that can't be copied, by the keyboard, and by touch in a window 320 pixels wide.
 - Each way to ask for a context menu. The events for a long press, a Mac and Firefox are imitated.
@@ -116,10 +128,10 @@ It's all in site/src.
 
 | Part | Files |
 |-|-|
-| Rules | `blocks`, `town`, `terrain`, `routes`, `survey`, `score`, `signs`, `project`, `tools`, `hints`, `crowd`, `progress` |
-| Levels | `sketch`, `level`, `puzzles`, `harbor` |
-| State and input | `game`, `keyboard`, `sharing`, `sound` |
-| Views | `app`, `stage`, `tray`, `ledger`, `controls`, `chooser`, `help` |
+| Rules | `blocks`, `town`, `terrain`, `routes`, `survey`, `score`, `signs`, `project`, `tools`, `hints`, `crowd`, `progress`, `draft` |
+| Levels | `sketch`, `level`, `puzzles`, `harbor`, `parcel` |
+| State and input | `game`, `making`, `keyboard`, `sharing`, `sound` |
+| Views | `app`, `stage`, `tray`, `ledger`, `controls`, `chooser`, `maker`, `help` |
 | Drawing | `camera`, and `picture/` |
 
-The page uses Stet's look, icons, dialog, toasts, tooltips, shortcuts, data table and undo. It leaves out tabs, since picking a tool shows no panel. The arrows, Enter and Delete don't go through the shortcuts widget, since they should only act while the town has the focus.
+The page uses Stet's look, icons, dialog, toasts, tooltips, shortcuts, data table and undo. It leaves out tabs, since picking a tool shows no panel. A count of spares is the browser's own select, since its four choices need no markup or typing. The arrows, Enter and Delete don't go through the shortcuts widget, since they should only act while the town has the focus.
