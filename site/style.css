@@ -91,7 +91,7 @@ button.tool:hover { border-color: var(--mist) }
 }
 .stock.spent { background: var(--slate); color: var(--mist) }
 .pile { display: grid; gap: 0.2rem; width: 4.2rem }
-.pile .tool { background: var(--slate) }
+.pile .tool { width: auto; background: var(--slate) }
 .pile select { min-width: 0; padding-inline: 0; border-color: transparent; background: var(--line); color: var(--paper); font-size: 0.75rem; text-align: center; appearance: none; cursor: pointer }
 .advice { color: var(--mist); font-size: 0.85rem; text-align: center }
 .advice strong { color: var(--above) }
@@ -153,6 +153,11 @@ button.tool:hover { border-color: var(--mist) }
 .friends > p { margin-top: 0.4rem; color: var(--mist) }
 .received { display: grid; grid-template: 1fr auto / minmax(0, 1fr); gap: 0.3rem }
 dialog.confirm { overflow-wrap: anywhere }
+
+/* Beside the sidebar, a second row of the maker's piles would leave too little for the town. */
+@media (width > 52rem) {
+  .tools:has(.pile) { flex-wrap: nowrap; gap: 0.3rem; min-width: 0 }
+}
 
 /* A phone has one column, and scrolls. */
 

@@ -91,6 +91,11 @@ fn faults_in_each_window(player: Player) -> List<Text> {
       faults.push("{width}x{height} overflows")
     }
 
+    (tray, page) = (tab.bounding_box(css(".tray")), tab.bounding_box(css(".game")))
+    if tray.y + tray.height > page.y + page.height + 1.0 {
+      faults.push("{width}x{height} has no room for the tray")
+    }
+
     stage = tab.bounding_box(css(".stage"))
     if tab.bounding_boxes(css(".controls button")).any(box => box.x < stage.x or box.width < 30.0) {
       faults.push("{width}x{height} has no room for a button")
