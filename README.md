@@ -27,14 +27,14 @@ It's written in Stet, whose pages are experimental. This one has only been tried
 Two things must always hold:
 
 - Neither Clear nor a link costs you a harbor town that you built, unless you said yes, even just after a crash.
-- Share gives you a link that opens exactly the town that you saw when you pressed it.
+- In the harbor, Share gives you a link that opens exactly the town that you saw when you pressed it.
 
 In detail:
 
 - **Clear asks first in the harbor,** and works at once in a puzzle. "Keep it" and Escape change nothing, and clearing is one step of Undo. The harbor holds one town, and Undo ends with a reload, a change of level or another tab's work on the same level. After that, a town that was cleared or replaced is gone for good.
-- **A link asks first** if the save has a harbor town.
+- **A town's link asks first** if the save has a harbor town.
 - **After a crash, the save comes back a moment after the page opens.** The page can't tell that there was no crash, so it always waits for that before it saves or follows a link. The link stays in the address meanwhile. Moves that are made in that moment, even a Clear, are dropped if a recovered save or another tab's arrives, or the page is closed.
-- **Stet gives that recovery up if the disk takes 20 seconds.** A link then asks anyway, and a reload tries again, but any move before that reload replaces the save that wasn't recovered. If the browser refuses its database outright, the page takes it that there's nothing to recover.
+- **Stet gives that recovery up if the disk takes 20 seconds.** A town's link then asks anyway, and a reload tries again, but any move before that reload replaces the save that wasn't recovered. If the browser refuses its database outright, the page takes it that there's nothing to recover.
 - **Share shows its link if the browser won't copy it,** whole and selected, until you press Close or Escape. It's the link to the town as it was when you pressed Share, even if another tab has changed it since. If the browser asks whether it may copy, nothing shows until you answer.
 - **A save that can't be used is passed over in silence.** That's one that's damaged, or a town that no longer fits its level, and the next move overwrites it. Only a hand edit or a change to the levels is known to cause either.
 
