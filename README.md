@@ -2,7 +2,7 @@
 
 A building puzzle on a 2D canvas. Every block that you place beside the puddle appears upside down in it, where gravity still points down the screen. So an arch is a bowl, a roof is a ceiling, and a balcony's underside is a street. Build one town in which Nora can visit Leon, and Aron can visit Noel.
 
-There are twelve puzzles with hints, and an open harbor where you build what you like and can send it to a friend as a link, whole or taken apart as a puzzle. Progress is kept in the browser.
+There are twelve puzzles with hints, and an open harbor where you lay out the shore, build what you like and can send it to a friend as a link, whole or taken apart as a puzzle. Progress is kept in the browser.
 
 Pick a block and click where it goes, above the water or in it. Click stairs, an arch or a ladder again to turn it, and right-click a block to take it back. Help lists the keys.
 
@@ -21,6 +21,23 @@ It's written in Stet, whose pages are experimental. This one has only been tried
 - A shop's sign reads correctly in each town that can reach it, and hangs upside down in each that can't, even above the water.
 - A block stands on the quay, a flat roof, stone or an arch. Stairs, arches and ladders may hang from a wall on the side that they face instead, and a ladder may stand on a balcony, or on a ladder that's on the same side. A balcony only hangs, beside a wall, an arch or a top step. Removing a block takes back whatever it alone held up.
 - A puzzle's first star is for joining all friends in both towns. The second is for doubling every shop as well, and the third for doing so with no more blocks than its stored answer.
+
+## Digging and filling the shore
+
+Two things must always hold:
+
+- Changing the harbor's shore never changes the shore, town or stars of any puzzle that you already have.
+- Undo gives back exactly the town and the shore that you had before the change.
+
+In detail:
+
+- **Pick Shore, or press S,** in the harbor. Puzzles and the maker have no such tool, and S does nothing there.
+- **A click, a tap or Enter turns a column's quay into open water, or its open water into quay.** Any cell of the column will do, in either town, and so will the waterline. Pointing at a column shows which it will become.
+- **It never runs out,** and the shore may be all quay or all water. A new browser has water in columns 4, 5 and 6.
+- **Digging takes back whatever that quay alone held up,** as removing a block does, homes and shops included. Those blocks are crossed out while you point. Filling takes nothing.
+- **Each change is one step of Undo,** with any blocks that it took.
+- **The shore is part of the town.** It's saved with it, and Clear takes only the blocks. A town's link carries its shore, which takes the place of yours along with the town, and a puzzle keeps the shore that it was made on.
+- **A right click and Delete still remove a block,** and do nothing on the waterline.
 
 ## Keeping and sending a town
 
