@@ -122,6 +122,37 @@ proof fn stays_held(part: Town, whole: Town, cell: Cell) {
   claim if part.blocks.get(cell) is some(block) { whole.holds(cell, block) }
 }
 
+// What's left of a town once every block that isn't held up has gone.
+fn settled(town: Town) -> Town {
+  claim result.stands() and is_part_of(result, town)
+  claim every kind: Kind { result.count(kind) <= town.count(kind) }
+  claim every rest: Town {
+    if rest.stands() and is_part_of(rest, town) { is_part_of(rest, result) }
+  }
+
+  claim terminates
+
+  var left = copy town
+  while left.find_loose() is some(loose) {
+    decreases left.blocks.size
+    invariant is_part_of(left, town)
+    invariant every kind: Kind { left.count(kind) <= town.count(kind) }
+    invariant every rest: Town {
+      if rest.stands() and is_part_of(rest, town) { is_part_of(rest, left) }
+    }
+
+    prove every rest: Town {
+      if rest.stands() and is_part_of(rest, town) { not rest.blocks.has(loose) }
+    } by {
+      if rest.stands() and is_part_of(rest, town) { stays_held(rest, left, loose) }
+    }
+
+    left.blocks.swap_remove(loose)
+  }
+
+  left
+}
+
 // Takes a block back into stock, with everything that it alone was holding up.
 pub fn Project.remove(edit self, cell: Cell) {
   claim succeeds == ((old @town).blocks.has(cell) and not @given.blocks.has(cell))
@@ -132,31 +163,10 @@ pub fn Project.remove(edit self, cell: Cell) {
   claim terminates
 
   if not @town.blocks.has(cell) { fail Refusal.vacant }
+  if @given.blocks.has(cell) { fail Refusal.given }
   var town = copy @town
-  var falling: Cell? = cell
-  while falling is some(loose) {
-    decreases town.blocks.size
-    invariant falling == cell or (not town.blocks.has(cell) and not @given.blocks.has(cell))
-    invariant if falling is some(next) { town.blocks.has(next) }
-    invariant keeps_what_stands(town, @town, cell)
-    invariant every rest: Town {
-      if falling is some(next) and stands_without(rest, @town, cell) { not rest.blocks.has(next) }
-    }
-
-    prove if not @given.blocks.has(cell) { stands_without(@given, @town, cell) }
-    if @given.blocks.has(loose) { fail Refusal.given }
-    town.blocks.swap_remove(loose)
-    falling = town.find_loose()
-    if falling is some(next) {
-      prove every rest: Town {
-        if stands_without(rest, @town, cell) { not rest.blocks.has(next) }
-      } by {
-        stays_held(rest, town, next)
-      }
-    }
-  }
-
-  @town = town
+  town.blocks.swap_remove(cell)
+  @town = settled(town)
 }
 
 // Takes on a town that was saved or shared. Returns false if it couldn't have been built here.
