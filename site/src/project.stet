@@ -169,6 +169,40 @@ pub fn Project.remove(edit self, cell: Cell) {
   @town = settled(town)
 }
 
+// Digs a column's quay away, with everything that it alone was holding up, or fills its open water.
+// Where blocks were given, as in every puzzle, so was the shore.
+pub fn Project.change_shore(edit self, column: Int) {
+  require 0 <= column < @town.columns()
+
+  spec before = old @town
+  claim succeeds == (old @given).blocks.is_empty()
+  claim if fails { identical(self, old self) }
+  claim identical(@stock, old @stock) and identical(@given.blocks, (old @given).blocks)
+  claim @town.columns() == before.columns() and @town.stories == before.stories
+  claim if succeeds {
+    every other, has_ground in @town.quay {
+      (has_ground != before.quay[other]) == (other == column)
+    }
+  }
+
+  // No block is added or altered, and none goes that could stand on the new shore.
+  claim every cell, block in @town.blocks { before.blocks.get(cell) == block }
+  claim every rest: Town {
+    if rest.stands() and is_part_of(rest, Town { ..before, quay: @town.quay }) {
+      is_part_of(rest, @town)
+    }
+  }
+
+  // Filling never costs a block.
+  claim if not before.quay[column] {
+    every cell, block in before.blocks { @town.blocks.get(cell) == block }
+  }
+
+  if not @given.blocks.is_empty() { fail Refusal.given }
+  @given.quay[column] = not @given.quay[column]
+  @town = settled(Town { ..@town, quay: @given.quay })
+}
+
 // Takes on a town that was saved or shared. Returns false if it couldn't have been built here.
 pub fn Project.adopt(edit self, town: Town) -> Bool {
   claim result == is_allowed(old self, town)

@@ -57,6 +57,37 @@ test "a block that has a second support stays, until that goes too" {
   expect project == harbor()
 }
 
+fn after_changing_shore(sketch: Str, columns: [Int]) -> Text {
+  town = town_of(sketch)
+  var project = Project(Town { ..town, blocks: Map() }, Map.of(Kind.all, kind => (kind, 9)))
+  expect project.adopt(town)
+  for column in columns { project.change_shore(column) }
+  sketch_of(project.town)
+}
+
+test "the shore may be all quay, or all water" {
+  expect after_changing_shore("R=. _~~", [1, 2]) == "R=. ___"
+  expect after_changing_shore("... _~_", [0, 2]) == "... ~~~"
+}
+
+test "digging takes back what that quay alone held up, homes and shops included" {
+  expect after_changing_shore(".b.. =1(= TR.T ____", [1]) == ".... .... T..T _~__"
+
+  // The stairs hang from a wall, and the balcony has one on its other side too.
+  expect after_changing_shore(`R\ __`, [1]) == `R\ _~`
+  expect after_changing_shore("R=R ___", [0]) == ".=R ~__"
+}
+
+test "filling a column again doesn't bring its blocks back" {
+  expect after_changing_shore("R=R ___", [0, 2, 0, 2]) == "... ___"
+}
+
+test "the shore stays as it is where blocks were given" {
+  var project = harbor()
+  expect project.change_shore(each(0..3)) fails Refusal.given
+  expect project == harbor()
+}
+
 test "a town that couldn't have been built isn't adopted" {
   var project = harbor()
   sketch = each(
