@@ -14,11 +14,13 @@ import ./sketch { town_of }
 import ./tools { Tool }
 import ./town { Cell, Town }
 
-// A level, and what's left in it by some random clicks. Half of them are in the harbor.
+// A level, and what's left in it by some random clicks. Half of them are in the harbor, and
+// half of those on another shore.
 pub fn build_at_random(seed: u16) -> (Level, Project) {
   var rng = random.new(seed)
   level = if rng.below(2) == 0 { harbor } else { puzzles[rng.below(puzzles.size)] }
   var project = Progress {}.resume(level)
+  if level == harbor and rng.below(2) == 0 { reshape(edit project, edit rng, _ => true) }
   tools = level.stock.map(((kind, _)) => Tool.build(kind)) + [Tool.erase]
   cells = cells_of(project.town)
   for _ in 0..rng.below(150) {
@@ -27,6 +29,15 @@ pub fn build_at_random(seed: u16) -> (Level, Project) {
   }
 
   (level, project)
+}
+
+// Digs and fills at random. `is_kept` says which changes to keep.
+fn reshape(edit project: Project, edit rng: Rng, is_kept: fn(Project) -> Bool) {
+  for _ in 0..rng.below(20) {
+    var trial = copy project
+    trial.change_shore(rng.below(trial.town.columns())) catch _ { continue }
+    if is_kept(trial) { project = trial }
+  }
 }
 
 pub fn cells_of(town: Town) -> List<Cell> {
@@ -40,8 +51,8 @@ pub const street = "............ ......1==2=b"
 pub const hatters = "......^.R(2. ......1=h/#."
 
 // A sketch of the harbor, from one of its lowest stories.
-pub fn harbor_sketch(stories: Str) -> Text {
-  "............ ".repeat(5 - stories.words().list().size) + "{stories} ___~~~______"
+pub fn harbor_sketch(stories: Str, shore: Str = "___~~~______") -> Text {
+  "............ ".repeat(5 - stories.words().list().size) + "{stories} {shore}"
 }
 
 pub fn in_harbor(stories: Str) -> Project {
@@ -83,6 +94,7 @@ pub fn tinker(
 // A town with its highest score, which has been altered at random, and then had some blocks lifted.
 pub fn draft_at_random(edit rng: Rng) -> Draft {
   var built = in_harbor(if rng.below(2) == 0 { street } else { hatters })
+  if rng.below(2) == 0 { reshape(edit built, edit rng, trial => lacks(trial).is_empty()) }
   tinker(edit built, spare_kinds, rng.below(120), edit rng, trial => lacks(trial).is_empty())
   var made = Draft(built)
   cells = built.town.blocks.keys()

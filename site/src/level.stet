@@ -1,8 +1,9 @@
 // A place to build in, and how a town that's built there is judged.
 import ./blocks { Kind }
-import ./project { Project }
+import ./project { Project, is_allowed }
 import ./sketch { town_of }
 import ./survey { Survey, all_friends_meet, all_shops_double }
+import ./town { Town }
 
 pub data Level {
   // Towns are saved under this name, so it mustn't change.
@@ -27,6 +28,32 @@ pub fn Level.is_from_friend(self) -> Bool { @name.starts_with(friend_prefix) }
 pub type Stars = Int where 0 <= it <= 3
 
 pub fn Level.begin(self) -> Project { Project(town_of(@given), Map.of(@stock, entry => entry)) }
+
+// Takes on a town that was saved or shared, unless it couldn't have been built here. In the harbor,
+// it brings its own shore.
+pub fn Level.load(self, town: Town) -> Project? {
+  spec start = @begin()
+  claim if result is some(project) {
+    identical(project.town, town)
+      and project.given.blocks == start.given.blocks
+      and project.stock == start.stock
+  }
+
+  claim if start.given.blocks.is_empty() {
+    shore = Town { ..start.given, quay: town.quay }
+    (result is not none)
+      == (town.columns() == start.given.columns() and is_allowed(Project(shore, start.stock), town))
+  } else {
+    (result is not none) == is_allowed(start, town)
+  }
+
+  var project = @begin()
+  if not project.has_fixed_shore() and town.columns() == project.given.columns() {
+    project = Project(Town { ..project.given, quay: town.quay }, project.stock)
+  }
+
+  if project.adopt(town) { project } else { none }
+}
 
 // How many blocks the answer uses.
 pub fn Level.par(self) -> Int? {

@@ -70,8 +70,7 @@ fn read_town(drawn: Str) -> Project? {
   claim if result is some(project) { identical(sketch.parse(drawn), some(project.town)) }
 
   town = try sketch.parse(drawn)
-  var project = harbor.begin()
-  if sketch.sketch_of(town) == drawn and project.adopt(town) { project } else { none }
+  if sketch.sketch_of(town) == drawn { harbor.load(town) } else { none }
 }
 
 fn count_stock(left: Town, whole: Town, spares: [Int]) -> List<(Kind, Size)> {

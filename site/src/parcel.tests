@@ -66,7 +66,10 @@ test "a puzzle that the maker couldn't have sent doesn't open" {
     Parcel { ..sent, given: harbor_sketch("T.....1..2.b") },
     Parcel { ..sent, given: harbor_sketch("......1R.2.b") },
     Parcel { ..sent, given: harbor_sketch("]R....1..2.b"), answer: harbor_sketch("[R....1==2=b") },
+    Parcel { ..sent, given: harbor_sketch("......1..2.b", shore: "~__~~~______") },
+    Parcel { ..sent, answer: harbor_sketch(street, shore: "____________") },
     // These couldn't stand in the harbor.
+    Parcel { ..sent, answer: harbor_sketch(street, shore: "______~_____") },
     Parcel { ..sent, given: harbor_sketch("...=..1..2.b"), answer: harbor_sketch("..R=..1==2=b") },
     Parcel { ..sent, answer: harbor_sketch("....R.1==2=b") },
     Parcel { ..sent, given: harbor_sketch("......1..1.b"), answer: harbor_sketch("......1==1=b") },
@@ -93,6 +96,11 @@ test "a puzzle has one name however its link is spelled, and any other puzzle ha
     Parcel { ..sent, title: "{sent.title} " },
     Parcel { ..sent, spares: no_spares },
     Parcel { ..sent, answer: harbor_sketch("T.....1==2=b") },
+    Parcel {
+      ..sent,
+      given: harbor_sketch("......1..2.b", shore: "~~~~~~______"),
+      answer: harbor_sketch(street, shore: "~~~~~~______"),
+    },
     // The stock is the same, but one more block is given.
     Parcel { ..sent, given: harbor_sketch("......1..2=b"), spares: [0, 2, 0, 0, 0, 0, 0, 0] },
   )

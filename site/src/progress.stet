@@ -72,10 +72,6 @@ pub fn Progress.forget(edit self, puzzle: Level) {
 
 // A saved town that no longer fits its level is passed over.
 pub fn Progress.resume(self, level: Level) -> Project {
-  var project = level.begin()
-  if sketch.parse(@sketches.get(level.name) else level.opening) is some(town) {
-    _ = project.adopt(town)
-  }
-
-  project
+  town = sketch.parse(@sketches.get(level.name) else level.opening) else return level.begin()
+  level.load(town) else level.begin()
 }

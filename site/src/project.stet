@@ -37,7 +37,7 @@ pub spec fn is_part_of(part: Town, whole: Town) -> Bool {
     and every cell, block in part.blocks { whole.blocks.get(cell) == block }
 }
 
-pub fn Project.new(given: Town, stock: Map<Kind, Size>) -> Project {
+pub fn Project.new(given: Town, take stock: Map<Kind, Size>) -> Project {
   require given.stands() and not given.repeats_an_owner()
   claim identical(result.given, given) and identical(result.town, given) and result.stock == stock
 
@@ -49,6 +49,9 @@ pub fn Project.remaining(self, kind: Kind) -> Int {
 }
 
 pub fn Project.blocks_used(self) -> Int { @town.blocks.size - @given.blocks.size }
+
+// Where blocks were given, as in every puzzle, so was the shore.
+pub fn Project.has_fixed_shore(self) -> Bool { not @given.blocks.is_empty() }
 
 // Why this block can't go there. It may take the place of one of the player's own.
 pub fn Project.refusal(self, cell: Cell, block: Block) -> Refusal? {
@@ -170,7 +173,6 @@ pub fn Project.remove(edit self, cell: Cell) {
 }
 
 // Digs a column's quay away, with everything that it alone was holding up, or fills its open water.
-// Where blocks were given, as in every puzzle, so was the shore.
 pub fn Project.change_shore(edit self, column: Int) {
   require 0 <= column < @town.columns()
 
@@ -198,7 +200,7 @@ pub fn Project.change_shore(edit self, column: Int) {
     every cell, block in before.blocks { @town.blocks.get(cell) == block }
   }
 
-  if not @given.blocks.is_empty() { fail Refusal.given }
+  if @has_fixed_shore() { fail Refusal.given }
   @given.quay[column] = not @given.quay[column]
   @town = settled(Town { ..@town, quay: @given.quay })
 }

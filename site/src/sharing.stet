@@ -86,9 +86,7 @@ fn keep_selected(field: HTMLTextAreaElement) {
 fn link_code(project: Project) -> Text { codec.base64_url(sketch.sketch_of(project.town)) }
 
 fn read_link(code: Str) -> Project? {
-  town = try sketch.parse((try codec.from_base64(code)).utf8_lossy())
-  var project = harbor.begin()
-  if project.adopt(town) { project } else { none }
+  harbor.load(try sketch.parse((try codec.from_base64(code)).utf8_lossy()))
 }
 
 pub fn follow_link() {
