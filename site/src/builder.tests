@@ -50,8 +50,11 @@ pub fn cells_of(town: Town) -> List<Cell> {
 pub const street = "............ ......1==2=b"
 pub const hatters = "......^.R(2. ......1=h/#."
 
+// The shore that a new browser has, and that every old save and link has.
+pub const first_shore = "___~~~______"
+
 // A sketch of the harbor, from one of its lowest stories.
-pub fn harbor_sketch(stories: Str, shore: Str = "___~~~______") -> Text {
+pub fn harbor_sketch(stories: Str, shore: Str = first_shore) -> Text {
   "............ ".repeat(5 - stories.words().list().size) + "{stories} {shore}"
 }
 

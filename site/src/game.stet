@@ -189,7 +189,7 @@ pub action clear() {
 
   if making.is_open { return making.put_all_back() }
   if @level != harbor {
-    rebuild(@level.begin())
+    rebuild(@project.cleared())
     return
   }
 
@@ -199,7 +199,11 @@ pub action clear() {
     decline: "Keep it",
     is_destructive: true,
   )
-  if is_wanted { replace_harbor(harbor.begin()) }
+  if not is_wanted { return }
+
+  // While the question was open, a recovery may have changed the level, or another tab the shore.
+  open(harbor)
+  replace_harbor(@project.cleared())
 }
 
 pub fn replace_harbor(replacement: Project) {

@@ -1,5 +1,5 @@
 import test_tabs { css }
-import ./player { Player, arrive }
+import ./player { Player, arrive, settle }
 
 with test_tabs
 
@@ -65,4 +65,14 @@ test "Clear asks nothing in a puzzle" {
   player.click(2, 0)
   player.tab.click("Clear")
   expect player.tab.count(css("dialog")) == 0 and player.stock() == [3]
+}
+
+test "Clear takes the blocks, and leaves the shore that came in a link" {
+  set_time_limit(120s)
+  player = settle("1b..R.......", shore: "__~~_~~~~~~_")
+  expect player.shore() == "__~~_~~~~~~_" and player.score() == "Score 10 of 10"
+  for target in ["Clear", "Clear it"] { player.tab.click(target) }
+  expect player.shore() == "__~~_~~~~~~_" and player.tab.is_disabled("Clear")
+  player.tab.reload()
+  expect player.shore() == "__~~_~~~~~~_" and player.score() == "Score 0 of 0"
 }

@@ -1,7 +1,7 @@
 // What a player does, for the page tests.
 import codec
 import test_tabs { BrowserTab, TestColor, css, open_blank_tab, wait }
-import ./builder { code_of, harbor_sketch }
+import ./builder { code_of, first_shore, harbor_sketch }
 import ./camera { Camera, Point }
 import ./harbor { harbor }
 import ./parcel { Parcel }
@@ -30,8 +30,12 @@ pub fn follow(address: Str, device: Str = "own", has_touch_screen: Bool = false)
 }
 
 // Opens a harbor that has only these lowest stories.
-pub fn settle(stories: Str, has_touch_screen: Bool = false) -> Player {
-  follow("/?town={codec.base64_url(harbor_sketch(stories))}", has_touch_screen: has_touch_screen)
+pub fn settle(stories: Str, has_touch_screen: Bool = false, shore: Str = first_shore) -> Player {
+  follow(town_address(stories, shore), has_touch_screen: has_touch_screen)
+}
+
+pub fn town_address(stories: Str, shore: Str) -> Text {
+  "/?town={codec.base64_url(harbor_sketch(stories, shore: shore))}"
 }
 
 // Opens a town in the harbor, large enough for its details to be read, and with still scenery.
@@ -87,6 +91,14 @@ pub fn Player.colors_at(self, points: [Point]) -> List<TestColor> {
     pixel = pixel_of(camera, point)
     @tab.color_at(css("#town"), pixel.x, pixel.y)
   })
+}
+
+// The shore as it's drawn, in a sketch's letters. The quay is much darker than the sky.
+pub fn Player.shore(self) -> Text {
+  @tab.hover("Help")
+  wait(1s)
+  points = List.filled_by(town_of(@given).columns(), i => Point { x: 60.0 * F64(i) + 3.0, y: -4.0 })
+  @colors_at(points).map(color => if color.r < 160 and color.b > 80 { "_" } else { "~" }).join("")
 }
 
 pub fn Player.lines(self) -> List<Text> {

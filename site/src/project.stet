@@ -172,6 +172,14 @@ pub fn Project.remove(edit self, cell: Cell) {
   @town = settled(town)
 }
 
+// Takes back all of the player's blocks.
+pub fn Project.cleared(self) -> Project {
+  claim identical(result.given, @given) and identical(result.stock, @stock)
+  claim identical(result.town.blocks, @given.blocks) and result.town.quay == @town.quay
+
+  Project { ..self, town: @given }
+}
+
 // Digs a column's quay away, with everything that it alone was holding up, or fills its open water.
 pub fn Project.change_shore(edit self, column: Int) {
   require 0 <= column < @town.columns()
