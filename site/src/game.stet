@@ -51,14 +51,18 @@ pub live progress = @held_back else @saved.value
 
 pub var level = last_level(@progress)
 pub var project = @progress.resume(@level)
-pub var tool = Tool.build(@level.stock[0].0)
+var picked = Tool.build(@level.stock[0].0)
 var history = History<Project>.new()
 
 // How many puzzles had been forgotten when this level was opened.
 var times_forgotten = @progress.times_forgotten
 
-// The cell that the player is pointing at.
-pub var cursor: Cell? = none
+// Whatever was picked in the harbor, a click in the maker takes a block out.
+pub live tool = if making.is_open { Tool.erase } else { @picked }
+
+// Where the player is pointing, which may be outside the town, and the cell that the tool is on.
+var pointed: Cell? = none
+pub live cursor = aim(@tool)
 
 // The last hint that was asked for, with the project that it was about.
 var asked: (Hint, Project)? = none
@@ -89,7 +93,8 @@ pub live stars: Stars = if @par is some(par) {
 pub live toolbox: List<Tool> = if making.is_open {
   []
 } else {
-  @level.stock.map(((kind, _)) => Tool.build(kind)) + [Tool.erase]
+  others: List<Tool> = if @project.has_fixed_shore() { [:erase] } else { [:shore, :erase] }
+  @level.stock.map(((kind, _)) => Tool.build(kind)) + others
 }
 
 pub live puzzle_index = puzzles.find(@level)
@@ -131,8 +136,8 @@ fn go_to(chosen: Level) {
   @level = chosen
   @times_forgotten = @progress.times_forgotten
   @project = @progress.resume(chosen)
-  @tool = @toolbox[0]
-  @cursor = none
+  @picked = @toolbox[0]
+  @pointed = none
   @asked = none
   @history.clear()
 }
@@ -147,14 +152,14 @@ pub fn catch_up() {
 
 pub fn may_have_harbor_town() -> Bool { @recovery != :done or @progress.sketches.has(harbor.name) }
 
-pub fn pick(chosen: Tool) { @tool = chosen }
+pub fn pick(chosen: Tool) { @picked = chosen }
 
-pub fn point_at(cell: Cell?) {
-  @cursor = if cell is some(target) and @project.town.contains(target) { cell } else { none }
-}
+pub fn point_at(cell: Cell?) { @pointed = cell }
+
+fn aim(used: Tool) -> Cell? { used.aim(@shown.town, try @pointed) }
 
 pub fn use_tool(used: Tool) {
-  cell = @cursor else return
+  cell = aim(used) else return
   if making.is_open { return making.lift(cell) }
   stars_before = @stars
   @history.change(edit @project, it => used.apply(edit it, cell)) catch refusal {
@@ -171,7 +176,7 @@ pub fn ask_for_hint() {
   answer = @level.answer else return
   next = next_hint(@project, town_of(answer)) else return
   @asked = (next, @project)
-  @tool = next.tool
+  @picked = next.tool
 }
 
 pub fn undo() {

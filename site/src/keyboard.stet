@@ -17,11 +17,13 @@ pub live commands = List.filled_by(game.toolbox.size, index => tool_command(inde
 
 fn tool_command(index: Int) -> Command<Shortcut> {
   tool = game.toolbox[index]
-  Command {
-    id: :pick(index),
-    label: tool.label(),
-    keys: if tool == :erase { "x" } else { tool_keys[index] },
+  keys = match tool {
+    :build(_) => tool_keys[index]
+    :shore => "s"
+    :erase => "x"
   }
+
+  Command { id: :pick(index), label: tool.label(), keys }
 }
 
 pub fn press_anywhere(event: KeyEvent) {

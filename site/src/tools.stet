@@ -3,15 +3,27 @@ import ./blocks { Block, Family, Kind, Side, Trade }
 import ./project { Project, Refusal }
 import ./town { Cell, Town }
 
-pub type Tool = build(Kind) | erase
+pub type Tool = build(Kind) | shore | erase
 
 pub fn Tool.label(self) -> Text {
-  if self is :build(kind) { kind.label } else { "Remove" }
+  match self {
+    :build(kind) => kind.label
+    :shore => "Shore"
+    :erase => "Remove"
+  }
+}
+
+// The cell that this tool would work on. The waterline counts as the story under the first, and
+// only the shore can be changed from there.
+pub fn Tool.aim(self, town: Town, pointed: Cell) -> Cell? {
+  cell = if self == :shore and pointed.story == -1 { Cell { ..pointed, story: 0 } } else { pointed }
+  if town.contains(cell) { cell } else { none }
 }
 
 pub fn Tool.apply(self, edit project: Project, cell: Cell) {
   match self {
     :build(kind) => project.place(cell, choose_block(project.town, cell, kind))
+    :shore => project.change_shore(cell.column)
     :erase => project.remove(cell)
   }
 }
@@ -26,6 +38,7 @@ pub fn Tool.outcome(self, project: Project, cell: Cell) -> Town? {
 // The empty cells in which this tool can build.
 pub fn Tool.open_cells(self, project: Project) -> List<Cell> {
   var cells = List<Cell>()
+  if self is not :build(_) { return cells }
   for column in 0..project.town.columns() {
     for story in 0..project.town.stories { cells.push(Cell { column, story }) }
   }
@@ -90,6 +103,7 @@ pub table advice(tool: Tool) -> Str {
   :build(:tree)    => "A tree does nothing at all, in both towns."
   :build(:home)    => "A family moves in, and so does its reflection. Click again for another."
   :build(:shop)    => "A shop scores double with customers in both towns. Click again for another."
+  :shore           => "Click a column to fill its water, or to dig its quay and all it held up."
   :erase           => "Takes back a block, and whatever it held up. A right click does that too."
 }
 

@@ -42,7 +42,7 @@ test "only the cells where a block would stand are offered" {
   project = Project(town_of("... R.. _~_"), Map.of([Kind.room], kind => (kind, 1)))
   expect Tool.build(:room).open_cells(project).map(cell => (cell.column, cell.story))
     == [(0, 1), (2, 0)]
-  expect each(Tool.build(:arch), Tool.erase).open_cells(project).is_empty()
+  expect each(Tool.build(:arch), Tool.shore, Tool.erase).open_cells(project).is_empty()
 }
 
 test "a click builds a new block wherever one of its kind would be allowed" (seed: u16) {

@@ -38,6 +38,7 @@ view ToolButton(tool: Tool) {
           </span>
         }
       }
+      :shore => <Icon name={icons.shovel}/>
       :erase => <Icon name={icons.eraser}/>
     }
   </button>
