@@ -97,7 +97,10 @@ pub fn tinker(
 // A town with its highest score, which has been altered at random, and then had some blocks lifted.
 pub fn draft_at_random(edit rng: Rng) -> Draft {
   var built = in_harbor(if rng.below(2) == 0 { street } else { hatters })
-  if rng.below(2) == 0 { reshape(edit built, edit rng, trial => lacks(trial).is_empty()) }
+  if rng.below(2) == 0 {
+    reshape(edit built, edit rng, trial => lacks(trial).is_empty())
+  }
+
   tinker(edit built, spare_kinds, rng.below(120), edit rng, trial => lacks(trial).is_empty())
   var made = Draft(built)
   cells = built.town.blocks.keys()

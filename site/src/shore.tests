@@ -1,8 +1,8 @@
 // Digging and filling the harbor's shore.
-import test_tabs { css, wait }
+import test_tabs { TestColor, css, wait }
 import ./builder { first_shore }
 import ./camera { Point }
-import ./player { Player, follow, settle }
+import ./player { Player, follow, inspect, settle }
 
 with test_tabs
 
@@ -183,5 +183,46 @@ test "on the narrowest phone, a tap changes a column, from a cell or the waterli
     tab.finger_up()
   }
 
-  expect player.score() == "Score 38 of 74"
+  expect player.score() == "Score 38 of 74" and tab.texts(css("#cursor")) == [""]
+}
+
+fn differences(now: [TestColor], before: [TestColor]) -> List<Int> {
+  List.filled_by(now.size, i => i).filter(i => now[i] != before[i])
+}
+
+test "pointing at a column shows what it will become, and which blocks will go, in both towns" {
+  set_time_limit(120s)
+  player = inspect("............ #=#=........")
+  tab = player.tab
+  player.pick("Shore")
+  for downward in [-1.0, 1.0] {
+    // The shore of columns 3 and 5, and the stones and balconies of columns 1 to 4.
+    points = [
+      (123.0, 4.0), (243.0, 4.0), (10.0, 40.0), (70.0, 40.0), (130.0, 40.0), (190.0, 40.0),
+    ].map(((x, y)) => Point { x, y: downward * y })
+    tab.hover("Help")
+    wait(1s)
+    plain = player.colors_at(points)
+
+    player.point(2, 3, in_water: downward > 0.0)
+    wait(1s)
+    digging = player.colors_at(points)
+    expect differences(digging, plain) == [0, 4, 5]
+    expect digging[0].b > plain[0].b and player.color_at(125.0, -305.0).b == 176
+    expect tab.texts(css("#cursor"))
+      == ["Column 3: Quay, to become water and take 2 blocks with it"]
+
+    player.point(4, 1, in_water: downward > 0.0)
+    wait(1s)
+    filling = player.colors_at(points)
+    expect differences(filling, plain) == [1]
+
+    // The quay's stone is less red than the sky, and redder than the water.
+    expect (filling[1].r > plain[1].r) == (downward > 0.0)
+    expect player.color_at(245.0, -305.0).b == 53
+    expect tab.texts(css("#cursor")) == ["Column 5: Water, to become quay"]
+  }
+
+  player.point(11, 0)
+  expect tab.texts(css("#cursor")) == ["Column 12: Quay, to become water"]
 }

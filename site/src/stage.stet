@@ -7,7 +7,9 @@ import ./keyboard
 import ./making
 import ./picture/easel { Easel }
 import ./picture/people_art { draw_people, draw_thoughts }
-import ./picture/plan_art { draw_hint, draw_lifted, draw_open_cells, draw_preview }
+import ./picture/plan_art {
+  draw_hint, draw_lifted, draw_open_cells, draw_preview, draw_shore_preview,
+}
 import ./picture/scenery { draw_boat, draw_festival, draw_scenery, draw_waterline }
 import ./picture/sign_art { draw_nameplates, draw_signs, draw_trail, trail_of }
 import ./signs { Signs }
@@ -64,7 +66,12 @@ fn draw_frame(easel: Easel, camera: Camera, seconds: F64) {
   draw_signs(pen, game.survey.shops, @signs, growth)
   draw_thoughts(pen, game.shown.town, @crowd.walkers)
   if game.hint is some(hint) { draw_hint(pen, hint.cell, seconds) }
-  if game.cursor is some(cell) { draw_preview(pen, cell, game.shown.town, @outcome) }
+  cell = game.cursor else return
+  if game.tool == :shore and @outcome is some(changed) {
+    draw_shore_preview(pen, cell, game.shown.town, changed, growth)
+  } else {
+    draw_preview(pen, cell, game.shown.town, @outcome)
+  }
 }
 
 fn follow(event: PointerEvent) {
@@ -75,6 +82,20 @@ fn follow(event: PointerEvent) {
 // key and Shift+F10, but the browser then makes up a position.
 fn is_from_pointer(menu: PointerEvent) -> Bool {
   menu.button == 2 or (menu.button == 0 and menu.ctrl) or menu.touch or menu.pen
+}
+
+// What the preview shows, for someone who can't see it.
+fn describe(cell: Cell) -> Text {
+  town = game.shown.town
+  if game.tool != :shore {
+    contents = town.blocks.get(cell)?.kind().label else "Empty"
+    return "Column {cell.column + 1}, story {cell.story + 1}: {contents}"
+  }
+
+  if not town.quay[cell.column] { return "Column {cell.column + 1}: Water, to become quay" }
+  lost = town.blocks.size - (@outcome else town).blocks.size
+  cost = if lost == 0 { "" } else { " and take {lost.with_noun("block", "blocks")} with it" }
+  "Column {cell.column + 1}: Quay, to become water{cost}"
 }
 
 pub view Stage() {
@@ -88,6 +109,9 @@ pub view Stage() {
     on.click={
       follow(event)
       game.use_tool(game.tool)
+
+      // A finger that has left would go on showing the opposite of what it had just done.
+      if event.touch and game.tool == :shore { game.point_at(none) }
     }
     on.contextmenu.prevent={
       if not is_from_pointer(event) { return }
@@ -105,9 +129,6 @@ pub view Stage() {
     ></canvas>
   </div>
   <p id="cursor" class="sr-only" role="status">
-    if game.cursor is some(cell) {
-      contents = game.shown.town.blocks.get(cell)?.kind().label else "Empty"
-      "Column {cell.column + 1}, story {cell.story + 1}: {contents}"
-    }
+    if game.cursor is some(cell) { {describe(cell)} }
   </p>
 }

@@ -103,7 +103,7 @@ pub table advice(tool: Tool) -> Str {
   :build(:tree)    => "A tree does nothing at all, in both towns."
   :build(:home)    => "A family moves in, and so does its reflection. Click again for another."
   :build(:shop)    => "A shop scores double with customers in both towns. Click again for another."
-  :shore           => "Click a column to fill its water, or to dig its quay and all it held up."
+  :shore           => "Fills a column's water, or digs out its quay and whatever that held up."
   :erase           => "Takes back a block, and whatever it held up. A right click does that too."
 }
 

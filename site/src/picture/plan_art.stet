@@ -1,15 +1,17 @@
 // What the player is about to do: the places where a block could go, and a preview of it.
 import browser
-import ../camera { corner_of }
+import ../camera { cell_units, corner_of }
 import ../town { Cell, Town }
 import ./block_art { draw_block, draw_outline }
-import ./brush { Pen, cream, fill, from_point, in_both_towns, stroke }
-import ./town_art { plaster_of }
+import ./brush { Pen, cream, fill, from_point, in_both_towns, ink, stroke, write }
+import ./town_art { draw_quay, plaster_of }
 
 const frame = "M7 2h46q5 0 5 5v46q0 5-5 5H7q-5 0-5-5V7q0-5 5-5z"
 
 // This leaves the frame to the cursor and the hint.
 const inner_frame = "M13 8h34q5 0 5 5v34q0 5-5 5H13q-5 0-5-5V13q0-5 5-5z"
+
+const flood = "#0f6fb0"
 
 pub fn draw_open_cells(pen: Pen, cells: [Cell]) {
   in_both_towns(pen, realm => {
@@ -55,6 +57,32 @@ pub fn draw_preview(pen: Pen, cursor: Cell, town: Town, outcome: Town?) {
     color = if outcome is none { "rgb(255 255 255 / 0.4)" } else { cream }
     from_point(pen, corner_of(cursor), () => stroke(pen, color, 1.6, frame))
   })
+}
+
+// Frames the cursor's whole column, and shows the shore that a click would leave there.
+pub fn draw_shore_preview(pen: Pen, cursor: Cell, town: Town, outcome: Town, growth: F64) {
+  top = corner_of(Cell { ..cursor, story: town.stories - 1 })
+  will_be_quay = outcome.quay[cursor.column]
+  in_both_towns(pen, realm => {
+    stroke(pen, cream, 1.6, "M{top.x} 0V{top.y}h{cell_units}V0")
+    pen.global_alpha = if realm == :above { 0.75 } else { 0.5 }
+    draw_changes(pen, cursor, town, outcome)
+
+    // The pointer is still here after a click, so the real shore has to show through.
+    pen.global_alpha = 0.45
+    if will_be_quay { draw_quay(pen, top.x) } else { draw_flood(pen, top.x) }
+  })
+
+  (color, verb) = if will_be_quay { (ink, "Fill") } else { (flood, "Dig") }
+  from_point(pen, top, () => {
+    fill(pen, color, "M0 0h{cell_units}v{17.0 * growth}H0z")
+    write(pen, cream, 12.0, verb, cell_units / 2.0, 12.5, growth: growth)
+  })
+}
+
+fn draw_flood(pen: Pen, x: F64) {
+  fill(pen, flood, "M{x} 0v-10h60v10z")
+  stroke(pen, cream, 1.4, "M{x + 6.0} -5q4-4 8 0t8 0 8 0 8 0 8 0 8 0")
 }
 
 fn draw_changes(pen: Pen, cursor: Cell, town: Town, outcome: Town) {

@@ -9,7 +9,10 @@ import ./brush { Pen, fill, from_point, in_both_towns, stroke }
 // Both towns are drawn by the same calls, so they can't differ by a block.
 pub fn draw_town(pen: Pen, camera: Camera, town: Town) {
   in_both_towns(pen, realm => {
-    draw_quay(pen, town)
+    for column, has_ground in town.quay {
+      if has_ground { draw_quay(pen, F64(column) * cell_units) }
+    }
+
     cells = town.blocks.keys().sorted_by(cell => -cell.story)
     for cell in cells {
       from_point(pen, corner_of(cell), () => draw_block(pen, town.blocks[cell], plaster_of(cell)))
@@ -22,14 +25,11 @@ pub fn draw_town(pen: Pen, camera: Camera, town: Town) {
 // Each column is one house, with one color.
 pub fn plaster_of(cell: Cell) -> Text { plasters[(cell.column * 2).floor_mod(plasters.size)] }
 
-fn draw_quay(pen: Pen, town: Town) {
-  for column, has_ground in town.quay {
-    if not has_ground { continue }
-    x = F64(column) * cell_units
-    fill(pen, "#7d6a70", "M{x} 0v-10h60.3v10z")
-    fill(pen, "#c4b0a4", "M{x} -8v-2h60.3v2z")
-    stroke(pen, "#5c4c55", 0.8, "M{x + 10.0} -7v6 m20-6v6 m20-6v6")
-  }
+// One column's stones, from its left edge.
+pub fn draw_quay(pen: Pen, x: F64) {
+  fill(pen, "#7d6a70", "M{x} 0v-10h60.3v10z")
+  fill(pen, "#c4b0a4", "M{x} -8v-2h60.3v2z")
+  stroke(pen, "#5c4c55", 0.8, "M{x + 10.0} -7v6 m20-6v6 m20-6v6")
 }
 
 fn draw_night(pen: Pen, camera: Camera, town: Town) {
