@@ -136,7 +136,7 @@ pub fn open_name(name: Str) -> Level? { open_code(try name.strip_prefix(friend_p
 
 // The puzzle that a link's code holds, if the maker could have sent it.
 pub fn open_code(code: Str) -> Level? {
-  claim if result is some(level) { is_fair(level) }
+  claim if result is some(level) { is_fair(level) and level.begin().has_fixed_shore() }
 
   (try decode(code)).unpack() catch _ { none }
 }

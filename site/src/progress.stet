@@ -70,8 +70,21 @@ pub fn Progress.forget(edit self, puzzle: Level) {
   if @last_level == puzzle.name { @last_level = "" }
 }
 
+// Whatever is saved of one level, such as the harbor's shore, any other opens just as it did.
+pub proof fn others_open_as_before(before: Progress, after: Progress, played: Level, other: Level) {
+  require spares_others(after, before, played) and other.name != played.name
+  claim after.best(other) == before.best(other)
+  claim if before.resume(other) returns earlier {
+    if after.resume(other) returns later { identical(later, earlier) }
+  }
+}
+
 // A saved town that no longer fits its level is passed over.
 pub fn Progress.resume(self, level: Level) -> Project {
+  // Whatever the save holds, a level that gives any block opens on its own shore.
+  spec given = level.begin().given
+  claim given.blocks.is_empty() or result.town.quay == given.quay
+
   town = sketch.parse(@sketches.get(level.name) else level.opening) else return level.begin()
   level.load(town) else level.begin()
 }

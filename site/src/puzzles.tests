@@ -26,6 +26,8 @@ test "no answer has a block to spare" {
   }
 }
 
+expect puzzles.all(puzzle => puzzle.begin().has_fixed_shore())
+
 test "each puzzle has friends and a shop, so that no star is free" {
   survey = Survey(puzzles[each(0..puzzles.size)].begin().town)
   expect survey.friendships.size > 0 and survey.shops.size > 0

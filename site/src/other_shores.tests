@@ -1,0 +1,124 @@
+// Where the harbor's shore goes, and where it doesn't: puzzles, the maker, links and other tabs.
+import test_tabs { css, wait }
+import ./builder { first_shore, street, street_puzzle }
+import ./player { Player, address_of, follow, settle, town_address }
+import ./puzzles { puzzles }
+
+with test_tabs
+
+fn change_columns(player: Player, columns: [Int]) {
+  player.pick("Shore")
+  for column in columns { player.click(column, 0) }
+}
+
+fn expect_no_shore_tool(player: Player) {
+  tab = player.tab
+  expect not tab.texts(css(".tool .name")).has("Shore")
+  before = tab.screen()
+  tab.press_in(css("#town"), "s")
+  expect tab.screen() == before
+}
+
+test "filling the harbor leaves a friend's puzzle its water, its town and its star" {
+  set_time_limit(5m)
+  player = follow(address_of(street_puzzle()))
+  tab = player.tab
+  for column in [7, 8] { player.click(column, 0) }
+  expect player.stars() == 1
+  tab.click("Free build")
+  change_columns(player, [3, 4, 5])
+  expect player.score() == "Score 38 of 74"
+  if each(false, true) { tab.reload() }
+  tab.click("Puzzles")
+  expect tab.texts(css(".friends .earned")) == ["★☆☆"]
+  tab.click(css(".received > .plain"))
+  expect player.shore() == first_shore and player.stars() == 1 and player.stock() == [2]
+  expect_no_shore_tool(player)
+
+  tab.click("Puzzles")
+  tab.click(css(".cards button", showing: "The Underside"))
+  first = Player { tab, given: puzzles[0].given }
+  expect_no_shore_tool(first)
+  first.click(2, 0)
+  expect first.shore() == "________" and first.stock() == [2]
+}
+
+test "the maker has no Shore tool, even if that was picked in the harbor" {
+  set_time_limit(120s)
+  player = settle(street)
+  tab = player.tab
+  player.pick("Shore")
+  tab.click("Make a puzzle")
+  expect_no_shore_tool(player)
+  player.click(0, 0)
+  pixel = player.pixel(450.0, 0.0)
+  tab.point_at(css("#town"), pixel.x, pixel.y)
+  tab.pointer_down()
+  tab.pointer_up()
+  expect tab.is_disabled("Undo") and player.shore() == first_shore
+  player.click(7, 0)
+  expect tab.texts(css("#cursor")) == ["Column 8, story 1: Empty"]
+  tab.click("Back to the harbor")
+  player.click(0, 0)
+  expect player.shore() == "~__~~~______" and player.score() == "Score 14 of 14"
+}
+
+test "a puzzle keeps the shore that it was made on, for its maker and for a friend" {
+  set_time_limit(5m)
+  maker = settle(street)
+  change_columns(maker, [0, 4])
+  maker.tab.click("Make a puzzle")
+  maker.click(7, 0)
+  maker.tab.click("Send puzzle")
+  address = maker.copied_address()
+  maker.tab.click("Back to the harbor")
+  change_columns(maker, [1])
+
+  player = follow(address, device: each("own", "friend"))
+  expect player.shore() == "~__~_~______" and player.stars() == 0
+  player.click(7, 0)
+  player.tab.reload()
+  expect player.shore() == "~__~_~______" and player.stars() == 3
+
+  // That was another level's work, so the harbor's Undo is still there.
+  expect maker.shore() == "~~_~_~______"
+  maker.tab.click("Undo")
+  expect maker.shore() == "~__~_~______"
+}
+
+test "a town's link carries its shore, and asks before it replaces a shore that was changed" {
+  set_time_limit(5m)
+  sender = settle(street)
+  change_columns(sender, [0, 4])
+  sender.tab.click("Share")
+
+  friend = follow("/", device: "friend")
+  friend.tab.click("Free build")
+  change_columns(friend, [3])
+  friend.tab.visit(sender.copied_address())
+  friend.tab.click("Keep mine")
+  expect friend.shore() == "____~~______"
+  friend.tab.visit(sender.copied_address())
+  friend.tab.click("Open it")
+  expect friend.shore() == "~__~_~______" and friend.score() == "Score 14 of 14"
+  friend.tab.click("Undo")
+  expect friend.shore() == "____~~______" and friend.score() == "Score 34 of 74"
+
+  friend.tab.visit(town_address(street, first_shore))
+  friend.tab.click("Open it")
+  expect friend.shore() == first_shore
+}
+
+test "two tabs share one shore, and Clear leaves what the other dug while it was asking" {
+  set_time_limit(120s)
+  first = settle(street)
+  second = follow("/")
+  change_columns(first, [3])
+  first.tab.click("Clear")
+  wait(100ms)
+  change_columns(second, [0])
+  wait(100ms)
+  first.tab.click("Clear it")
+  expect first.shore() == "~___~~______" and second.shore() == "~___~~______"
+  expect second.score() == "Score 0 of 0" and second.tab.is_disabled("Undo")
+}
