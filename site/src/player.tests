@@ -93,12 +93,14 @@ pub fn Player.colors_at(self, points: [Point]) -> List<TestColor> {
   })
 }
 
-// The shore as it's drawn, in a sketch's letters. The quay is much darker than the sky.
+// The shore as it's drawn, in a sketch's letters. The pointer leaves first, with its preview.
 pub fn Player.shore(self) -> Text {
   @tab.hover("Help")
   wait(1s)
   points = List.filled_by(town_of(@given).columns(), i => Point { x: 60.0 * F64(i) + 3.0, y: -4.0 })
-  @colors_at(points).map(color => if color.r < 160 and color.b > 80 { "_" } else { "~" }).join("")
+  @colors_at(points)
+    .map(color => if (color.r, color.g, color.b) == (125, 106, 112) { "_" } else { "~" })
+    .join("")
 }
 
 pub fn Player.lines(self) -> List<Text> {

@@ -2,7 +2,7 @@
 import browser
 import ../camera { Camera, Point, cell_units }
 import ../town { Town }
-import ./brush { Pen, disc, fill, from_point, glow, in_both_towns, oval, stroke }
+import ./brush { Pen, disc, fill, from_point, glow, in_both_towns, ink, oval, stroke }
 
 const sky_colors: List<(F64, Text)> = [
   (0.0, "#6f93c4"),
@@ -146,13 +146,25 @@ fn boat_x(camera: Camera, town: Town, seconds: F64) -> F64? {
   right - boat_berth - (run - sailed).abs()
 }
 
+// A mast with its pennant, two sails, and a hull with its fold. The hull is dark and the sails are
+// uneven, or else the boat and its reflection would make a star.
+const boat_parts: List<(Text, Text)> = [
+  ("#f2b45c", "M-2-8V-33l7 2.5-7 2.5z"),
+  ("white", "M0-11V-26L12-11z"),
+  ("white", "M-4-11V-22L-11-11z"),
+  ("#c8372d", "M-14.5-8h29L9 0H-9z"),
+  ("#e2604a", "M-14.5-8H0L-9 0z"),
+]
+
 pub fn draw_boat(pen: Pen, camera: Camera, town: Town, seconds: F64) {
   x = boat_x(camera, town, seconds) else return
   from_point(pen, Point { x, y: 0.0 }, () => {
     in_both_towns(pen, realm => {
-      pen.global_alpha = if realm == :above { 1.0 } else { 0.18 }
-      fill(pen, "white", "M-7-4L0-15 7-4z")
-      fill(pen, "#f2dcc0", "M-15-9L0-5l15-4L9 0H-9z")
+      pen.global_alpha = if realm == :above { 1.0 } else { 0.2 }
+      for (color, outline) in boat_parts {
+        fill(pen, color, outline)
+        stroke(pen, ink, 0.9, outline)
+      }
     })
   })
 }
