@@ -30,6 +30,13 @@ pub view Help() {
         "scores {shop_points}, or {2 * shop_points} if it has them in both towns. Its sign is only "
         "the right way up for those who can reach it."
       </p>
+      <h3>"The shore"</h3>
+      <p>
+        "In Free build, pick Shore or press S. Click anywhere in a column, or press Enter there, to "
+        "dig its quay into open water or fill its water into quay. Digging takes back whatever that "
+        "quay alone held up, and Undo restores it all. The shore is saved and shared with your "
+        "town, and Clear leaves it. A puzzle keeps the shore that it was made on."
+      </p>
       <h3>"Puzzles for friends"</h3>
       <p>
         "In Free build, give a town two homes or more, a shop and its highest score, and press Make "

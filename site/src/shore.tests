@@ -226,3 +226,15 @@ test "pointing at a column shows what it will become, and which blocks will go, 
   player.point(11, 0)
   expect tab.texts(css("#cursor")) == ["Column 12: Quay, to become water"]
 }
+
+test "Help explains the shore, and lists its key only in the harbor" {
+  set_time_limit(120s)
+  tab = follow("/").tab
+  for is_in_harbor in [false, true] {
+    if is_in_harbor { tab.click("Free build") }
+    tab.click("Help")
+    expect tab.has_text(css(".help"), "pick Shore or press S")
+    expect tab.is_visible(css(".help :not(p)", text: "Shore")) == is_in_harbor
+    tab.click("Close")
+  }
+}
