@@ -32,9 +32,9 @@ Two things must always hold:
 In detail:
 
 - **Pick Shore, or press S,** in the harbor. Puzzles and the maker have no such tool, and S does nothing there.
-- **A click, a tap or Enter turns a column's quay into open water, or its open water into quay.** Any cell of the column will do, in either town, and so will the waterline. Pointing at a column shows which it will become.
+- **A click, a tap or Enter turns a column's quay into open water, or its open water into quay.** Any cell of the column will do, in either town, and so will the waterline. Pointing at a column frames it, shows its new shore faintly, and labels it "Dig" or "Fill".
 - **It never runs out,** and the shore may be all quay or all water. A new browser has water in columns 4, 5 and 6.
-- **Digging takes back whatever that quay alone held up,** as removing a block does, homes and shops included. Those blocks are crossed out while you point. Filling takes nothing.
+- **Digging takes back whatever that quay alone held up,** as removing a block does, homes and shops included. It doesn't ask, but those blocks are crossed out while you point. Filling takes nothing, and doesn't bring them back.
 - **Each change is one step of Undo,** with any blocks that it took.
 - **The shore is part of the town.** It's saved with it, and Clear takes only the blocks. A town's link carries its shore, which takes the place of yours along with the town, and a puzzle keeps the shore that it was made on.
 - **A right click and Delete still remove a block,** and do nothing on the waterline.
@@ -89,7 +89,7 @@ To play one:
 ## Looks
 
 - The cells where the picked block can go are marked in both towns.
-- The paper boat sails to and fro on the widest open water in view, and stays away if there's no room.
+- The paper boat has a red hull and two white sails. It sails to and fro on the widest open water in view, and stays away if there's no room.
 - Names and signs grow as the town gets smaller on the screen, but no wider than a cell.
 
 ## What's proved
@@ -104,8 +104,10 @@ These hold for every town, for calls that return.
 - **Stars.** The first is earned exactly when every family can visit every other in both towns, the second when every shop has customers in both as well, and the third when the blocks used are also within par (`level.stet`). Counting the blocks used, and those in the answer, is only tested.
 - **Signs.** A sign's resting position is upright exactly where its shop is reached (`signs.stet`). Turning it and drawing it are only tested.
 - **Support.** A block counts as held up exactly when the rule above says so. In a town that stands, a chain of blocks joins each one to the quay (`town.stet`).
-- **Building and loading.** After any building, removing or loading, every block is held up, the given blocks are in place, no family or trade has two places, and the stock isn't exceeded. A block is refused only if its cell was given or it would break one of those rules, and a town only if it breaks one or has another quay or height. A refusal changes nothing, and a block is only called unsupported if it wouldn't be held up facing either way (`project.stet`). Counting the blocks of a kind, choosing the block for a click, wording a refusal, and reading a town from a save or a link are only tested.
+- **Building and loading.** After any building, removing, digging, filling, clearing or loading, every block is held up, the given blocks are in place, no family or trade has two places, and the stock isn't exceeded. A block is refused only if its cell was given or it would break one of those rules, and a town only if it breaks one, has another size, or has another shore where blocks were given. A refusal changes nothing, and a block is only called unsupported if it wouldn't be held up facing either way (`project.stet`, `level.stet`). Counting the blocks of a kind, choosing the block for a click, wording a refusal, and reading a town from a save or a link are only tested.
 - **Removing** is refused only for an empty or a given cell. It keeps every block that can stand without the one removed, and always ends (`project.stet`).
+- **The shore.** A change turns just its own column, and adds or alters no block. It keeps every block that can stand on the new shore, so filling takes none. It's refused exactly where blocks were given, and clearing leaves the shore as it is (`project.stet`). Which column a click means, that Clear takes the harbor's latest shore, and that Undo gives back the town and the shore, are only tested.
+- **A puzzle's shore.** A level that gives any block opens on its own shore, whatever the save holds, and every friend's puzzle gives one. Recording the harbor leaves every other level to open with the same shore, town and best stars (`progress.stet`, `parcel.stet`). That each of the twelve gives a block, and that puzzles and the maker show no Shore tool, are only tested.
 - **Progress.** Recording a town never lowers a level's best stars, and leaves every other level's town and stars alone (`progress.stet`). Keeping a friend's puzzle touches no town or stars, and puts it first unless it's there already. Forgetting one drops just its own place in the list, town and stars. That the town itself is written, that the page passes the right level, and that it all reaches the browser's storage, are only tested.
 - **Making a puzzle.** A town is found to lack nothing exactly when it has two homes, a shop, and everyone reached in both towns. A draft never gains a block, or loses a home or a shop. A lift keeps every block that can stand without the one lifted, and a block is only refused if the homes and shops couldn't all stand without it (`draft.stet`). That the maker's moves never reach the harbor or the save is only tested.
 - **A friend's puzzle.** Each link is checked as it opens, and any puzzle that passes starts with no star, and has an answer that its stock can build, with everyone reached, in par blocks. A link that's sent opens as the same level that was checked. Its name holds all of it, so it's saved apart from every other puzzle and from the harbor (`parcel.stet`). That the level has the draft's own towns and counts, that every good draft can be sent, and that the check refuses all that the maker couldn't send, are only tested.
@@ -116,22 +118,25 @@ That a level's given town stands, and repeats no owner, is checked at run time w
 
 ## What's only tested
 
-Besides those, tests check that each puzzle has friends and a shop, that its answer works, and that hints lead to it. On generated towns, they check that a click builds wherever a block of its kind is allowed, that a town comes back from its save and from its link, and that the animated people stay on legal steps while the town changes. On generated drafts, they check that each one with no star opens as it was made, and that hints solve it from a random position, as they do small, crowded towns whose blocks face the wrong way. A sample save and sample links check that old ones still open.
+Besides those, tests check that each puzzle has friends and a shop, that its answer works, and that hints lead to it. On generated towns, many of them on other shores, they check that a click builds wherever a block of its kind is allowed, that a town comes back from its save and from its link, and that the animated people stay on legal steps while the town changes. On generated drafts, they check that each one with no star opens as it was made, and that hints solve it from a random position, as they do small, crowded towns whose blocks face the wrong way. A sample save and sample links check that old ones still open.
 
-No proof says what the page shows. Page tests play all twelve puzzles, and read back the table, the score and each number of stars. They cover undo, clearing, saving, two tabs at once, links, the keyboard and touch, and making, playing and forgetting a friend's puzzle. In windows of nine shapes, scrolled to the top, they check that the buttons, the banner and the game's notices cover no cell or tool. From the canvas, they read:
+No proof says what the page shows. Page tests play all twelve puzzles, and read back the table, the score and each number of stars. They cover undo, clearing, saving, two tabs at once, links, the keyboard and touch, digging and filling, and making, playing and forgetting a friend's puzzle. In windows of nine shapes, scrolled to the top, they check that the buttons, the banner and the game's notices cover no cell or tool. From the canvas, they read:
 
 - Stairs, arches and ladders facing each way, and stone, roofs and balconies, tile by tile against what's walked, in both towns. That leaves out the tiles on an arch's curve, beside a ladder's rail and under a chimney.
 - Which end of a room, a home and a shop has its slab, in both towns.
 - The tea shop's lettering, upright and upside down in each town. The other signs are drawn by the same code.
 - The double badge, a few route lights and one walker.
+- Which columns have quay, and the marks for a dig and a fill in both towns, but not the words "Dig" and "Fill".
+- The boat's hull and one sail.
 - An open cell's mark and a lifted balcony's outline in both towns, the railing in the tray, and the height of one name and one sign on a phone.
 - That reduced motion stills the clouds, the boat, the ripples, a hint's pulse and the lanterns, while people still walk and signs still turn.
 
-The boat's course is tested against every level's quay. The rest of the artwork has only been looked at.
+The boat's course is tested against every level's quay, and all 4,096 of the harbor's shores. The rest of the artwork has only been looked at.
 
 The scripts in test/ play the built site, for what a page test can't see or cause. They check that progress outlasts a killed browser, that a lost canvas is painted again, that buttons have enough contrast, that reduced motion stops a new star from swelling, and which notes are played. They also cover:
 
 - Links, Clear and other moves after a crash, with the recovery held up. The page knows that it's over by looking for a file, which Stet does only after it. That order and the 20 seconds were observed, and Stet doesn't promise them, so run these scripts on any new version.
+- The shore after a crash, and a harbor with a block in every cell, dug away and brought back.
 - Four puzzles' links, opened in four tabs at the same moment.
 - Audio that's suspended, closed or slow to wake.
 - A link that can't be copied, by the keyboard, and by touch in a window 320 pixels wide.
