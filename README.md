@@ -94,27 +94,44 @@ To play one:
 
 ## What's proved
 
-These hold for every town, for calls that return.
+These hold for every town. They say nothing of code that stops with an error or never ends, and they share three gaps:
 
-- **The reflection.** The tiles that the people below walk among are the tiles above, with the rows reversed. Each block's shape is there whole, and there's nothing else but the quay (`terrain.stet`). The shapes themselves are only tested.
-- **Steps.** A step is allowed exactly when the rule above allows it. None ends inside a solid tile, in thin air or across the waterline, and each can be taken back. A home's or a shop's doorstep is inside it, and in a town that stands, someone can stand there (`terrain.stet`).
-- **Routes.** The search finds a spot exactly when some series of steps leads there, and each route that it gives is such a series. Whoever can walk somewhere can walk back (`routes.stet`). That routes are shortest is only tested.
-- **Who is reached.** Every two families and every shop are listed, once each. Each counts as reached in a town exactly when there's such a walk from a home, on that town's own tiles (`survey.stet`).
-- **The score** is the sum that the rules give, so a shop doubles exactly when it's reached in both towns. It equals the highest score exactly when everyone is reached in both (`score.stet`, `survey.stet`).
-- **Stars.** The first is earned exactly when every family can visit every other in both towns, the second when every shop has customers in both as well, and the third when the blocks used are also within par (`level.stet`). Counting the blocks used, and those in the answer, is only tested.
-- **Signs.** A sign's resting position is upright exactly where its shop is reached (`signs.stet`). Turning it and drawing it are only tested.
-- **Support.** A block counts as held up exactly when the rule above says so. In a town that stands, a chain of blocks joins each one to the quay (`town.stet`).
-- **Building and loading.** After any building, removing, digging, filling, clearing or loading, every block is held up, the given blocks are in place, no family or trade has two places, and the stock isn't exceeded. A block is refused only if its cell was given or it would break one of those rules, and a town only if it breaks one, has another size, or has another shore where blocks were given. A refusal changes nothing, and a block is only called unsupported if it wouldn't be held up facing either way (`project.stet`, `level.stet`). Counting the blocks of a kind, choosing the block for a click, wording a refusal, and reading a town from a save or a link are only tested.
-- **Removing** is refused only for an empty or a given cell. It keeps every block that can stand without the one removed, and always ends (`project.stet`).
-- **The shore.** A change turns just its own column, and adds or alters no block. It keeps every block that can stand on the new shore, so filling takes none. It's refused exactly where blocks were given, and clearing leaves the shore as it is (`project.stet`). Which column a click means, that Clear takes the harbor's latest shore, and that Undo gives back the town and the shore, are only tested.
-- **A puzzle's shore.** A level that gives any block opens on its own shore, whatever the save holds, and every friend's puzzle gives one. Recording the harbor leaves every other level to open with the same shore, town and best stars (`progress.stet`, `parcel.stet`). That each of the twelve gives a block, and that puzzles and the maker show no Shore tool, are only tested.
-- **Progress.** Recording a town never lowers a level's best stars, and leaves every other level's town and stars alone (`progress.stet`). Keeping a friend's puzzle touches no town or stars, and puts it first unless it's there already. Forgetting one drops just its own place in the list, town and stars. That the town itself is written, that the page passes the right level, and that it all reaches the browser's storage, are only tested.
-- **Making a puzzle.** A town is found to lack nothing exactly when it has two homes, a shop, and everyone reached in both towns. A draft never gains a block, or loses a home or a shop. A lift keeps every block that can stand without the one lifted, and a block is only refused if the homes and shops couldn't all stand without it (`draft.stet`). That the maker's moves never reach the harbor or the save is only tested.
-- **A friend's puzzle.** Each link is checked as it opens, and any puzzle that passes starts with no star, and has an answer that its stock can build, with everyone reached, in par blocks. A link that's sent opens as the same level that was checked. Its name holds all of it, so it's saved apart from every other puzzle and from the harbor (`parcel.stet`). That the level has the draft's own towns and counts, that every good draft can be sent, and that the check refuses all that the maker couldn't send, are only tested.
+- **The page.** That it applies each rule to the right level, cell and town, and shows the result, is only tested. So is Undo.
+- **Saves and links.** Writing a town to the browser's storage or to a link, and reading it back, are only tested. No proof covers two tabs that save at once. One can then overwrite the other's move, even by just opening a puzzle's link (see REVIEWS.md).
+- **Counting blocks,** for the stock, for par and for a puzzle's homes and shops, is only tested.
+
+Walking and scoring:
+
+- **The reflection.** The people below walk among the same tiles as those above, with the rows reversed. Each block is there whole, and there's nothing else but the quay (`terrain.stet`). The blocks' shapes are only tested.
+- **Steps.** A step is allowed exactly when the rules allow it. None ends inside a solid tile, in thin air or across the waterline, and each can be taken back. Walks begin and end inside a home or a shop, on a spot where someone can stand (`terrain.stet`).
+- **Routes.** A route is found exactly when some series of steps leads there, and it has only such steps. Whoever can walk somewhere can walk back (`routes.stet`). That routes are shortest is only tested.
+- **Who is reached.** Every pair of families and every shop is listed once. Each counts as reached in a town exactly when someone can walk there from home in that town (`survey.stet`).
+- **The score** is the sum that the rules give, so a shop doubles exactly when it's reached in both towns. It's the highest score exactly when everyone is reached in both (`score.stet`, `survey.stet`).
+- **Stars.** The first is earned exactly when all friends can meet in both towns, the second when every shop also has customers in both, and the third when the blocks used are also within par (`level.stet`).
+- **Signs.** A sign's resting position is upright exactly where its shop is reached (`signs.stet`). Turning it there is only tested.
+
+Building:
+
+- **Support.** A block counts as held up exactly when the rules say so. If all are held up, a chain of blocks joins each one to the quay (`town.stet`).
+- **No move or loaded town breaks the building rules.** Every block is held up, the given blocks are in place, no family or trade has two places, and the stock isn't exceeded (`project.stet`).
+- **Refusals.** A block is refused only if its cell holds a given block, or it would break a building rule. A refusal changes nothing, and a block is only called unsupported if it wouldn't be held up facing either way (`project.stet`). Which way a new block faces, who moves into it, and a refusal's words are only tested.
+- **Loading.** A town is refused only if it breaks a building rule, has the wrong size, or changes a puzzle's shore (`level.stet`).
+- **Removing** is refused only for an empty cell or a given block. It keeps every block that can stand without the one removed, and always ends (`project.stet`).
+- **The shore.** Digging or filling changes the shore in just that column, and adds or alters no block. It keeps every block that can stand on the new shore, so filling takes none. It's always allowed in the harbor, and never in a puzzle. Clearing leaves the shore as it is (`project.stet`).
+- **A puzzle's shore.** A puzzle opens on its own shore, whatever the save holds (`progress.stet`).
+
+The proofs about the shore tell a puzzle from the harbor by its having given blocks. That's proved of every friend's puzzle (`parcel.stet`), and only tested of the twelve and the harbor.
+
+Keeping and sharing:
+
+- **Progress.** Saving a town never lowers a level's best stars, and every other level still opens with the same shore, town and stars. So changing the harbor's shore changes no puzzle (`progress.stet`).
+- **From friends.** Keeping a friend's puzzle touches no town or stars, and puts it first unless it's there already. Forgetting one drops just that puzzle, its town and its stars (`progress.stet`).
+- **Making a puzzle.** A town is ready for the maker exactly when it has two homes or more, a shop, and everyone reached in both towns. A draft never gains a block, or loses a home or a shop. A lift keeps every block that can stand without the one lifted, and is refused only if it would take a home or a shop, or the cell is empty (`draft.stet`). That the maker's moves never reach the harbor or the save is only tested.
+- **A friend's puzzle** is checked each time that its link opens. Any that passes starts with no star, and has a three-star answer within its stock. One that passed for its maker opens as the same puzzle for a friend. It's never saved under another puzzle's name, or the harbor's (`parcel.stet`). That it has the draft's own blocks and spares, that every good draft passes, and that nothing passes that the maker couldn't send, are only tested.
 - **Hints** never run out before the answer is built (`hints.stet`). That each can be followed, and that they never go round in circles, are only tested.
-- **Asking first.** The harbor's Clear and a link only replace its town after a yes, or after the page has found that there's no town to lose (`app.stet`). Finding that, waiting for a crash's recovery, and telling the harbor's Clear from a puzzle's are only tested. A friend's puzzle is only forgotten after a yes.
+- **Asking first.** The harbor's Clear and a town's link only replace its town after a yes, or once the page has found that there's no town to lose. A friend's puzzle is only forgotten after a yes (`app.stet`). Finding that there's no town, waiting for a crash's recovery, telling the harbor's Clear from a puzzle's, and that nothing else overwrites the saved harbor, aren't proved.
 
-That a level's given town stands, and repeats no owner, is checked at run time when the level opens. The tests open them all.
+That a level's given town stands, and repeats no owner, is checked each time that the level opens. The tests open them all.
 
 ## What's only tested
 
