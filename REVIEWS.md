@@ -40,3 +40,44 @@ All of it was on the built site, in headless Chromium, with touch emulated. Nobo
 - Going Back to a page that the browser had cached, and waking a frozen tab, after the shore had been changed elsewhere. A killed browser, reopened on three links at once, kept its harbor in all 15 runs. Full storage gave a notice.
 - Links that were empty, cut short, oversized, of the wrong size, on two shores, or had floating blocks or a repeated home.
 - Keys, double clicks and clicks outside while a dialog was open, Caps Lock, an all-water harbor, and a window 320 pixels wide.
+
+## 2027-01-08, of d7e9aa1, a second look
+
+This looked where the review above didn't. The code hasn't changed, so that one's two bugs still stand, and matter more. Two small ones were found, and neither loses work.
+
+### Bugs
+
+**3. A damaged link that's opened in a background tab can show another puzzle, with no notice left to see.**
+
+- Input: open a friend's puzzle, titled "Old one". Open another puzzle's link, less its last 9 characters, in a background tab, as a middle click does. Go to that tab 10 seconds later.
+- Right answer: the player is told that the link couldn't be read. README.md says that a link that's cut short "gives a notice".
+- What it did: the notice came and went in about 5 seconds, while the tab was hidden. The tab then showed "Old one" and "A friend took this town apart", with the link gone from the address, just as if that were the puzzle that was sent. A town's link that was cut short did the same.
+- How often: 5 of 5 runs that waited 10 seconds or more. After 2 seconds, the notice was still there.
+
+**4. In high-contrast mode, the stars that aren't earned look earned.**
+
+- Input: turn on forced colors, as a Windows contrast theme does (emulated here), and open puzzle 1. Build balconies at columns 3 and 4 of story 1.
+- Right answer: the list of goals shows no star earned at first, and then one, as it does in the usual colors.
+- What it did: all three goals had the same solid black star, both before and after. The banner's count and the labels for a screen reader were right.
+
+### For the owner to decide
+
+Each of these was tried.
+
+- **Should a notice cover Undo on a phone?** At 375 by 667, the harbor's tools are only in view after scrolling. With the town scrolled to the top, a refused tap's notice lay over the buttons for 5 seconds, and a tap on Undo did nothing. README.md says that this is only tested with the page scrolled to the top.
+- **Should the buttons fit with large text?** In a friend's puzzle, 390 pixels wide with the browser's font at 24 pixels, Undo was wholly off the left edge, and couldn't be scrolled to. At 360 with a font of 20, over half of it was.
+- **Should a reload stay on its tab's level?** After a puzzle's link was opened in a second tab and closed, a move in the first tab's harbor and a reload there opened that puzzle. The harbor was kept.
+- **Should a link stay in the address until it's safe to drop?** A reload while a town's link is asking loses the link. With site data blocked, a puzzle's link leaves the address though the puzzle can't be saved, which a notice does say.
+- **Should a hint say where its cell is?** Its words are "build the balcony in the marked place", and the mark is only on the canvas, so a screen reader's user can't follow it.
+
+### What else was tried
+
+All but the hints were tried on the built site, in headless Chromium. A long press couldn't be emulated.
+
+- 1,350 random actions in two tabs that took turns, over puzzles, links, the maker, Forget and reloads. None raised an error or changed another level's town, and only Forget took stars away.
+- Hints, in a test that isn't committed, on 507 puzzles made from the twelve answers with random blocks added. From random positions, with blocks facing either way, all reached three stars.
+- Sixteen odd titles, from the maker to a link to a reload, with control characters, a right-to-left override, half a surrogate pair and 40 family emoji among them.
+- Site data blocked, no database, a full database, and no clipboard. A clock that was moved back a day or on a year, with and without a crash. Mute, a reload and a second crash during a recovery.
+- 300 friends' puzzles with nearly every cell built: the gallery took 7 seconds to open, and 1.5 with 50. Forgetting one left the right picture on each other card.
+- 24,000 frames of a crowded harbor, with its clock sped up and then moved on 90 days. The script's memory stayed level.
+- A double click and a double tap on "Keep it" with Shore picked, a tap while pinched in, a scroll that starts on the town, and shortcuts after the focused button had gone.
