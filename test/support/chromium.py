@@ -31,6 +31,17 @@ STREET_PARCEL = '{"title":"%s","given":"%s","answer":"%s","spares":[0,1,0,0,0,0,
 STREET_PUZZLE = "/?puzzle=" + base64.urlsafe_b64encode(STREET_PARCEL.encode()).decode().rstrip("=")
 
 
+def puzzle_address(title):
+    """The link to a street puzzle with another title."""
+    parcel = STREET_PARCEL.replace(STREET_TITLE, title)
+    return "/?puzzle=" + base64.urlsafe_b64encode(parcel.encode()).decode().rstrip("=")
+
+
+def town_address(first_story, shore):
+    sketch = "............ " * 4 + f"{first_story} {shore}"
+    return "/?town=" + base64.urlsafe_b64encode(sketch.encode()).decode().rstrip("=")
+
+
 def expect(ask, wanted):
     """Waits until `ask()` gives what's wanted."""
     deadline = time.monotonic() + PATIENCE

@@ -1,0 +1,143 @@
+#!/usr/bin/env python3
+"""Tabs that save at the same moment lose nothing of one another's levels."""
+import time
+
+from support.chromium import SMALL_TOWN, Page, expect, new_profile, open_page
+from support.chromium import puzzle_address, site_address, town_address
+from support.crash import MOVES, WATCH_DISK, crash_and_visit, play
+
+TITLES = ["a", "b", "c"]
+
+# Holds each write up for this many milliseconds, during which the tab hears of no other's. So
+# saves that would cross by chance always do.
+SLOW_WRITES = """{
+  const write = Storage.prototype.setItem
+  Storage.prototype.setItem = function (...entry) {
+    for (const end = Date.now() + %d; Date.now() < end;);
+    write.apply(this, entry)
+  }
+}"""
+
+PRESS = """keys => keys.forEach(key =>
+  town.dispatchEvent(new KeyboardEvent("keydown", { key, bubbles: true, cancelable: true })))"""
+
+
+def new_tab(page, delay=0):
+    tab = Page(page.process)
+    tab.call("Page.addScriptToEvaluateOnNewDocument", source=SLOW_WRITES % delay)
+    return tab
+
+
+def follow_at_once(tabs, addresses):
+    moment = time.time() * 1000 + 500
+    for tab, address in zip(tabs, addresses):
+        link = site_address() + address
+        tab.evaluate(f"setTimeout(() => location = {link!r}, {moment} - Date.now())")
+
+
+def expect_levels(tabs, titles):
+    time.sleep(2)
+    expect(lambda: [tab.texts("#level") for tab in tabs], [[title] for title in titles])
+
+
+def open_harbor(page):
+    page.call("Page.bringToFront")
+    if "Free build" in page.texts("button"):
+        page.press_button("Free build")
+
+
+def first_story(page):
+    """Walks along the harbor."""
+    page.press_in("#town", *["ArrowLeft"] * 12)
+    cells = []
+    for _ in range(12):
+        cells.append(page.texts("#cursor")[0].split(": ")[1])
+        page.press_in("#town", "ArrowRight")
+    return cells
+
+
+def expect_friends(page):
+    page.press_button("Puzzles")
+    expect(lambda: sorted(page.texts(".friends bdi")), TITLES)
+
+
+def build_while_links_load(delay):
+    with new_profile() as profile, open_page(profile, town_address("1" + "." * 11, "_" * 12)) as page:
+        expect(lambda: page.texts("#level"), ["The Open Harbor"])
+        page.reload()
+        tabs = [new_tab(page, delay) for _ in TITLES]
+        page.call("Page.bringToFront")
+        page.press_in("#town", "ArrowRight")
+        follow_at_once(tabs, map(puzzle_address, TITLES))
+        for _ in range(11):
+            page.evaluate(f"({PRESS})(['ArrowRight', 'Enter'])")
+            time.sleep(0.25)
+        expect_levels(tabs, TITLES)
+
+        built = ["Home"] + ["Room"] * 11
+        expect(lambda: first_story(page), built)
+        for label, cells in [("Undo", ["Home"] + ["Empty"] * 11), ("Redo", built)]:
+            page.press_in(f"[aria-label={label}]", *["Enter"] * 11)
+            assert first_story(page) == cells
+        page.reload()
+        open_harbor(page)
+        expect(lambda: first_story(page), built)
+        expect_friends(page)
+
+
+def open_town_beside_puzzles(delay):
+    with new_profile() as profile, open_page(profile) as page:
+        tabs = [new_tab(page), *[new_tab(page, delay) for _ in TITLES]]
+        follow_at_once(tabs, [SMALL_TOWN, *map(puzzle_address, TITLES)])
+        expect_levels(tabs, ["The Open Harbor", *TITLES])
+        expect(lambda: (tabs[0].texts("dialog"), tabs[0].score()), ([], "14 of 14"))
+
+        later = new_tab(page)
+        later.visit("/")
+        open_harbor(later)
+        assert later.score() == "14 of 14"
+        expect_friends(later)
+
+
+def play_two_levels(delay):
+    with new_profile() as profile, open_page(profile, spy=SLOW_WRITES % delay) as puzzle:
+        harbor = new_tab(puzzle, delay)
+        harbor.visit("/")
+        open_harbor(harbor)
+        harbor.press_in("#town", "s")
+        for steps in [(3, 4), (1, 1), (2, 1)]:
+            time.sleep(0.5)
+            for tab, count in zip([puzzle, harbor], steps):
+                tab.evaluate(f"setTimeout({PRESS}, 0, {['ArrowRight'] * count + ['Enter']})")
+        time.sleep(2)
+        expect(lambda: (puzzle.score(), harbor.score()), ("14 of 14", "38 of 74"))
+        assert len(puzzle.texts(".met")) == 3
+
+        later = new_tab(puzzle)
+        later.visit("/")
+        open_harbor(later)
+        assert later.score() == "38 of 74"
+        later.press_button("Puzzles")
+        assert later.texts(".cards .earned")[0] == "★★★"
+        later.press_in(".cards > :first-child", "Enter")
+        assert later.score() == "14 of 14"
+
+
+for case in [build_while_links_load, open_town_beside_puzzles, play_two_levels]:
+    for delay in [300, 0]:
+        print(f"{case.__name__}, with each write held up for {delay} ms")
+        case(delay)
+
+print("a move that's made before the page can save outlasts another tab's link")
+with new_profile() as profile, open_page(profile, spy=WATCH_DISK) as page:
+    crash_and_visit(page, play(page, MOVES[:1])[1], "/")
+    MOVES[1](page)
+    other = new_tab(page)
+    other.visit(puzzle_address("a"))
+    expect(lambda: other.evaluate("location.search"), "")
+    page.call("Page.bringToFront")
+    page.press_button("Puzzles")
+    expect(lambda: (page.texts(".friends bdi"), page.score()), (["a"], "29 of 74"))
+    page.evaluate("recover()")
+    open_harbor(other)
+    expect(other.score, "29 of 74")
