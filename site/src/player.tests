@@ -11,6 +11,10 @@ import ./sketch { town_of }
 // Players' browsers hold saves like this one, so it mustn't be edited to suit a change.
 pub const old_save: Str = embed "saved_progress.json"
 
+// This one has three stars in puzzle 1, 29 of 74 in the harbor, and the street puzzles "Played" and
+// "Dropped", each at 12 of 14.
+pub const save_with_friends: Str = embed "saved_with_friends.json"
+
 // `given` is a sketch of the level's town, which says how large its cells are drawn.
 pub data Player { tab: BrowserTab, given: Text }
 
@@ -117,3 +121,8 @@ pub fn Player.goal(self) -> Text { @tab.texts(css(".goals li"))[2] }
 pub fn Player.copied_address(self) -> Text { "/?{(@tab.copied() else "").cut('?').1 else ""}" }
 
 pub fn Player.stars(self) -> Int { @tab.count(css(".goals .met")) }
+
+// Every text that the page has saved, however it lays them out.
+pub fn Player.saved(self) -> Map<Text, Text> {
+  Map.of(@tab.stored_keys(:unsent), key => (key, @tab.stored(:unsent, key) else ""))
+}
