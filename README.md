@@ -50,8 +50,8 @@ In detail:
 
 - **Clear asks first in the harbor,** and works at once in a puzzle. "Keep it" and Escape change nothing, and clearing is one step of Undo. The harbor holds one town, and Undo ends with a reload, a change of level or another tab's work on the same level. After that, a town that was cleared or replaced is gone for good.
 - **A town's link asks first** if the save has a harbor town.
-- **After a crash, the save comes back a moment after the page opens.** The page can't tell that there was no crash, so it always waits for that before it saves or follows a link. The link stays in the address meanwhile. Moves that are made in that moment, even a Clear, are dropped if a recovered save or another tab's arrives, or the page is closed.
-- **Stet gives that recovery up if the disk takes 20 seconds.** A town's link then asks anyway, and a reload tries again, but any move before that reload replaces the save that wasn't recovered. If the browser refuses its database outright, the page takes it that there's nothing to recover.
+- **After a crash, the save comes back a moment after the page opens.** The page can't tell that there was no crash, so it always waits for that before it saves or follows a link. The link stays in the address meanwhile. Moves that are made in that moment, even a Clear, are dropped if the recovery or another tab changes that level, or the page is closed.
+- **Stet gives that recovery up if the disk takes 20 seconds.** A town's link then asks anyway, and a reload tries again, but a move before that reload replaces the town that wasn't recovered in its level, and can lower its stars. A change of level then only replaces which level was last. If the browser refuses its database outright, the page takes it that there's nothing to recover.
 - **Share shows its link if the browser won't copy it,** whole and selected, until you press Close or Escape. It's the link to the town as it was when you pressed Share, even if another tab has changed it since. If the browser asks whether it may copy, nothing shows until you answer.
 - **A save that can't be used is passed over in silence.** That's one that's damaged, or a town that no longer fits its level, and the next move overwrites it. Only a hand edit or a change to the levels is known to cause either.
 
@@ -79,7 +79,20 @@ To play one:
 - **Links that open at the same moment are all kept,** each in its own tab.
 - **"Forget" asks first,** and then drops the puzzle, its town and its stars. Puzzle 1 opens in every tab that had it open.
 - **A link that's cut short,** or holds a puzzle that the maker couldn't have sent, gives a notice and changes nothing.
-- **After a crash, its link waits for the recovery,** as a town's does. If that was given up, the puzzle opens but isn't saved until your first move, and the link stays in the address until then. So the link alone never replaces the save that wasn't recovered.
+- **After a crash, its link waits for the recovery,** as a town's does. If that was given up, the puzzle opens but isn't saved until your first move, and the link stays in the address until then. So the link alone never replaces anything that wasn't recovered.
+
+## Several tabs
+
+This must always hold:
+
+- Opening a link or playing in one tab never loses a move or a star in another level, or a friend's puzzle, whatever the timing.
+
+In detail:
+
+- **Each tab follows the others' work** in the level that it has open.
+- **Where two tabs change the same level at the same moment,** either town may win, and so may either's stars.
+- **What the browser refuses to save** gives a notice, and is tried again with the next change.
+- **A save from before each level was saved by itself** still opens, and is never rewritten. So a puzzle of its that's forgotten is gone from the game, but still takes up room.
 
 ## Sound and keys
 
@@ -97,7 +110,7 @@ To play one:
 These hold for every town. They say nothing of code that stops with an error or never ends, and they share three gaps:
 
 - **The page.** That it applies each rule to the right level, cell and town, and shows the result, is only tested. So is Undo.
-- **Saves and links.** Writing a town to the browser's storage or to a link, and reading it back, are only tested. No proof covers two tabs that save at once. One can then overwrite the other's move, even by just opening a puzzle's link (see REVIEWS.md).
+- **Saves and links.** Writing a town to the browser's storage or to a link, and reading it back, are only tested. So is what several tabs do together, since the proofs are about one step of one tab.
 - **Counting blocks,** for the stock, for par and for a puzzle's homes and shops, is only tested.
 
 Walking and scoring:
@@ -125,6 +138,7 @@ The proofs about the shore tell a puzzle from the harbor by its having given blo
 Keeping and sharing:
 
 - **Progress.** Saving a town never lowers a level's best stars, and every other level still opens with the same shore, town and stars. So changing the harbor's shore changes no puzzle (`progress.stet`).
+- **One tab's saving.** A change to a level makes no entry for another, where levels are told apart by the SHA-256 of their names. News of other levels drops nothing that the tab has yet to store. A recovery leaves every entry at least as recent as its backup's, and replaces none by an older one (`save.stet`). That the entries add up to the right progress, and that a backup is only deleted once a later one has all of it, aren't proved.
 - **From friends.** Keeping a friend's puzzle touches no town or stars, and puts it first unless it's there already. Forgetting one drops just that puzzle, its town and its stars (`progress.stet`).
 - **Making a puzzle.** A town is ready for the maker exactly when it has two homes or more, a shop, and everyone reached in both towns. A draft never gains a block, or loses a home or a shop. A lift keeps every block that can stand without the one lifted, and is refused only if it would take a home or a shop, or the cell is empty (`draft.stet`). That the maker's moves never reach the harbor or the save is only tested.
 - **A friend's puzzle** is checked each time that its link opens. Any that passes starts with no star, and has a three-star answer within its stock. One that passed for its maker opens as the same puzzle for a friend. It's never saved under another puzzle's name, or the harbor's (`parcel.stet`). That it has the draft's own blocks and spares, that every good draft passes, and that nothing passes that the maker couldn't send, are only tested.
@@ -135,9 +149,9 @@ That a level's given town stands, and repeats no owner, is checked each time tha
 
 ## What's only tested
 
-Besides those, tests check that each puzzle has friends and a shop, that its answer works, and that hints lead to it. On generated towns, many of them on other shores, they check that a click builds wherever a block of its kind is allowed, that a town comes back from its save and from its link, and that the animated people stay on legal steps while the town changes. On generated drafts, they check that each one with no star opens as it was made, and that hints solve it from a random position, as they do small, crowded towns whose blocks face the wrong way. A sample save and sample links check that old ones still open.
+Besides those, tests check that each puzzle has friends and a shop, that its answer works, and that hints lead to it. On generated towns, many of them on other shores, they check that a click builds wherever a block of its kind is allowed, that a town comes back from its save and from its link, and that the animated people stay on legal steps while the town changes. On generated drafts, they check that each one with no star opens as it was made, and that hints solve it from a random position, as they do small, crowded towns whose blocks face the wrong way. On generated series of saves, they check that the entries hold what one whole progress would, whatever the clock says, and that neither a crash nor a tab that's behind loses anything of another level. Sample saves and links check that old ones still open.
 
-No proof says what the page shows. Page tests play all twelve puzzles, and read back the table, the score and each number of stars. They cover undo, clearing, saving, two tabs at once, links, the keyboard and touch, digging and filling, and making, playing and forgetting a friend's puzzle. In windows of nine shapes, scrolled to the top, they check that the buttons, the banner and the game's notices cover no cell or tool. From the canvas, they read:
+No proof says what the page shows. Page tests play all twelve puzzles, and read back the table, the score and each number of stars. They cover undo, clearing, saving, two tabs that take turns, seven whose saves cross, links, the keyboard and touch, digging and filling, and making, playing and forgetting a friend's puzzle. In windows of nine shapes, scrolled to the top, they check that the buttons, the banner and the game's notices cover no cell or tool. From the canvas, they read:
 
 - Stairs, arches and ladders facing each way, and stone, roofs and balconies, tile by tile against what's walked, in both towns. That leaves out the tiles on an arch's curve, beside a ladder's rail and under a chimney.
 - Which end of a room, a home and a shop has its slab, in both towns.
@@ -152,9 +166,9 @@ The boat's course is tested against every level's quay, and all 4,096 of the har
 
 The scripts in test/ play the built site, for what a page test can't see or cause. They check that progress outlasts a killed browser, that a lost canvas is painted again, that buttons have enough contrast, that reduced motion stops a new star from swelling, and which notes are played. They also cover:
 
-- Links, Clear and other moves after a crash, with the recovery held up. The page knows that it's over by looking for a file, which Stet does only after it. That order and the 20 seconds were observed, and Stet doesn't promise them, so run these scripts on any new version.
+- Links, Clear and other moves after a crash, with the recovery held up. Stet itself recovers a save that's all in one text, and only then reads the page's own backups. That order and the 20 seconds were observed, and Stet doesn't promise them, so run these scripts on any new version.
 - The shore after a crash, and a harbor with a block in every cell, dug away and brought back.
-- Four puzzles' links, opened in four tabs at the same moment.
+- Links and moves in several tabs at the same moment, with their writes held up so that they cross, and a tab that's behind the disk.
 - Audio that's suspended, closed or slow to wake.
 - A link that can't be copied, by the keyboard, and by touch in a window 320 pixels wide.
 - Each way to ask for a context menu. The events for a long press, a Mac and Firefox are imitated.
@@ -168,9 +182,10 @@ It's all in site/src.
 | Part | Files |
 |-|-|
 | Rules | `blocks`, `town`, `terrain`, `routes`, `survey`, `score`, `signs`, `project`, `tools`, `hints`, `crowd`, `progress`, `draft` |
+| Saving | `save`, `shelf` |
 | Levels | `sketch`, `level`, `puzzles`, `harbor`, `parcel` |
 | State and input | `game`, `making`, `keyboard`, `sharing`, `sound` |
 | Views | `app`, `stage`, `tray`, `ledger`, `controls`, `chooser`, `maker`, `help` |
 | Drawing | `camera`, and `picture/` |
 
-The page uses Stet's look, icons, dialog, toasts, tooltips, shortcuts, data table and undo. It leaves out tabs, since picking a tool shows no panel. A count of spares is the browser's own select, since its four choices need no markup or typing. The arrows, Enter and Delete don't go through the shortcuts widget, since they should only act while the town has the focus.
+The page uses Stet's look, icons, dialog, toasts, tooltips, shortcuts, data table and undo. It leaves out tabs, since picking a tool shows no panel. It saves by `Storage` itself, since a slot is written whole, the area `:unsent` puts back one tab's view of every text, and records aren't there for the first frame. A count of spares is the browser's own select, since its four choices need no markup or typing. The arrows, Enter and Delete don't go through the shortcuts widget, since they should only act while the town has the focus.

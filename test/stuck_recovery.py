@@ -9,3 +9,13 @@ with new_profile() as profile, open_page(profile, spy=WATCH_DISK) as page:
     page.reload()
     page.press_button("Free build")
     expect(page.score, "29 of 74")
+
+print("nor is it lost to a change of level or a move in another, once the disk is back")
+with new_profile() as profile, open_page(profile, spy=WATCH_DISK) as page:
+    crash_and_visit(page, play(page, MOVES[:2])[0], SMALL_TOWN)
+    page.press_button("Keep mine")
+    page.evaluate("recover()")
+    play(page, [MOVES[2], lambda page: page.build_after(3)])
+    page.reload()
+    page.press_button("Free build")
+    expect(page.score, "29 of 74")

@@ -4,7 +4,7 @@ import time
 
 from support.chromium import SMALL_TOWN, Page, expect, new_profile, open_page
 from support.chromium import puzzle_address, site_address, town_address
-from support.crash import MOVES, WATCH_DISK, crash_and_visit, play
+from support.crash import crash_and_visit
 
 TITLES = ["a", "b", "c"]
 
@@ -48,11 +48,10 @@ def open_harbor(page):
 
 def first_story(page):
     """Walks along the harbor."""
-    page.press_in("#town", *["ArrowLeft"] * 12)
     cells = []
-    for _ in range(12):
+    for keys in [["ArrowLeft"] * 12] + [["ArrowRight"]] * 11:
+        page.evaluate(f"({PRESS})({keys}); new Promise(requestAnimationFrame)")
         cells.append(page.texts("#cursor")[0].split(": ")[1])
-        page.press_in("#town", "ArrowRight")
     return cells
 
 
@@ -99,6 +98,15 @@ def open_town_beside_puzzles(delay):
         expect_friends(later)
 
 
+def expect_both_levels(page):
+    open_harbor(page)
+    assert page.score() == "38 of 74"
+    page.press_button("Puzzles")
+    assert page.texts(".cards .earned")[0] == "★★★"
+    page.press_in(".cards > :first-child", "Enter")
+    assert page.score() == "14 of 14"
+
+
 def play_two_levels(delay):
     with new_profile() as profile, open_page(profile, spy=SLOW_WRITES % delay) as puzzle:
         harbor = new_tab(puzzle, delay)
@@ -115,29 +123,18 @@ def play_two_levels(delay):
 
         later = new_tab(puzzle)
         later.visit("/")
-        open_harbor(later)
-        assert later.score() == "38 of 74"
-        later.press_button("Puzzles")
-        assert later.texts(".cards .earned")[0] == "★★★"
-        later.press_in(".cards > :first-child", "Enter")
-        assert later.score() == "14 of 14"
+        expect_both_levels(later)
+
+        # Neither tab had seen the other's last move when it saved its own.
+        for tab in [puzzle, harbor]:
+            tab.call("Page.navigate", url="about:blank")
+        crash_and_visit(later, {}, "/")
+        later.evaluate("recover()")
+        expect(lambda: later.evaluate("localStorage.length > 0"), True)
+        expect_both_levels(later)
 
 
 for case in [build_while_links_load, open_town_beside_puzzles, play_two_levels]:
     for delay in [300, 0]:
         print(f"{case.__name__}, with each write held up for {delay} ms")
         case(delay)
-
-print("a move that's made before the page can save outlasts another tab's link")
-with new_profile() as profile, open_page(profile, spy=WATCH_DISK) as page:
-    crash_and_visit(page, play(page, MOVES[:1])[1], "/")
-    MOVES[1](page)
-    other = new_tab(page)
-    other.visit(puzzle_address("a"))
-    expect(lambda: other.evaluate("location.search"), "")
-    page.call("Page.bringToFront")
-    page.press_button("Puzzles")
-    expect(lambda: (page.texts(".friends bdi"), page.score()), (["a"], "29 of 74"))
-    page.evaluate("recover()")
-    open_harbor(other)
-    expect(other.score, "29 of 74")

@@ -12,6 +12,7 @@ import ./ledger { Ledger }
 import ./maker { MakeButton, MakerIntro, PuzzleTray }
 import ./making
 import ./sharing { UncopiedLink }
+import ./shelf
 import ./stage { Stage }
 import ./tray { Tray }
 
@@ -24,6 +25,9 @@ claim never uses game.rebuild except [game.replace_harbor, game.clear]
 
 // Nor is a friend's puzzle forgotten without a yes.
 claim before game.forget(_) { dialog.confirm returned true }
+
+// Only what's held back is ever stored, so no tab writes more of the save than it has to.
+claim never uses shelf.store except [game.save_held_back]
 
 task open_link { await sharing.follow_link() }
 

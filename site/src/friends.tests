@@ -2,7 +2,7 @@
 import test_tabs { css, wait }
 import ./builder { harbor_sketch, street_puzzle }
 import ./parcel { Parcel }
-import ./player { Player, address_of, follow }
+import ./player { Player, address_of, come_back, follow, save_with_friends }
 
 with test_tabs
 
@@ -28,6 +28,10 @@ fn solve_street() -> Player {
 }
 
 fn without_spare() -> Text { address_of(Parcel { ..street_puzzle(), spares: [0; 8] }) }
+
+fn has_saved_a_puzzle(player: Player) -> Bool {
+  player.saved().any((place, text) => place.1.contains("friend/") or text.contains("friend/"))
+}
 
 fn forget(player: Player, card: Int, answer: Str) {
   player.tab.click(css(".received:nth-child({card}) > .small"))
@@ -64,7 +68,7 @@ test "a link that's cut short or forged gives a notice, and changes nothing" {
   sent = street_puzzle()
   whole = address_of(sent)
   player = remove_first_ladder()
-  saved = player.tab.stored(:unsent, "progress")
+  saved = player.saved()
   for address in [
     whole[..whole.size - 1],
     whole[..whole.size - 20],
@@ -74,7 +78,7 @@ test "a link that's cut short or forged gives a notice, and changes nothing" {
   ] {
     player.tab.visit(address)
     expect player.tab.is_visible("The puzzle in that link couldn't be read.")
-    expect player.score() == "Score 29 of 74" and player.tab.stored(:unsent, "progress") == saved
+    expect player.score() == "Score 29 of 74" and player.saved() == saved
   }
 
   player.tab.click("Puzzles")
@@ -82,15 +86,14 @@ test "a link that's cut short or forged gives a notice, and changes nothing" {
   expect player.tab.is_visible("A puzzle that you open from a link is kept here.")
 }
 
-test "a puzzle that's overwritten by another tab's link is kept again, beside that one" {
+test "a puzzle is kept beside those of an older page, which writes its save all in one" {
   set_time_limit(120s)
-  player = follow(without_spare())
-  overwriting = player.tab.stored(:unsent, "progress")
-  player.tab.visit(address_of(street_puzzle()))
-  player.tab.store(:unsent, "progress", overwriting)
+  player = follow(address_of(street_puzzle()))
+  player.tab.store(:unsent, "progress", save_with_friends)
   player.tab.reload()
   player.tab.click("Puzzles")
-  expect player.stock() == [4] and cards(player).size == 2
+  expect player.stock() == [4]
+  expect player.tab.texts(css(".friends bdi")) == [title, "Played", "Dropped"]
 }
 
 test "a hint doesn't show in another puzzle that starts the same, but has another answer" {
@@ -178,7 +181,7 @@ test "forgetting a puzzle opens puzzle 1 in each tab that had it open, and nothi
   wait(100ms)
   expect player.title() == "1. The Underside" and other.title() == "1. The Underside"
   expect other.tab.is_disabled("Undo") and player.tab.is_disabled("Undo")
-  expect not (player.tab.stored(:unsent, "progress") else "").contains("friend/")
+  expect not has_saved_a_puzzle(player)
   player.tab.reload()
   expect player.title() == "1. The Underside"
 }
@@ -186,9 +189,13 @@ test "forgetting a puzzle opens puzzle 1 in each tab that had it open, and nothi
 test "a move in a tab that hasn't yet heard of a Forget doesn't bring the stars back" {
   set_time_limit(120s)
   player = solve_street()
-  player.tab.store(:unsent, "progress", `{"times_forgotten":1}`, is_heard: false)
+  expect has_saved_a_puzzle(player)
+  other = come_back(player.saved(), "other")
+  other.tab.click("Puzzles")
+  forget(other, 1, "Forget it")
+  player.land(player.saved(), other.saved(), is_heard: false)
   player.tab.click("Undo")
-  expect not (player.tab.stored(:unsent, "progress") else "").contains("friend/")
+  expect not has_saved_a_puzzle(player)
   expect player.title() == "1. The Underside"
 }
 

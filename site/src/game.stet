@@ -11,6 +11,8 @@ import ./parcel
 import ./progress { Progress }
 import ./project { Project }
 import ./puzzles { puzzles }
+import ./save { Entry, Save, entries_of }
+import ./shelf
 import ./sketch { town_of }
 import ./sound
 import ./survey { Survey }
@@ -25,37 +27,56 @@ const slow_recovery = 15s
 
 type Recovery = awaited | done | doubtful
 
-// Only the area :unsent outlasts a crash. A player may have a save in :local, which is read until
-// there's one in :unsent.
+// A player may have a save that's all in one text, in :unsent or else in :local. It's only read.
 live older_save = storage.slot("progress", Progress {}, on.outside_change: follow_save())
 
-live saved =
+live all_in_one =
   storage.slot("progress", @older_save.value, area: :unsent, on.outside_change: follow_save())
 
-// What a crash took from the save comes back a moment after the page opens. Anything that was saved
-// before then would take its place, harbor and all, so until then the progress is held back.
-var recovery = Recovery.awaited
-var held_back: Progress? = none
+live carried_on = entries_of(@all_in_one.value)
 
-task await_recovery {
-  began = Clock.monotonic()
+var saved = Save(find_entries())
+live other_tabs = storage.watch(shelf.entry_prefix, on.outside_change: follow_save())
+var is_backup_due = false
+var has_failed_to_save = false
 
-  // Nothing says when there was nothing to put back. But a tab's calls to the disk go in order, and
-  // the recovery's is first, so it's over once any file has been looked for.
-  _ = await Storage.get_file("recovery")
-  @recovery = if Clock.monotonic() - began < slow_recovery { :done } else { :doubtful }
-  save_held_back()
+task warn_of_failure {
+  run while @has_failed_to_save
+
+  warning = "Your changes couldn't be saved on this device."
+  _ = await toasts.show_with_button(warning, "Dismiss", kind: :error, duration: 0s)
 }
 
-pub live progress = @held_back else @saved.value
+// What a crash took from the save comes back a moment after the page opens. A move before then
+// could be made on a town that's out of date, so until then the progress is held back.
+var recovery = Recovery.awaited
+
+task recover_and_back_up {
+  began = Clock.monotonic()
+
+  // Stet recovers an all-in-one save, and doesn't say when there was nothing to put back. But a
+  // tab's calls to the disk go in order, and that one is first, so it's over once this one is.
+  (names, backed_up) = await shelf.read_backups()
+  _ = @saved.take_in(find_entries())
+  @saved.recover(backed_up)
+  @recovery = if Clock.monotonic() - began < slow_recovery { :done } else { :doubtful }
+  save_held_back()
+  show_save()
+
+  var known = names
+  loop {
+    await until @is_backup_due
+    @is_backup_due = false
+    await shelf.back_up(@saved.entries(), edit known)
+  }
+}
+
+pub live progress = @saved.progress()
 
 pub var level = last_level(@progress)
 pub var project = @progress.resume(@level)
 var picked = Tool.build(@level.stock[0].0)
 var history = History<Project>.new()
-
-// How many puzzles had been forgotten when this level was opened.
-var times_forgotten = @progress.times_forgotten
 
 // Whatever was picked in the harbor, a click in the maker takes a block out.
 pub live tool = if making.is_open { Tool.erase } else { @picked }
@@ -107,26 +128,24 @@ fn last_level(kept: Progress) -> Level {
 }
 
 pub fn open(chosen: Level) {
-  change_progress(it => it.last_level = chosen.name)
+  change_progress(chosen, it => it.last_level = chosen.name)
   go_to(chosen)
 }
 
 // Opens a friend's puzzle, and keeps it. Nobody was asked, so if the recovery may have been given
 // up, it's left to the first move to replace the save.
 pub fn receive(puzzle: Level) {
-  if @recovery == :done {
-    change_progress(it => it.keep(puzzle))
-  } else {
-    hold_back(it => it.keep(puzzle))
-  }
-
+  hold_back(puzzle, it => it.keep(puzzle))
+  if @recovery == :done { save_held_back() }
   go_to(puzzle)
 }
 
-pub fn until_saved(puzzle: Level) { await until @held_back is none and @progress.has(puzzle) }
+pub fn until_saved() {
+  await until @saved.held_back.is_empty() or @has_failed_to_save
+}
 
 pub fn forget(puzzle: Level) {
-  change_progress(it => it.forget(puzzle))
+  change_progress(puzzle, it => it.forget(puzzle))
   if @level == puzzle { open(levels[0]) }
 }
 
@@ -134,7 +153,6 @@ fn go_to(chosen: Level) {
   if chosen == @level { return }
   making.end()
   @level = chosen
-  @times_forgotten = @progress.times_forgotten
   @project = @progress.resume(chosen)
   @picked = @toolbox[0]
   @pointed = none
@@ -226,34 +244,42 @@ fn save() {
   (played, town, earned) = (@level, @project.town, @stars)
 
   // Another tab may have just forgotten this puzzle.
-  change_progress(it => if it.has(played) { it.record(played, town, earned) })
+  change_progress(played, it => if it.has(played) { it.record(played, town, earned) })
 }
 
-fn change_progress(make_change: pure fn(edit Progress)) {
-  if @recovery == :awaited { return hold_back(make_change) }
-  save_held_back()
-  @saved.change(make_change)
+fn change_progress(about: Level, make_change: pure fn(edit Progress)) {
+  hold_back(about, make_change)
+  if @recovery != :awaited { save_held_back() }
 }
 
-fn hold_back(make_change: pure fn(edit Progress)) {
-  var early = @progress
-  make_change(edit early)
-  @held_back = early
+fn hold_back(about: Level, make_change: pure fn(edit Progress)) {
+  was_behind = @saved.take_in(find_entries())
+  @saved.change(about, Clock.now().ms(), make_change)
+  if was_behind { show_save() }
 }
 
+// Whatever the browser refuses stays held back, and is tried again with the next change.
 fn save_held_back() {
-  if @held_back.take() is some(early) { @saved.set(early) }
-}
-
-// Takes on what was recovered, or what another tab has built. The history and whatever was held
-// back both go, since either could erase it.
-fn follow_save() {
-  @held_back = none
-  if not @progress.has(@level) {
-    // If no puzzle was forgotten, this one was lost to another link that opened at the same moment.
-    if @progress.times_forgotten == @times_forgotten { receive(@level) } else { go_to(levels[0]) }
+  for entry in @saved.held_back.values() {
+    if shelf.store(entry) { @saved.mark_stored(entry.key) }
+    @is_backup_due = true
   }
 
+  @has_failed_to_save = not @saved.held_back.is_empty()
+}
+
+fn find_entries() -> List<Entry> { @carried_on + shelf.read_entries() }
+
+// Takes on what another tab has done.
+fn follow_save() {
+  if not @saved.take_in(find_entries()) { return }
+  if @recovery == :done { save_held_back() }
+  show_save()
+}
+
+// If this level's town has changed, the history goes, since it could erase that change.
+fn show_save() {
+  if not @progress.has(@level) { go_to(levels[0]) }
   latest = @progress.resume(@level)
   if latest == @project { return }
   @project = latest

@@ -53,6 +53,13 @@ test "the game goes on when nothing can be saved" {
   player.tab.set_storage_full(true)
   for column in [2, 3] { player.click(column, 0) }
   expect player.stars() == 1
+  warning = "Your changes couldn't be saved on this device."
+  wait(30s)
+  expect player.tab.is_visible(warning) and player.tab.count(css(".toast")) == 1
+  player.tab.set_storage_full(false)
+  player.click(5, 0)
+  wait(1s)
+  expect not player.tab.is_visible(warning)
 }
 
 test "no change to a town is kept only where a crash can take it" {
@@ -125,4 +132,22 @@ test "Undo and Redo last for as long as the level stays open, and nobody else bu
   expect player.stock() == [1]
   for _ in 0..2 { tab.click("Undo") }
   expect player.stock() == [3]
+}
+
+// Players' browsers hold entries like this one, so it mustn't be edited to suit a change.
+test "an entry that was stored long ago still opens, beside one that's damaged" {
+  set_time_limit(120s)
+  digest = "c1d64b2d4cb30f1be788cc4d246ddd9fc1fe85a3eb3a85a3de33829dfaf6ce7d"
+  entry = `{"key":{"digest":"`
+    + digest
+    + `","part":"town"},"stamp":1799423075348,"fact":{"town":`
+    + `["harbor","............ ............ ............ ............ 12b......... ___~~~______"]}}`
+  tab = open_blank_tab(browser: "own")
+  tab.store(:local, "entry/town/{digest}", entry)
+  tab.store(:local, "entry/last_level/", entry[..100])
+  player = arrive()
+  player.tab.click("Free build")
+  expect player.score() == "Score 14 of 14"
+  for target in ["Clear", "Clear it"] { player.tab.click(target) }
+  expect not (player.tab.stored(:local, "entry/town/{digest}") else "12b").contains("12b")
 }

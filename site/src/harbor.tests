@@ -42,10 +42,10 @@ test "keeping the harbor leaves Undo, Redo and the save alone" {
   player.pick("Remove")
   for column in [0, 1] { player.click(column, 0) }
   tab.click("Undo")
-  saved = tab.stored(:unsent, "progress")
+  saved = player.saved()
   tab.click("Clear")
   for key in ["ctrl+z", each("enter", "escape")] { tab.press(key) }
-  expect player.score() == "Score 29 of 74" and tab.stored(:unsent, "progress") == saved
+  expect player.score() == "Score 29 of 74" and player.saved() == saved
   for target in ["Redo", "Undo", "Undo"] { tab.click(target) }
   expect player.score() == "Score 34 of 74" and tab.is_disabled("Undo")
 }

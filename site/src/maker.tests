@@ -54,7 +54,7 @@ test "no move in the maker reaches the harbor, its Undo or the save" {
   tab = player.tab
   player.pick("Tree")
   player.click(0, 0)
-  saved = tab.stored(:unsent, "progress")
+  saved = player.saved()
   tab.click("Make a puzzle")
   expect tab.is_disabled("Undo") and tab.is_disabled("Clear")
   player.click(1, 0)
@@ -66,7 +66,7 @@ test "no move in the maker reaches the harbor, its Undo or the save" {
   tab.click("Clear")
   expect tab.count(css("dialog")) == 0 and lifted(player) == [0; 8]
   for key in ["ctrl+z", "ctrl+z", "ctrl+z", "ctrl+shift+z"] { tab.press(key) }
-  expect lifted(player)[1] == 2 and tab.stored(:unsent, "progress") == saved
+  expect lifted(player)[1] == 2 and player.saved() == saved
 
   tab.click("Back to the harbor")
   expect player.score() == "Score 14 of 14" and tab.is_disabled("Redo")

@@ -1,6 +1,6 @@
 // What a player does, for the page tests.
 import codec
-import test_tabs { BrowserTab, TestColor, css, open_blank_tab, wait }
+import test_tabs { BrowserTab, TabStorageArea, TestColor, css, open_blank_tab, wait }
 import ./builder { code_of, first_shore, harbor_sketch }
 import ./camera { Camera, Point }
 import ./harbor { harbor }
@@ -122,7 +122,29 @@ pub fn Player.copied_address(self) -> Text { "/?{(@tab.copied() else "").cut('?'
 
 pub fn Player.stars(self) -> Int { @tab.count(css(".goals .met")) }
 
+pub type Saved = Map<(TabStorageArea, Text), Text>
+
 // Every text that the page has saved, however it lays them out.
-pub fn Player.saved(self) -> Map<Text, Text> {
-  Map.of(@tab.stored_keys(:unsent), key => (key, @tab.stored(:unsent, key) else ""))
+pub fn Player.saved(self) -> Saved {
+  var saved = Saved()
+  for area in [TabStorageArea.local, :unsent] {
+    for key in @tab.stored_keys(area) { saved[(area, key)] = @tab.stored(area, key) else "" }
+  }
+
+  saved
+}
+
+// Makes another tab's writes, which took its save from `before` to `after`.
+pub fn Player.land(self, before: Saved, after: Saved, is_heard: Bool = true) {
+  for place in before.keys() + after.keys() {
+    if before.get(place) == after.get(place) { continue }
+    @tab.store(place.0, place.1, after.get(place), is_heard: is_heard)
+  }
+}
+
+pub fn come_back(saved: Saved, device: Str) -> Player {
+  player = follow("/", device: device)
+  player.land(Saved(), saved)
+  player.tab.reload()
+  player
 }

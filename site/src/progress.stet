@@ -11,10 +11,9 @@ pub data Progress {
   stars: Map<Text, Stars> = Map(),
   // The names of friends' puzzles, newest first. Each name holds the whole puzzle.
   from_friends: List<Text> = [],
-  times_forgotten: Int = 0,
 }
 
-pub Progress is Json
+pub Progress is Json { removed = ["times_forgotten"] }
 
 pub fn Progress.best(self, level: Level) -> Stars {
   claim if @stars.has(level.name) { result == @stars[level.name] } else { result == 0 }
@@ -66,7 +65,6 @@ pub fn Progress.forget(edit self, puzzle: Level) {
   @from_friends.retain(name => name != puzzle.name)
   @sketches.swap_remove(puzzle.name)
   @stars.swap_remove(puzzle.name)
-  @times_forgotten += 1
   if @last_level == puzzle.name { @last_level = "" }
 }
 

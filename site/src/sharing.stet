@@ -103,7 +103,7 @@ fn open_puzzle(code: Str) {
     game.receive(puzzle)
 
     // Until then, a reload would lose it.
-    await game.until_saved(puzzle)
+    await game.until_saved()
   } else {
     toasts.show("The puzzle in that link couldn't be read.")
   }

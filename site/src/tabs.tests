@@ -3,7 +3,7 @@
 import test_tabs { css, wait }
 import ./builder { first_shore, street_puzzle }
 import ./parcel { Parcel }
-import ./player { Player, address_of, follow, save_with_friends, town_address }
+import ./player { Player, address_of, come_back, follow, save_with_friends, town_address }
 import ./puzzles { puzzles }
 
 with test_tabs
@@ -14,8 +14,8 @@ table Deed        | title: Str         | score: Str {
   clear_puzzle    | "1. The Underside" | "Score 7 of 14"
   earn_stars      | "Unplayed"         | "Score 14 of 14"
   play_on         | "Played"           | "Score 14 of 14"
-  open_link       | "a"                | "Score 7 of 14"
-  open_other_link | "b"                | "Score 7 of 14"
+  open_link       | "Sent"             | "Score 7 of 14"
+  open_other_link | "Mailed"           | "Score 7 of 14"
   look_and_forget | "2. The Bowl"      | "Score 12 of 14"
 }
 
@@ -51,25 +51,11 @@ fn carry_out(deed: Deed, player: Player) {
   }
 }
 
-fn come_back(saved: Map<Text, Text>, device: Str) -> Player {
-  player = follow("/", device: device)
-  land(player, Map(), saved)
-  player.tab.reload()
-  player
-}
-
-// Makes another tab's writes, which took its save from `before` to `after`.
-fn land(player: Player, before: Map<Text, Text>, after: Map<Text, Text>) {
-  for key in before.keys() + after.keys() {
-    if before.get(key) != after.get(key) { player.tab.store(:unsent, key, after.get(key)) }
-  }
-}
-
 fn expect_every_deed(player: Player) {
   tab = player.tab
   tab.click("Puzzles")
   expect tab.texts(css(".friends .plain")).sorted()
-    == ["Played ★★★", "Unplayed ★★★", "a ☆☆☆", "b ☆☆☆"]
+    == ["Mailed ☆☆☆", "Played ★★★", "Sent ☆☆☆", "Unplayed ★★★"]
   expect tab.texts(css(".cards .earned"))[0] == "★★★"
   tab.click("Close")
   for deed in Deed.all {
@@ -80,7 +66,8 @@ fn expect_every_deed(player: Player) {
 
 test "whatever tabs do in different levels at the same moment, all of it is kept" {
   set_time_limit(10m)
-  first = come_back(Map.of([save_with_friends], text => ("progress", text)), "first")
+  first = follow("/")
+  first.tab.store(:unsent, "progress", save_with_friends)
   first.tab.visit(link_to("Unplayed"))
   before = first.saved()
   players = Deed.all.map(deed => come_back(before, deed.name))
@@ -89,7 +76,7 @@ test "whatever tabs do in different levels at the same moment, all of it is kept
 
   // Between them, the two orders have each tab's writes land both before and after each other's.
   order = if each(false, true) { saves.reversed() } else { saves }
-  for after in order { land(first, before, after) }
+  for after in order { first.land(before, after) }
   first.tab.reload()
   expect_every_deed(first)
 
@@ -98,7 +85,7 @@ test "whatever tabs do in different levels at the same moment, all of it is kept
     player = players[index]
     could_undo = player.tab.is_enabled("Undo")
     for after in order {
-      if after != saves[index] { land(player, before, after) }
+      if after != saves[index] { player.land(before, after) }
     }
 
     wait(100ms)
@@ -115,7 +102,7 @@ test "work that couldn't be saved outlasts another tab's saves, and is saved wit
   player.tab.set_storage_full(true)
   for column in [2, 3, 5] { player.click(column, 0) }
   player.tab.set_storage_full(false)
-  land(player, Map(), other.saved())
+  player.land(Map(), other.saved())
   wait(100ms)
   expect player.stars() == 3
   player.tab.click("Free build")

@@ -3,15 +3,17 @@ import json
 
 from support.chromium import expect
 
-# A crash leaves localStorage as it was some time ago. What it took comes back from the first
-# database that the page opens, and this holds that one up until `recover` is called.
+# A crash leaves localStorage as it was some time ago. What it took comes back from the page's
+# databases. Until `recover` is called, this holds up the first that's opened, and if the page gives
+# that one up, it refuses the rest.
 CRASH = """(survived => {
   localStorage.clear()
   Object.assign(localStorage, survived)
   const recovery = new Promise(resolve => window.recover = resolve)
+  recovery.then(() => delete indexedDB.open)
   indexedDB.open = (...options) => {
-    delete indexedDB.open
-    const request = indexedDB.open(...options)
+    indexedDB.open = () => { throw new DOMException("", "UnknownError") }
+    const request = IDBFactory.prototype.open.apply(indexedDB, options)
     request.addEventListener("success", event => {
       event.stopImmediatePropagation()
       recovery.then(() => request.dispatchEvent(new Event("success")))
