@@ -2,37 +2,15 @@
 """Tabs that save at the same moment lose nothing of one another's levels."""
 import time
 
-from support.chromium import SMALL_TOWN, Page, expect, new_profile, open_page
-from support.chromium import puzzle_address, site_address, town_address
+from support.chromium import SMALL_TOWN, expect, new_profile, open_page
+from support.chromium import puzzle_address, town_address
 from support.crash import crash_and_visit
+from support.tabs import SLOW_WRITES, follow_at_once, new_tab
 
 TITLES = ["a", "b", "c"]
 
-# Holds each write up for this many milliseconds, during which the tab hears of no other's. So
-# saves that would cross by chance always do.
-SLOW_WRITES = """{
-  const write = Storage.prototype.setItem
-  Storage.prototype.setItem = function (...entry) {
-    for (const end = Date.now() + %d; Date.now() < end;);
-    write.apply(this, entry)
-  }
-}"""
-
 PRESS = """keys => keys.forEach(key =>
   town.dispatchEvent(new KeyboardEvent("keydown", { key, bubbles: true, cancelable: true })))"""
-
-
-def new_tab(page, delay=0):
-    tab = Page(page.process)
-    tab.call("Page.addScriptToEvaluateOnNewDocument", source=SLOW_WRITES % delay)
-    return tab
-
-
-def follow_at_once(tabs, addresses):
-    moment = time.time() * 1000 + 500
-    for tab, address in zip(tabs, addresses):
-        link = site_address() + address
-        tab.evaluate(f"setTimeout(() => location = {link!r}, {moment} - Date.now())")
 
 
 def expect_levels(tabs, titles):
