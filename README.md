@@ -49,7 +49,7 @@ Two things must always hold:
 In detail:
 
 - **Clear asks first in the harbor,** and works at once in a puzzle. "Keep it" and Escape change nothing, and clearing is one step of Undo. The harbor holds one town, and Undo ends with a reload, a change of level or another tab's work on the same level. After that, a town that was cleared or replaced is gone for good.
-- **A town's link asks first** if the save has a harbor town.
+- **A town's link asks first** if the save has a harbor town, or another tab has just opened a town's link. On a site that isn't on https, the browser has no lock to tell that by, so of two that open at the same moment, either town may win.
 - **After a crash, the save comes back a moment after the page opens.** The page can't tell that there was no crash, so it always waits for that before it saves or follows a link. The link stays in the address meanwhile. Moves that are made in that moment, even a Clear, are dropped if the recovery or another tab changes that level, or the page is closed.
 - **Stet gives that recovery up if the disk takes 20 seconds.** A town's link then asks anyway, and a reload tries again, but a move before that reload replaces the town that wasn't recovered in its level, and can lower its stars. A change of level then only replaces which level was last. If the browser refuses its database outright, the page takes it that there's nothing to recover.
 - **Share shows its link if the browser won't copy it,** whole and selected, until you press Close or Escape. It's the link to the town as it was when you pressed Share, even if another tab has changed it since. If the browser asks whether it may copy, nothing shows until you answer.
@@ -83,9 +83,10 @@ To play one:
 
 ## Several tabs
 
-This must always hold:
+Two things must always hold:
 
 - Opening a link or playing in one tab never loses a move or a star in another level, or a friend's puzzle, whatever the timing.
+- A link opens exactly what was sent, asks you first, or tells you that it couldn't be read, even if you only look at its tab later.
 
 In detail:
 

@@ -19,6 +19,9 @@ type Subject = town | puzzle
 // A link that the browser wouldn't copy, which shows until the player closes it.
 var uncopied: (Subject, Text)? = none
 
+// Whether no other tab was opening a town's link when this one did, once that's known.
+var has_first_turn: Bool? = none
+
 pub fn send_puzzle() {
   packed = making.pack() else return
   puzzle = packed.unpack() catch flaw {
@@ -113,13 +116,15 @@ fn open_puzzle(code: Str) {
 
 fn open_town(code: Str) {
   await game.catch_up()
-  router.replace("?")
   shared = read_link(code) else {
     toasts.show("The town in that link couldn't be read.")
-    return
+    return router.replace("?")
   }
 
-  is_wanted = not game.may_have_harbor_town()
+  take_first_turn()
+  await until @has_first_turn is not none
+  router.replace("?")
+  is_wanted = (@has_first_turn == true and not game.may_have_harbor_town())
     or await dialog.confirm(
       "Open the town from this link?",
       detail: "It will take the place of the one in your harbor.",
@@ -127,4 +132,22 @@ fn open_town(code: Str) {
       decline: "Keep mine",
     )
   if is_wanted { game.replace_harbor(shared) }
+}
+
+// Links that open at the same moment could each find the harbor free, so only the one that gets a
+// lock may take it unasked. That's held until every tab is sure to have heard of its town.
+action take_first_turn() {
+  skip if running
+
+  if window.supports("LockManager") {
+    _ = await navigator.locks.request("town link", LockOptions(if_available: true), lock => {
+      @has_first_turn = lock is not none
+      if lock is not none { await sleep(1m) }
+    }) catch _ {
+      none
+    }
+  }
+
+  // A browser may have no locks to give.
+  if @has_first_turn is none { @has_first_turn = true }
 }
