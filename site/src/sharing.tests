@@ -1,6 +1,7 @@
-import test_tabs { css }
-import ./builder { build_at_random }
-import ./player { Player, arrive }
+import test_tabs { css, wait }
+import ./builder { build_at_random, first_shore, street_puzzle }
+import ./parcel { Parcel }
+import ./player { Player, address_of, arrive, follow, town_address }
 
 with test_tabs
 
@@ -60,3 +61,27 @@ test "a link that's copied isn't shown" {
   expect tab.is_visible("A link to this town is copied.") and tab.count(css("dialog")) == 0
   expect (tab.copied() else "").ends_with(address)
 }
+
+test "a link that's cut short in a background tab says so later, until that's closed" {
+  set_time_limit(120s)
+  player = follow(address_of(Parcel { ..street_puzzle(), title: "Old one" }))
+  (subject, whole) = each(("puzzle", address_of(street_puzzle())), ("town", small_town()))
+  notice = "The {subject} in that link couldn't be read."
+  tab = player.tab
+  tab.hide()
+  tab.visit(whole[..whole.size - 9])
+  wait(30s)
+  tab.show()
+  expect tab.is_visible(notice)
+  wait(30s)
+  expect tab.is_visible(notice)
+  tab.click("Dismiss")
+  wait(1s)
+  expect not tab.is_visible(notice)
+  tab.click("Puzzles")
+  expect tab.texts(css(".friends bdi")) == ["Old one"]
+  for target in ["Close", "Free build"] { tab.click(target) }
+  expect player.score() == "Score 34 of 74"
+}
+
+fn small_town() -> Text { town_address("12b.........", first_shore) }
