@@ -1,6 +1,6 @@
 #!/usr/bin/env python3
 """Whatever a crash took, and however late it comes back, a link does what it does without one."""
-from support.chromium import SMALL_TOWN, new_profile, open_page
+from support.chromium import SMALL_TOWN, STREET_PUZZLE, new_profile, open_page
 from support.crash import MOVES, WATCH_DISK, crash_and_visit, expect_to_last, play
 
 for move_count, answer, outcome in [
@@ -21,3 +21,10 @@ for move_count, answer, outcome in [
             if answer:
                 page.press_button(answer)
             expect_to_last(page, outcome)
+
+print("a link that can't be read says so without waiting for the recovery")
+for subject, address in [("town", SMALL_TOWN), ("puzzle", STREET_PUZZLE)]:
+    with new_profile() as profile, open_page(profile) as page:
+        crash_and_visit(page, {}, address[:-9])
+        page.settle()
+        assert f"The {subject} in that link couldn't be read." in page.texts("main")[0]

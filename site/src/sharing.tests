@@ -1,5 +1,5 @@
 import test_tabs { css, wait }
-import ./builder { build_at_random, first_shore, street_puzzle }
+import ./builder { build_at_random, code_of, first_shore, street_puzzle }
 import ./parcel { Parcel }
 import ./player { Player, address_of, arrive, follow, town_address }
 
@@ -85,3 +85,39 @@ test "a link that's cut short in a background tab says so later, until that's cl
 }
 
 fn small_town() -> Text { town_address("12b.........", first_shore) }
+
+test "a link that's cut anywhere can't be read" (seed: u16) {
+  (level, built) = build_at_random(seed)
+  town = link_code(if level == harbor { built } else { harbor.begin() })
+  for size in 0..town.size { expect read_link(town[..size]) is none }
+  puzzle = code_of(Parcel { ..street_puzzle(), title: "{seed}" })
+  for size in 0..puzzle.size { expect parcel.open_code(puzzle[..size]) is none }
+}
+
+test "nothing but closing it ends or hides the notice of a link that couldn't be read" {
+  set_time_limit(5m)
+  subject = each(Subject.town, Subject.puzzle)
+  tab = arrive(address: "/?{subject.name}{each("=Li4u", "")}").tab
+  notice = "The {subject.name} in that link couldn't be read."
+  always(
+    () => tab.is_visible(notice),
+    () => {
+      for width in [1200, 320] {
+        tab.resize(width, 700)
+
+        // Each Delete is refused, with a notice of its own.
+        for key in ["up", "delete", "delete", "delete", "delete", "escape"] {
+          tab.press_in(css("#town"), key)
+        }
+
+        tab.press_in("Help", "enter")
+        tab.press("escape")
+      }
+
+      tab.press_in("Free build", "enter")
+      tab.hide()
+      wait(10m)
+      tab.show()
+    },
+  )
+}
