@@ -78,7 +78,7 @@ To play one:
 - **It's kept in Puzzles, under "From friends",** newest first, with its own town and best stars. The same link resumes it, and doesn't move it. A puzzle that differs in anything, even its title or a spare, is a separate one.
 - **Links that open at the same moment are all kept,** each in its own tab.
 - **"Forget" asks first,** and then drops the puzzle, its town and its stars. Puzzle 1 opens in every tab that had it open.
-- **A link that's cut short,** or holds a puzzle that the maker couldn't have sent, gives a notice and changes nothing.
+- **A link that's cut short,** or holds a puzzle that the maker couldn't have sent, changes nothing, and gives a notice that stays until you close it. So does a town's.
 - **After a crash, its link waits for the recovery,** as a town's does. If that was given up, the puzzle opens but isn't saved until your first move, and the link stays in the address until then. So the link alone never replaces anything that wasn't recovered.
 
 ## Several tabs

@@ -169,9 +169,10 @@ dialog.confirm { overflow-wrap: anywhere }
   .intro p { font-size: 0.83rem }
   .ledger { padding-inline: 0.6rem }
 
-  /* There's no room beside the town here, so only the newest notice shows, over the title. */
+  /* There's no room beside the town here, so notices go over the title. Of those that go by
+     themselves, only the newest shows. */
   .toasts { --toasts-inset: 0.5rem auto auto 0.5rem }
-  .toast:not(:first-child) { display: none }
+  .toast:not(:first-child, [data-kind="error"]) { display: none }
 }
 
 /* A friend's puzzle has six buttons in a row, and its card comes after twelve others. */

@@ -100,27 +100,26 @@ pub fn follow_link() {
   }
 }
 
-fn open_puzzle(code: Str) {
+// Nobody may be looking at this tab yet, so the notice stays until it's closed.
+fn refuse(subject: Subject) {
+  toasts.show("The {subject.name} in that link couldn't be read.", kind: :error, duration: 0s)
   await game.catch_up()
-  if parcel.open_code(code) is some(puzzle) {
-    game.receive(puzzle)
+  router.replace("?")
+}
 
-    // Until then, a reload would lose it.
-    await game.until_saved()
-  } else {
-    toasts.show("The puzzle in that link couldn't be read.")
-  }
+fn open_puzzle(code: Str) {
+  puzzle = parcel.open_code(code) else return await refuse(:puzzle)
+  await game.catch_up()
+  game.receive(puzzle)
 
+  // Until then, a reload would lose it.
+  await game.until_saved()
   router.replace("?")
 }
 
 fn open_town(code: Str) {
+  shared = read_link(code) else return await refuse(:town)
   await game.catch_up()
-  shared = read_link(code) else {
-    toasts.show("The town in that link couldn't be read.")
-    return router.replace("?")
-  }
-
   take_first_turn()
   await until @has_first_turn is not none
   router.replace("?")
