@@ -55,6 +55,8 @@ bdi { white-space: pre-wrap; overflow-wrap: anywhere }
 
 /* Notices go beside the town, where they take none of its clicks. */
 .toasts { --toasts-inset: auto auto 0.5rem 0.5rem }
+/* The notice of a failed save has its own Dismiss. */
+.toast button ~ :is(kbd, .toast-dismiss) { display: none }
 
 /* The tools */
 
