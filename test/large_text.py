@@ -1,0 +1,73 @@
+#!/usr/bin/env python3
+"""With the browser's font enlarged, the buttons over the sky are whole, and cover no cell."""
+from support.chromium import SMALL_TOWN, STREET_PUZZLE, expect, new_profile, open_page
+
+# The page itself says which cell a point is in, so this asks it along each button's edges.
+FIND_FAULTS = """(async () => {
+  const has_cell = async (clientX, clientY) => {
+    const event = new PointerEvent("pointermove", { clientX, clientY, bubbles: true })
+    town.dispatchEvent(event)
+    await new Promise(resolve => setTimeout(resolve))
+    return cursor.textContent != ""
+  }
+  document.querySelector(".stage").scrollIntoView()
+  const sky = town.getBoundingClientRect(), faults = []
+  const middle = sky.left + sky.width / 2
+  if (!await has_cell(middle, sky.top + sky.height / 2 - 20)) faults.push("no cell is found")
+  for (const floating of document.querySelectorAll(".controls button")) {
+    const box = floating.getBoundingClientRect()
+    const fault = text => faults.push(`${floating.ariaLabel ?? floating.textContent} ${text}`)
+    if (box.left < sky.left || box.right > sky.right) fault("is cut off")
+    if (box.width < 30 || box.height < 30) fault("is too small")
+    if (floating.scrollWidth > floating.clientWidth) fault("overflows")
+
+    // The town is in the middle, so this is the point that's nearest to it.
+    const x = Math.min(Math.max(middle, box.left), box.right)
+    if (await has_cell(x, box.top) || await has_cell(x, box.bottom)) fault("covers a cell")
+  }
+  return faults
+})()"""
+
+
+def use_window(page, width, height, font, has_touch=True):
+    screen = {"width": width, "height": height, "deviceScaleFactor": 1, "mobile": has_touch}
+    page.call("Emulation.setDeviceMetricsOverride", **screen)
+    page.call("Emulation.setTouchEmulationEnabled", enabled=has_touch)
+    page.call("Page.setFontSizes", fontSizes={"standard": font})
+    expect(lambda: page.evaluate("getComputedStyle(document.documentElement).fontSize"), f"{font}px")
+    page.settle()
+
+
+def tap(page, selector):
+    box = page.evaluate(f"document.querySelector({selector!r}).getBoundingClientRect().toJSON()")
+    finger = {"x": box["x"] + box["width"] / 2, "y": box["y"] + box["height"] / 2}
+    page.call("Input.dispatchTouchEvent", type="touchStart", touchPoints=[finger])
+    page.call("Input.dispatchTouchEvent", type="touchEnd", touchPoints=[])
+
+
+def check_each_window(page):
+    faults = {}
+    for window in [(320, 568, 24), (390, 844, 24)]:
+        use_window(page, *window)
+        if found := page.evaluate(FIND_FAULTS):
+            faults[window] = found
+    assert not faults, faults
+
+
+with new_profile() as profile, open_page(profile, STREET_PUZZLE) as page:
+    expect(lambda: page.texts(".stock"), ["4 left"])
+    check_each_window(page)
+    for width in [320, 390]:
+        use_window(page, width, 700, 24)
+        page.reload()
+        page.build_after(8)
+        assert page.texts(".stock") == ["3 left"]
+        page.evaluate("document.querySelector('.stage').scrollIntoView()")
+        tap(page, "[aria-label=Undo]")
+        expect(lambda: page.texts(".stock"), ["4 left"])
+
+    page.visit(SMALL_TOWN)
+    expect(page.score, "14 of 14")
+    check_each_window(page)
+    page.press_button("Make a puzzle")
+    check_each_window(page)
