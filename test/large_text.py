@@ -1,8 +1,16 @@
 #!/usr/bin/env python3
-"""With the browser's font enlarged, the buttons over the sky are whole, and cover no cell."""
+"""With the browser's font at up to 24, what floats over the town is whole, and covers no cell."""
+import itertools
+import pathlib
+
 from support.chromium import SMALL_TOWN, STREET_PUZZLE, expect, new_profile, open_page
 
-# The page itself says which cell a point is in, so this asks it along each button's edges.
+SOLVED = (pathlib.Path(__file__).parent.parent / "site/src/saved_progress.json").read_text()
+
+# Some are just past a width at which the styles change, for one of the fonts.
+WINDOWS = [(320, 568), (370, 700), (390, 844), (462, 800), (554, 400), (844, 390), (1250, 600)]
+
+# The page itself says which cell a point is in, so this asks it about whatever floats.
 FIND_FAULTS = """(async () => {
   const has_cell = async (clientX, clientY) => {
     const event = new PointerEvent("pointermove", { clientX, clientY, bubbles: true })
@@ -14,7 +22,7 @@ FIND_FAULTS = """(async () => {
   const sky = town.getBoundingClientRect(), faults = []
   const middle = sky.left + sky.width / 2
   if (!await has_cell(middle, sky.top + sky.height / 2 - 20)) faults.push("no cell is found")
-  for (const floating of document.querySelectorAll(".controls button")) {
+  for (const floating of document.querySelectorAll(".controls button, .banner")) {
     const box = floating.getBoundingClientRect()
     const fault = text => faults.push(`${floating.ariaLabel ?? floating.textContent} ${text}`)
     if (box.left < sky.left || box.right > sky.right) fault("is cut off")
@@ -35,7 +43,7 @@ def use_window(page, width, height, font, has_touch=True):
     page.call("Emulation.setTouchEmulationEnabled", enabled=has_touch)
     page.call("Page.setFontSizes", fontSizes={"standard": font})
     expect(lambda: page.evaluate("getComputedStyle(document.documentElement).fontSize"), f"{font}px")
-    page.settle()
+    page.evaluate("new Promise(requestAnimationFrame)")
 
 
 def tap(page, selector):
@@ -47,10 +55,10 @@ def tap(page, selector):
 
 def check_each_window(page):
     faults = {}
-    for window in [(320, 568, 24), (390, 844, 24)]:
-        use_window(page, *window)
+    for size, font, has_touch in itertools.product(WINDOWS, [16, 20, 24], [False, True]):
+        use_window(page, *size, font, has_touch)
         if found := page.evaluate(FIND_FAULTS):
-            faults[window] = found
+            faults[size, font, has_touch] = found
     assert not faults, faults
 
 
@@ -70,4 +78,13 @@ with new_profile() as profile, open_page(profile, STREET_PUZZLE) as page:
     expect(page.score, "14 of 14")
     check_each_window(page)
     page.press_button("Make a puzzle")
+    check_each_window(page)
+
+# The last puzzle is narrow and tall, so it comes nearest to the buttons, and to its banner.
+with new_profile() as profile, open_page(profile) as page:
+    page.evaluate(f"localStorage.progress = {SOLVED!r}")
+    page.reload()
+    page.press_button("Puzzles")
+    page.press_in(".cards > :nth-child(12)", "Enter")
+    assert len(page.texts(".banner")) == 1
     check_each_window(page)
