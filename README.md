@@ -105,6 +105,7 @@ In detail:
 - The cells where the picked block can go are marked in both towns.
 - The paper boat has a red hull and two white sails. It sails to and fro on the widest open water in view, and stays away if there's no room.
 - Names and signs grow as the town gets smaller on the screen, but no wider than a cell.
+- From 320 pixels wide, with the browser's font at up to 24, the buttons over the sky and the banner are whole, and cover no cell. To fit, they grow less than the other text does.
 
 ## What's proved
 
@@ -170,6 +171,7 @@ The scripts in test/ play the built site, for what a page test can't see or caus
 - Links, Clear and other moves after a crash, with the recovery held up. Stet itself recovers a save that's all in one text, and only then reads the page's own backups. That order and the 20 seconds were observed, and Stet doesn't promise them, so run these scripts on any new version.
 - The shore after a crash, and a harbor with a block in every cell, dug away and brought back.
 - Links and moves in several tabs at the same moment, with their writes held up so that they cross, and a tab that's behind the disk.
+- The buttons and the banner in seven windows, with the browser's font at 16, 20 and 24 pixels.
 - Audio that's suspended, closed or slow to wake.
 - A link that can't be copied, by the keyboard, and by touch in a window 320 pixels wide.
 - Each way to ask for a context menu. The events for a long press, a Mac and Firefox are imitated.

@@ -118,24 +118,40 @@ button.tool:hover { border-color: var(--mist) }
 .score { position: sticky; bottom: -1rem; padding-block: 0.3rem; background: var(--night); color: var(--mist); text-align: end }
 .score strong { color: var(--paper); font: 700 1.8rem/1 var(--font-heading) }
 
-/* What floats over the sky and the puddle, in the room that camera.stet leaves for it */
+/* What floats over the sky and the puddle, in the room that camera.stet leaves for it. That
+   room is in pixels, so these only grow with the browser's font for as long as they fit in it. */
 
-.controls { position: absolute; inset: 0.5rem 0.6rem auto auto; display: flex; gap: 0.3rem }
+.controls {
+  --side: min(2rem, 44px);
+  position: absolute;
+  inset: 8px 9.6px auto auto;
+  display: flex;
+  gap: 4.8px;
+  max-width: calc(100% - 12px);
+  font-size: min(1em, max(16px, 5vw));
+}
+.controls button { flex: none; min-height: var(--side); font-size: 1em }
+.controls .icon { flex: 0 1 auto; width: var(--side); min-width: 30px }
 .banner {
   position: absolute;
-  inset: auto 0 0.3rem;
+  inset: auto 0 4.8px;
   display: flex;
   align-items: center;
-  gap: 0.7rem;
+  gap: 11.2px;
   width: fit-content;
   max-width: 97%;
   margin: auto;
-  padding: 0.25rem 0.3rem 0.25rem 1rem;
+  padding: 4px 4.8px 4px 16px;
   border: 1px solid var(--above);
   border-radius: 0.9rem;
   background: var(--night);
-  font-size: 0.9rem;
+  font-size: min(0.9rem, max(14.4px, 3vw));
   animation: rise 0.4s;
+}
+.banner button { min-height: min(1.625rem, 36px); font-size: 0.95em }
+@media (pointer: coarse) {
+  .controls { --side: 44px }
+  .banner button { min-height: 36px }
 }
 @keyframes rise { from { opacity: 0 } }
 .earned { color: var(--above); letter-spacing: 0.1em; white-space: nowrap }
@@ -179,8 +195,8 @@ dialog.confirm { overflow-wrap: anywhere }
 
 /* A friend's puzzle has six buttons in a row, and its card comes after twelve others. */
 @media (max-width: 23rem) {
-  .controls { gap: 0.2rem }
-  .controls button:not(.icon) { padding-inline: 0.5rem }
+  .controls { gap: 3.2px }
+  .controls button:not(.icon) { padding-inline: 8px }
   .cards { grid-template-columns: repeat(2, minmax(0, 1fr)) }
 }
 
