@@ -1,5 +1,6 @@
 import test_tabs { css }
-import ./player { Player, arrive, inspect }
+import ./builder { street_puzzle }
+import ./player { Player, address_of, arrive, follow, inspect }
 import ./puzzles { puzzles }
 
 test "the table, the score and the stars follow each block" with test_tabs {
@@ -60,4 +61,29 @@ test "the table's last column isn't cut off" with test_tabs {
   tab = arrive().tab
   (table, ledger) = (tab.bounding_box(css("table")), tab.bounding_box(css(".ledger")))
   expect table.x + table.width <= ledger.x + ledger.width
+}
+
+// Every star on the page, in order, wherever it's shown.
+fn stars_shown(player: Player) -> Text {
+  var stars = ""
+  for letter in player.tab.screen().chars {
+    if letter is '★' | '☆' { stars.push_char(letter) }
+  }
+
+  stars
+}
+
+test "wherever stars are shown, just the earned ones are solid" with test_tabs {
+  set_time_limit(120s)
+  player = follow(address_of(street_puzzle()))
+  moves: List<List<Int>> = [[], [7, 8], [5, 10], [5]]
+  for earned, columns in moves {
+    if earned == 3 { player.pick("Remove") }
+    for column in columns { player.click(column, 0) }
+    (banner, three) = ("★".repeat(earned), "★".repeat(earned) + "☆".repeat(3 - earned))
+    expect stars_shown(player) == banner + three
+    player.tab.click("Puzzles")
+    expect stars_shown(player) == "☆☆☆".repeat(puzzles.size) + three + banner + three
+    player.tab.click("Close")
+  }
 }
