@@ -103,6 +103,7 @@ In detail:
 ## Looks
 
 - The cells where the picked block can go are marked in both towns.
+- An earned star is solid, and one that isn't is an outline, so they differ in high contrast too.
 - The paper boat has a red hull and two white sails. It sails to and fro on the widest open water in view, and stays away if there's no room.
 - Names and signs grow as the town gets smaller on the screen, but no wider than a cell.
 - From 320 pixels wide, with the browser's font at up to 24, the buttons over the sky and the banner are whole, and cover no cell. To fit, they grow less than the other text does.
@@ -166,7 +167,7 @@ No proof says what the page shows. Page tests play all twelve puzzles, and read 
 
 The boat's course is tested against every level's quay, and all 4,096 of the harbor's shores. The rest of the artwork has only been looked at.
 
-The scripts in test/ play the built site, for what a page test can't see or cause. They check that progress outlasts a killed browser, that a lost canvas is painted again, that buttons have enough contrast, that reduced motion stops a new star from swelling, and which notes are played. They also cover:
+The scripts in test/ play the built site, for what a page test can't see or cause. They check that progress outlasts a killed browser, that a lost canvas is painted again, that buttons have enough contrast, that reduced motion stops a new star from swelling, that an earned star differs with forced colors, and which notes are played. They also cover:
 
 - Links, Clear and other moves after a crash, with the recovery held up. Stet itself recovers a save that's all in one text, and only then reads the page's own backups. That order and the 20 seconds were observed, and Stet doesn't promise them, so run these scripts on any new version.
 - The shore after a crash, and a harbor with a block in every cell, dug away and brought back.

@@ -105,7 +105,7 @@ button.tool:hover { border-color: var(--mist) }
 .goals { display: grid; gap: 0.2rem; margin: 0; padding: 0.65rem 0.8rem; border-radius: var(--radius); background: var(--slate) }
 .goals li { display: flex; align-items: center; gap: 0.55rem; margin: 0; font-size: 0.88rem }
 .goals small { color: var(--mist) }
-.star { color: #4d6480; font-size: 1.25rem; line-height: 1.2 }
+.star { color: var(--mist); font-size: 1.25rem; line-height: 1.2 }
 .met .star { color: var(--above); animation: pop 0.5s }
 @keyframes pop { 40% { transform: scale(1.7) rotate(20deg) } }
 

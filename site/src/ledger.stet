@@ -50,7 +50,7 @@ pub view Ledger() {
 view Goal(is_met: Bool, children: view()) {
   <li class.met={is_met}>
     <span class="star" role="img" aria-label={if is_met { "Earned" } else { "Not earned" }}>
-      "★"
+      if is_met { "★" } else { "☆" }
     </span>
     <span>children()</span>
   </li>
