@@ -51,7 +51,7 @@ In detail:
 - **Clear asks first in the harbor,** and works at once in a puzzle. "Keep it" and Escape change nothing, and clearing is one step of Undo. The harbor holds one town, and Undo ends with a reload, a change of level or another tab's work on the same level. After that, a town that was cleared or replaced is gone for good.
 - **A town's link asks first** if the save has a harbor town, or another tab has just opened a town's link. On a site that isn't on https, the browser has no lock to tell that by, so of two that open at the same moment, either town may win.
 - **After a crash, the save comes back a moment after the page opens.** The page can't tell that there was no crash, so it always waits for that before it saves or follows a link. The link stays in the address meanwhile. Moves that are made in that moment, even a Clear, are dropped if the recovery or another tab changes that level, or the page is closed.
-- **Stet gives that recovery up if the disk takes 20 seconds.** A town's link then asks anyway, and a reload tries again, but a move before that reload replaces the town that wasn't recovered in its level, and can lower its stars. A change of level then only replaces which level was last. If the browser refuses its database outright, the page takes it that there's nothing to recover.
+- **Stet gives that recovery up if the disk takes 20 seconds.** A town's link then asks anyway, and a reload tries again. "Limits" says what a move before that reload costs. If the browser refuses its database outright, the page takes it that there's nothing to recover.
 - **Share shows its link if the browser won't copy it,** whole and selected, until you press Close or Escape. It's the link to the town as it was when you pressed Share, even if another tab has changed it since. If the browser asks whether it may copy, nothing shows until you answer.
 - **A save that can't be used is passed over in silence.** That's one that's damaged, or a town that no longer fits its level, and the next move overwrites it. Only a hand edit or a change to the levels is known to cause either.
 
@@ -107,6 +107,14 @@ In detail:
 - The paper boat has a red hull and two white sails. It sails to and fro on the widest open water in view, and stays away if there's no room.
 - Names and signs grow as the town gets smaller on the screen, but no wider than a cell.
 - From 320 pixels wide, with the browser's font at up to 24, the buttons over the sky and the banner are whole, and cover no cell. To fit, they grow less than the other text does.
+
+## Limits
+
+- Undo keeps 1,000 steps, and holding Enter repeats a tool.
+- After a recovery was given up, a change of level is saved, as a move is, along with anything that was held back. Each replaces just its own part of the save that wasn't recovered: a move its level's town, and perhaps its stars, and a change of level which level was last.
+- A reload opens the level that any tab opened last, and drops a town's link that's still asking.
+- On a scrolled phone, a notice can cover the buttons.
+- A hint's cell is only shown on the canvas.
 
 ## What's proved
 
