@@ -91,7 +91,8 @@ Two things must always hold:
 In detail:
 
 - **Each tab follows the others' work** in the level that it has open.
-- **Where two tabs change the same level at the same moment,** either town may win, and so may either's stars.
+- **Where two tabs change the same level at the same moment,** either town may win, and so may either's stars. That includes a town's link and your very first move in the harbor.
+- **A move reaches the disk a moment after it's made,** and is only safe from a crash from then on.
 - **What the browser refuses to save** gives a notice, and is tried again with the next change.
 - **A save from before each level was saved by itself** still opens, and is never rewritten. So a puzzle of its that's forgotten is gone from the game, but still takes up room.
 
@@ -149,7 +150,7 @@ The proofs about the shore tell a puzzle from the harbor by its having given blo
 Keeping and sharing:
 
 - **Progress.** Saving a town never lowers a level's best stars, and every other level still opens with the same shore, town and stars. So changing the harbor's shore changes no puzzle (`progress.stet`).
-- **One tab's saving.** A change to a level makes no entry for another, where levels are told apart by the SHA-256 of their names. News of other levels drops nothing that the tab has yet to store. A recovery leaves every entry at least as recent as its backup's, and replaces none by an older one (`save.stet`). That the entries add up to the right progress, and that a backup is only deleted once a later one has all of it, aren't proved.
+- **One tab's saving.** A change to a level makes no entry for another, where levels are told apart by the SHA-256 of their names. News of other levels drops nothing that the tab has yet to store. A recovery leaves every entry at least as recent as its backup's, and replaces no stored one by an older one (`save.stet`). That the entries add up to the right progress, and that a backup is only deleted once a later one has all of it, aren't proved.
 - **From friends.** Keeping a friend's puzzle touches no town or stars, and puts it first unless it's there already. Forgetting one drops just that puzzle, its town and its stars (`progress.stet`).
 - **Making a puzzle.** A town is ready for the maker exactly when it has two homes or more, a shop, and everyone reached in both towns. A draft never gains a block, or loses a home or a shop. A lift keeps every block that can stand without the one lifted, and is refused only if it would take a home or a shop, or the cell is empty (`draft.stet`). That the maker's moves never reach the harbor or the save is only tested.
 - **A friend's puzzle** is checked each time that its link opens. Any that passes starts with no star, and has a three-star answer within its stock. One that passed for its maker opens as the same puzzle for a friend. It's never saved under another puzzle's name, or the harbor's (`parcel.stet`). That it has the draft's own blocks and spares, that every good draft passes, and that nothing passes that the maker couldn't send, are only tested.

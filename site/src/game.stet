@@ -133,7 +133,7 @@ pub fn open(chosen: Level) {
 }
 
 // Opens a friend's puzzle, and keeps it. Nobody was asked, so if the recovery may have been given
-// up, it's left to the first move to replace the save.
+// up, it's left to the first move to save it.
 pub fn receive(puzzle: Level) {
   hold_back(puzzle, it => it.keep(puzzle))
   if @recovery == :done { save_held_back() }

@@ -45,6 +45,8 @@ fn keys_of(name: Str) -> List<Key> {
 // Stamps up to 0 only give the order of an all-in-one save's puzzles, and say nothing of age. Every
 // tab has to settle a tie in the same way.
 fn Entry.is_newer(self, other: Entry) -> Bool {
+  claim if result { @stamp >= other.stamp } else { @stamp <= max(other.stamp, 0) }
+
   if @stamp <= 0 { return false }
   if @stamp != other.stamp { @stamp > other.stamp } else { json.encode(self) > json.encode(other) }
 }
