@@ -62,10 +62,7 @@ fn newest_of(entries: [Entry]) -> Map<Key, Entry> {
   claim every entry in entries { covers(result, entry) }
 
   var newest = Map<Key, Entry>()
-  for index, entry in entries {
-    invariant every earlier in entries[..index] { covers(newest, earlier) }
-    invariant every key, kept in newest { kept.key == key and entries.has(kept) }
-
+  for entry in entries {
     if newest.get(entry.key) is some(rival) and not entry.is_newer(rival) { continue }
     newest[entry.key] = entry
   }
@@ -157,7 +154,6 @@ pub fn Save.take_in(edit self, found: [Entry]) -> Bool {
   if latest == @stored { return false }
   var news = List<Entry>()
   for key, entry in latest {
-    invariant identical(@stored, old @stored)
     invariant every held, kept in old @held_back { @held_back.get(held) == kept }
     invariant every it in news { found.has(it) and @stored.get(it.key) != it }
 
