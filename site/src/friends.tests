@@ -2,7 +2,7 @@
 import test_tabs { css, wait }
 import ./builder { harbor_sketch, street_puzzle }
 import ./parcel { Parcel }
-import ./player { Player, address_of, come_back, follow, save_with_friends }
+import ./player { Player, address_of, come_back, follow, old_save, save_with_friends }
 
 with test_tabs
 
@@ -216,4 +216,42 @@ test "a friend's puzzle can be played when nothing can be saved" {
   player.tab.visit(address_of(street_puzzle()))
   for column in [7, 8, 10] { player.click(column, 0) }
   expect player.title() == title and player.stars() == 3
+}
+
+test "the banner has words for each number of stars, and there are no hints at three" {
+  set_time_limit(120s)
+  player = follow(address_of(street_puzzle()))
+  tab = player.tab
+  expect not tab.is_visible(css(".banner"))
+  for column in [7, 8] { player.click(column, 0) }
+  expect tab.texts(css(".banner span")) == ["★", "All friends can meet. Now the shops!"]
+  for column in [5, 10] { player.click(column, 0) }
+  expect tab.texts(css(".banner span")) == ["★★", "Can you do it with fewer blocks?"]
+  expect tab.is_enabled("Hint")
+  player.pick("Remove")
+  player.click(5, 0)
+  expect tab.texts(css(".banner span")) == ["★★★", "Both towns are delighted."]
+  expect tab.is_disabled("Hint")
+  tab.press("h")
+  expect not tab.has_text(css(".advice"), "Hint")
+}
+
+test "of two all-in-one saves, only the one in :unsent counts, and its puzzles can be forgotten" {
+  set_time_limit(120s)
+  player = follow("/")
+  tab = player.tab
+  tab.store(:local, "progress", old_save, is_heard: false)
+  tab.store(:unsent, "progress", save_with_friends, is_heard: false)
+  tab.reload()
+  expect player.title() == "Played" and player.score() == "Score 12 of 14"
+  tab.click("Puzzles")
+  expect tab.texts(css(".cards .earned"))[..2] == ["★★★", "☆☆☆"]
+  for target in ["Forget Dropped", "Forget it"] { tab.click(target) }
+  tab.reload()
+  tab.click("Puzzles")
+  expect tab.texts(css(".friends bdi")) == ["Played"]
+  tab.visit(address_of(Parcel { ..street_puzzle(), title: "Dropped" }))
+  expect player.title() == "Dropped" and player.score() == "Score 7 of 14"
+  tab.click("Puzzles")
+  expect tab.texts(css(".friends bdi")) == ["Dropped", "Played"]
 }

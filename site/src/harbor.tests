@@ -76,3 +76,17 @@ test "Clear takes the blocks, and leaves the shore that came in a link" {
   player.tab.reload()
   expect player.shore() == "__~~_~~~~~~_" and player.score() == "Score 0 of 0"
 }
+
+test "the harbor only counts homes and shops, which 9 and 0 pick, and it has no hints" {
+  set_time_limit(120s)
+  player = arrive()
+  tab = player.tab
+  tab.click("Free build")
+  expect tab.texts(css(".tool:has(.stock) .name")) == ["Home", "Shop"] and player.stock() == [0, 1]
+  for target in ["Clear", "Clear it"] { tab.click(target) }
+  expect player.stock() == [4, 6] and not tab.is_visible("Hint")
+  for (key, picked) in [("9", "Home"), ("0", "Shop"), ("h", "Shop")] {
+    tab.press_in(css("#town"), key)
+    expect tab.texts(css(".tool[aria-pressed=true] .name")) == [picked]
+  }
+}

@@ -96,3 +96,15 @@ test "a hint picks its tool and marks its cell, until the town changes" with tes
   player.tab.click("Hint")
   expect player.tab.is_visible("Hint: build the balcony in the marked place.")
 }
+
+test "a hint goes while another tool is picked, and comes back with its own" with test_tabs {
+  set_time_limit(120s)
+  tab = arrive().tab
+  hint = "Hint: build the balcony in the marked place."
+  tab.click("Hint")
+  expect tab.texts(css(".advice")) == [hint]
+  tab.press("x")
+  expect not tab.has_text(css(".advice"), "Hint")
+  tab.press("1")
+  expect tab.texts(css(".advice")) == [hint]
+}

@@ -121,3 +121,35 @@ test "nothing but closing it ends or hides the notice of a link that couldn't be
     },
   )
 }
+
+test "an address that has both a puzzle and a town opens just the town" {
+  set_time_limit(120s)
+  player = follow(address_of(street_puzzle()) + small_town().replace("/?", "&"))
+  tab = player.tab
+  expect player.title() == "The Open Harbor" and player.score() == "Score 14 of 14"
+  expect tab.count(css("dialog")) == 0 and not tab.address().contains("=")
+  tab.click("Puzzles")
+  expect tab.texts(css(".friends bdi")) == []
+}
+
+test "a reload opens the level that any tab opened last, and drops a town's link that's asking" {
+  set_time_limit(120s)
+  player = follow("/")
+  tab = player.tab
+  tab.click("Free build")
+  player.pick("Remove")
+  player.click(0, 0)
+  other = arrive().tab
+  for target in ["Puzzles", css(".cards button", showing: "The Bowl")] { other.click(target) }
+  wait(100ms)
+  expect player.title() == "The Open Harbor" and player.score() == "Score 29 of 74"
+  tab.reload()
+  expect player.title() == "2. The Bowl"
+
+  tab.visit(small_town())
+  expect tab.is_visible("Open the town from this link?")
+  tab.reload()
+  expect player.title() == "2. The Bowl" and tab.count(css("dialog")) == 0
+  tab.click("Free build")
+  expect player.score() == "Score 29 of 74"
+}
