@@ -27,7 +27,7 @@ claim never uses game.rebuild except [game.replace_harbor, game.clear]
 claim before game.forget(_) { dialog.confirm returned true }
 
 // Only what's held back is ever stored, so no tab writes more of the save than it has to.
-claim never uses shelf.store except [game.save_held_back]
+claim never uses shelf.store except [shelf.store_held_back]
 
 task open_link { await sharing.follow_link() }
 

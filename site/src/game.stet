@@ -1,8 +1,8 @@
 // The state of the game, and everything that the player can do to it.
-import storage
 import extra/undo { History }
 import widgets/dialog
 import widgets/toasts
+import ./autosave { autosave }
 import ./harbor { harbor }
 import ./hints { Hint, next_hint }
 import ./level { Level, Stars, count_stars }
@@ -11,8 +11,6 @@ import ./parcel
 import ./progress { Progress }
 import ./project { Project }
 import ./puzzles { puzzles }
-import ./save { Entry, Save, entries_of }
-import ./shelf
 import ./sketch { town_of }
 import ./sound
 import ./survey { Survey }
@@ -21,57 +19,8 @@ import ./town { Cell }
 
 const levels: List<Level> = puzzles + [harbor]
 
-// Stet gives a recovery up after 20 seconds, without a word. So one that takes this long is
-// doubted.
-const slow_recovery = 15s
-
-type Recovery = awaited | done | doubtful
-
-// A player may have a save that's all in one text, in :unsent or else in :local. It's only read.
-live older_save = storage.slot("progress", Progress {}, on.outside_change: follow_save())
-
-live all_in_one =
-  storage.slot("progress", @older_save.value, area: :unsent, on.outside_change: follow_save())
-
-live carried_on = entries_of(@all_in_one.value)
-
-var saved = Save(find_entries())
-live other_tabs = storage.watch(shelf.entry_prefix, on.outside_change: follow_save())
-var is_backup_due = false
-var has_failed_to_save = false
-
-task warn_of_failure {
-  run while @has_failed_to_save
-
-  warning = "Your changes couldn't be saved on this device."
-  _ = await toasts.show_with_button(warning, "Dismiss", kind: :error, duration: 0s)
-}
-
-// What a crash took from the save comes back a moment after the page opens. A move before then
-// could be made on a town that's out of date, so until then the progress is held back.
-var recovery = Recovery.awaited
-
-task recover_and_back_up {
-  began = Clock.monotonic()
-
-  // Stet recovers an all-in-one save, and doesn't say when there was nothing to put back. But a
-  // tab's calls to the disk go in order, and that one is first, so it's over once this one is.
-  (names, backed_up) = await shelf.read_backups()
-  _ = @saved.take_in(find_entries())
-  @saved.recover(backed_up)
-  @recovery = if Clock.monotonic() - began < slow_recovery { :done } else { :doubtful }
-  save_held_back()
-  show_save()
-
-  var known = names
-  loop {
-    await until @is_backup_due
-    @is_backup_due = false
-    await shelf.back_up(@saved.entries(), edit known)
-  }
-}
-
-pub live progress = @saved.progress()
+pub live saving = autosave(on.outside_change: follow_progress())
+pub live progress = @saving.progress
 
 pub var level = last_level(@progress)
 pub var project = @progress.resume(@level)
@@ -128,24 +77,18 @@ fn last_level(kept: Progress) -> Level {
 }
 
 pub fn open(chosen: Level) {
-  change_progress(chosen, it => it.last_level = chosen.name)
+  @saving.change(chosen, :player, it => it.last_level = chosen.name)
   go_to(chosen)
 }
 
-// Opens a friend's puzzle, and keeps it. Nobody was asked, so if the recovery may have been given
-// up, it's left to the first move to save it.
+// Opens a friend's puzzle that came in a link, and keeps it without asking.
 pub fn receive(puzzle: Level) {
-  hold_back(puzzle, it => it.keep(puzzle))
-  if @recovery == :done { save_held_back() }
+  @saving.change(puzzle, :page, it => it.keep(puzzle))
   go_to(puzzle)
 }
 
-pub fn until_saved() {
-  await until @saved.held_back.is_empty() or @has_failed_to_save
-}
-
 pub fn forget(puzzle: Level) {
-  change_progress(puzzle, it => it.forget(puzzle))
+  @saving.change(puzzle, :player, it => it.forget(puzzle))
   if @level == puzzle { open(levels[0]) }
 }
 
@@ -160,15 +103,27 @@ fn go_to(chosen: Level) {
   @history.clear()
 }
 
+// Shows what the recovery or another tab has done. If this level's town has changed, the history
+// goes, since it could erase that change.
+fn follow_progress() {
+  if not @progress.has(@level) { go_to(levels[0]) }
+  latest = @progress.resume(@level)
+  if latest == @project { return }
+  @project = latest
+  @history.clear()
+}
+
 // Waits for the recovery, and goes to the level that the page would have opened with but for a
 // crash.
 pub fn catch_up() {
-  await until @recovery != :awaited
+  await @saving.until_recovery_ends()
   last = last_level(@progress)
   if @level != last { open(last) }
 }
 
-pub fn may_have_harbor_town() -> Bool { @recovery != :done or @progress.sketches.has(harbor.name) }
+pub fn may_have_harbor_town() -> Bool {
+  not @saving.is_recovered or @progress.sketches.has(harbor.name)
+}
 
 pub fn pick(chosen: Tool) { @picked = chosen }
 
@@ -185,7 +140,7 @@ pub fn use_tool(used: Tool) {
     return
   }
 
-  save()
+  record_town()
   if @stars > stars_before { sound.cheer(@stars) } else { sound.plink(cell.story) }
 }
 
@@ -199,12 +154,12 @@ pub fn ask_for_hint() {
 
 pub fn undo() {
   if making.is_open { return making.undo() }
-  if @history.undo(edit @project) { save() }
+  if @history.undo(edit @project) { record_town() }
 }
 
 pub fn redo() {
   if making.is_open { return making.redo() }
-  if @history.redo(edit @project) { save() }
+  if @history.redo(edit @project) { record_town() }
 }
 
 pub action clear() {
@@ -237,51 +192,12 @@ pub fn replace_harbor(replacement: Project) {
 
 fn rebuild(replacement: Project) {
   @history.change(edit @project, it => it = replacement)
-  save()
+  record_town()
 }
 
-fn save() {
+fn record_town() {
   (played, town, earned) = (@level, @project.town, @stars)
 
   // Another tab may have just forgotten this puzzle.
-  change_progress(played, it => if it.has(played) { it.record(played, town, earned) })
-}
-
-fn change_progress(about: Level, make_change: pure fn(edit Progress)) {
-  hold_back(about, make_change)
-  if @recovery != :awaited { save_held_back() }
-}
-
-fn hold_back(about: Level, make_change: pure fn(edit Progress)) {
-  was_behind = @saved.take_in(find_entries())
-  @saved.change(about, Clock.now().ms(), make_change)
-  if was_behind { show_save() }
-}
-
-// Whatever the browser refuses stays held back, and is tried again with the next change.
-fn save_held_back() {
-  for entry in @saved.held_back.values() {
-    if shelf.store(entry) { @saved.mark_stored(entry.key) }
-    @is_backup_due = true
-  }
-
-  @has_failed_to_save = not @saved.held_back.is_empty()
-}
-
-fn find_entries() -> List<Entry> { @carried_on + shelf.read_entries() }
-
-// Takes on what another tab has done.
-fn follow_save() {
-  if not @saved.take_in(find_entries()) { return }
-  if @recovery == :done { save_held_back() }
-  show_save()
-}
-
-// If this level's town has changed, the history goes, since it could erase that change.
-fn show_save() {
-  if not @progress.has(@level) { go_to(levels[0]) }
-  latest = @progress.resume(@level)
-  if latest == @project { return }
-  @project = latest
-  @history.clear()
+  @saving.change(played, :player, it => if it.has(played) { it.record(played, town, earned) })
 }

@@ -113,7 +113,7 @@ fn open_puzzle(code: Str) {
   game.receive(puzzle)
 
   // Until then, a reload would lose it.
-  await game.until_saved()
+  await game.saving.until_written_or_refused()
   router.replace("?")
 }
 

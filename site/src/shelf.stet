@@ -5,7 +5,7 @@
 // whatever another tab has written meanwhile.
 import json { Json }
 import page
-import ./save { Entry }
+import ./save { Entry, Save }
 
 pub const entry_prefix = "entry/"
 const backup_prefix = "backup/"
@@ -24,7 +24,14 @@ pub fn read_entries() -> List<Entry> {
   entries
 }
 
-pub fn store(entry: Entry) -> Bool {
+// Whatever the browser refuses stays held back.
+pub fn store_held_back(edit saved: Save) {
+  for entry in saved.held_back.values() {
+    if store(entry) { saved.mark_stored(entry.key) }
+  }
+}
+
+fn store(entry: Entry) -> Bool {
   Storage.set(:local, "{entry_prefix}{entry.key.part.name}/{entry.key.digest}", json.encode(entry))
 }
 
