@@ -1,5 +1,6 @@
 // The buttons that float over the sky.
 import icons { Icon }
+import ./board
 import ./game
 import ./making
 import ./sharing
@@ -11,8 +12,8 @@ pub view Controls() {
       class="icon"
       aria-label="Undo"
       data-tip="Undo"
-      disabled={not game.can_undo}
-      on.click={game.undo()}
+      disabled={not board.scene.can_undo}
+      on.click={board.play(:undo)}
     >
       <Icon name={icons.undo_2}/>
     </button>
@@ -20,12 +21,12 @@ pub view Controls() {
       class="icon"
       aria-label="Redo"
       data-tip="Redo"
-      disabled={not game.can_redo}
-      on.click={game.redo()}
+      disabled={not board.scene.can_redo}
+      on.click={board.play(:redo)}
     >
       <Icon name={icons.redo_2}/>
     </button>
-    <button disabled={not game.can_clear} on.click={game.clear()}>"Clear"</button>
+    <button disabled={not board.scene.can_clear} on.click={board.play(:clear)}>"Clear"</button>
     if game.level.answer is not none {
       <button disabled={game.stars == 3} on.click={game.ask_for_hint()}>"Hint"</button>
     }

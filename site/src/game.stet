@@ -1,4 +1,4 @@
-// The state of the game, and everything that the player can do to it.
+// The level that's open, and the moves that the player can make in it.
 import extra/undo { History }
 import widgets/dialog
 import widgets/toasts
@@ -7,6 +7,7 @@ import ./harbor { harbor }
 import ./hints { Hint, next_hint }
 import ./level { Level, Stars, count_stars }
 import ./making
+import ./mode { Move, Scene }
 import ./parcel
 import ./progress { Progress }
 import ./project { Project }
@@ -27,31 +28,21 @@ pub var project = @progress.resume(@level)
 var picked = Tool.build(@level.stock[0].0)
 var history = History<Project>.new()
 
-// Whatever was picked in the harbor, a click in the maker takes a block out.
-pub live tool = if making.is_open { Tool.erase } else { @picked }
-
-// Where the player is pointing, which may be outside the town, and the cell that the tool is on.
-var pointed: Cell? = none
-pub live cursor = aim(@tool)
+// Where the player is pointing, which may be outside the town.
+pub var pointed: Cell? = none
 
 // The last hint that was asked for, with the project that it was about.
 var asked: (Hint, Project)? = none
 
 pub live hint: Hint? = if @asked is some((hint, about))
     and about == @project
-    and hint.tool == @tool {
+    and hint.tool == @picked {
   hint
 } else {
   none
 }
 
-// While the maker is open, the page shows what's left of its draft, and the moves go there.
-pub live shown = making.draft?.left else @project
-pub live can_undo = if making.is_open { making.history.can_undo() } else { @history.can_undo() }
-pub live can_redo = if making.is_open { making.history.can_redo() } else { @history.can_redo() }
-pub live can_clear = (making.draft?.par() else @project.blocks_used()) > 0
-
-pub live survey = Survey(@shown.town)
+pub live survey = Frozen.of(Survey(@project.town))
 pub live par = @level.par()
 
 pub live stars: Stars = if @par is some(par) {
@@ -60,11 +51,21 @@ pub live stars: Stars = if @par is some(par) {
   0
 }
 
-pub live toolbox: List<Tool> = if making.is_open {
-  []
-} else {
+live toolbox: List<Tool> = {
   others: List<Tool> = if @project.has_fixed_shore() { [:erase] } else { [:shore, :erase] }
   @level.stock.map(((kind, _)) => Tool.build(kind)) + others
+}
+
+pub live scene = Scene {
+  project: @project,
+  lifted: Map(),
+  tool: @picked,
+  toolbox: @toolbox,
+  outcome: Tool.outcome(@picked, @project, _),
+  keys: "The arrows move, Enter builds and Delete removes.",
+  can_undo: @history.can_undo(),
+  can_redo: @history.can_redo(),
+  can_clear: @project.blocks_used() > 0,
 }
 
 pub live puzzle_index = puzzles.find(@level)
@@ -129,11 +130,24 @@ pub fn pick(chosen: Tool) { @picked = chosen }
 
 pub fn point_at(cell: Cell?) { @pointed = cell }
 
-fn aim(used: Tool) -> Cell? { used.aim(@shown.town, try @pointed) }
+pub fn ask_for_hint() {
+  if @stars == 3 { return }
+  answer = @level.answer else return
+  next = next_hint(@project, town_of(answer)) else return
+  @asked = (next, @project)
+  @picked = next.tool
+}
 
-pub fn use_tool(used: Tool) {
-  cell = aim(used) else return
-  if making.is_open { return making.lift(cell) }
+pub fn play(move: Move) {
+  match move {
+    :use_tool(used, cell) => use_tool(used, cell)
+    :undo => if @history.undo(edit @project) { record_town() }
+    :redo => if @history.redo(edit @project) { record_town() }
+    :clear => clear()
+  }
+}
+
+fn use_tool(used: Tool, cell: Cell) {
   stars_before = @stars
   @history.change(edit @project, it => used.apply(edit it, cell)) catch refusal {
     toasts.show(explain(refusal, used))
@@ -144,28 +158,9 @@ pub fn use_tool(used: Tool) {
   if @stars > stars_before { sound.cheer(@stars) } else { sound.plink(cell.story) }
 }
 
-pub fn ask_for_hint() {
-  if @stars == 3 { return }
-  answer = @level.answer else return
-  next = next_hint(@project, town_of(answer)) else return
-  @asked = (next, @project)
-  @picked = next.tool
-}
-
-pub fn undo() {
-  if making.is_open { return making.undo() }
-  if @history.undo(edit @project) { record_town() }
-}
-
-pub fn redo() {
-  if making.is_open { return making.redo() }
-  if @history.redo(edit @project) { record_town() }
-}
-
-pub action clear() {
+action clear() {
   skip if running
 
-  if making.is_open { return making.put_all_back() }
   if @level != harbor {
     rebuild(@project.cleared())
     return

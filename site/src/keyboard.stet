@@ -1,5 +1,6 @@
 // Playing by the keyboard.
 import widgets/shortcuts { Command }
+import ./board
 import ./game
 import ./town { Cell }
 
@@ -9,14 +10,14 @@ const tool_keys = ["1", "2", "3", "4", "5", "6", "7", "8", "9", "0"]
 
 var listener = shortcuts.Listener()
 
-pub live commands = List.filled_by(game.toolbox.size, index => tool_command(index)) + [
+pub live commands = List.filled_by(board.toolbox.size, index => tool_command(index)) + [
   Command { id: Shortcut.undo, label: "Undo", keys: "mod+z" },
   Command { id: Shortcut.redo, label: "Redo", keys: "mod+shift+z" },
   Command { id: Shortcut.hint, label: "Hint", keys: "h" },
 ]
 
 fn tool_command(index: Int) -> Command<Shortcut> {
-  tool = game.toolbox[index]
+  tool = board.toolbox[index]
   keys = match tool {
     :build(_) => tool_keys[index]
     :shore => "s"
@@ -29,10 +30,10 @@ fn tool_command(index: Int) -> Command<Shortcut> {
 pub fn press_anywhere(event: KeyEvent) {
   shortcut = @listener.press(event, @commands) else return
   match shortcut {
-    :undo => game.undo()
-    :redo => game.redo()
+    :undo => board.play(:undo)
+    :redo => board.play(:redo)
     :hint => game.ask_for_hint()
-    :pick(index) => game.pick(game.toolbox[index])
+    :pick(index) => game.pick(board.toolbox[index])
   }
 }
 
@@ -43,8 +44,8 @@ pub fn press_in_town(event: KeyEvent) {
     "ArrowRight" => move_cursor(1, 0)
     "ArrowUp" => move_cursor(0, 1)
     "ArrowDown" => move_cursor(0, -1)
-    "Enter" | " " => game.use_tool(game.tool)
-    "Delete" | "Backspace" => game.use_tool(:erase)
+    "Enter" | " " => board.use_tool(board.tool)
+    "Delete" | "Backspace" => board.use_tool(:erase)
     else => return
   }
 
@@ -52,10 +53,10 @@ pub fn press_in_town(event: KeyEvent) {
 }
 
 fn move_cursor(columns: Int, stories: Int) {
-  next = match game.cursor {
+  next = match board.cursor {
     some(cell) => Cell { column: cell.column + columns, story: cell.story + stories }
     none => Cell { column: 0, story: 0 }
   }
 
-  if game.project.town.contains(next) { game.point_at(next) }
+  if board.town.contains(next) { game.point_at(next) }
 }

@@ -1,6 +1,7 @@
 // The score, the stars, and a table of who is reached in which town.
 import fields
 import extra/data_table
+import ./board
 import ./game
 import ./score { friendship_score, shop_score }
 import ./survey { Friendship, Shop }
@@ -42,7 +43,7 @@ pub view Ledger() {
     }
     <Lines/>
     <p class="score" role="status">
-      "Score " <strong>"{game.survey.score()}"</strong> " of {game.survey.highest_score()}"
+      "Score " <strong>"{board.survey.score()}"</strong> " of {board.survey.highest_score()}"
     </p>
   </section>
 }
@@ -57,7 +58,7 @@ view Goal(is_met: Bool, children: view()) {
 }
 
 view Lines() {
-  live lines = game.survey.friendships.map(friendship_line) + game.survey.shops.map(shop_line)
+  live lines = board.survey.friendships.map(friendship_line) + board.survey.shops.map(shop_line)
   live columns = [
     data_table.column("name", "Visits", sortable: false, width: 126),
     data_table.column("above", "Above", sortable: false, width: 60, cell_class: "above"),

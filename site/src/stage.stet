@@ -1,10 +1,10 @@
 // The canvas on which both towns are drawn, and built.
 import browser
+import ./board
 import ./camera { Camera }
 import ./crowd { Crowd }
 import ./game
 import ./keyboard
-import ./making
 import ./picture/easel { Easel }
 import ./picture/people_art { draw_people, draw_thoughts }
 import ./picture/plan_art {
@@ -21,16 +21,11 @@ const longest_frame = 0.25
 var crowd = Crowd()
 var signs = Signs {}
 
-live trail_above = trail_of(game.survey.above)
-live trail_below = trail_of(game.survey.below)
-live is_perfect = 0 < game.survey.score() and game.survey.score() == game.survey.highest_score()
-live open_cells: List<Cell> = if making.is_open { [] } else { game.tool.open_cells(game.project) }
-
-live outcome: Town? = match (game.cursor, making.draft) {
-  (some(cell), some(draft)) => draft.outcome(cell)
-  (some(cell), none) => game.tool.outcome(game.project, cell)
-  (none, _) => none
-}
+live trail_above = trail_of(board.survey.above)
+live trail_below = trail_of(board.survey.below)
+live is_perfect = 0 < board.survey.score() and board.survey.score() == board.survey.highest_score()
+live open_cells = board.tool.open_cells(board.project)
+live outcome: Town? = if board.cursor is some(cell) { board.scene.outcome(cell) } else { none }
 
 fn animate(canvas: HTMLCanvasElement) {
   var easel = Easel.on(canvas) else return
@@ -39,9 +34,9 @@ fn animate(canvas: HTMLCanvasElement) {
     seconds = await Window.next_frame() / 1000.0
     elapsed = (seconds - last_frame).clamp(0.0, longest_frame)
     last_frame = seconds
-    @crowd.advance(game.survey, elapsed)
-    @signs.advance(game.survey.shops, elapsed)
-    camera = easel.prepare(game.shown.town) else continue
+    @crowd.advance(board.survey, elapsed)
+    @signs.advance(board.survey.shops, elapsed)
+    camera = easel.prepare(board.town) else continue
 
     // For someone who prefers less motion, the people walk but the scenery's clock is stopped.
     is_calm = Window.matches_media("(prefers-reduced-motion: reduce)")
@@ -54,28 +49,28 @@ fn draw_frame(easel: Easel, camera: Camera, seconds: F64) {
   growth = camera.label_growth()
   draw_scenery(pen, camera, seconds)
   if @is_perfect { draw_festival(pen, camera, seconds) }
-  draw_boat(pen, camera, game.shown.town, seconds)
+  draw_boat(pen, camera, board.town, seconds)
   draw_open_cells(pen, @open_cells)
-  if making.draft is some(draft) { draw_lifted(pen, draft.answer, draft.left.town) }
+  draw_lifted(pen, board.scene.lifted)
   easel.draw_buildings(seconds)
   draw_waterline(pen, camera)
   draw_trail(pen, :above, @trail_above)
   draw_trail(pen, :below, @trail_below)
-  draw_nameplates(pen, game.shown.town, growth)
-  draw_people(pen, game.shown.town, @crowd.walkers)
-  draw_signs(pen, game.survey.shops, @signs, growth)
-  draw_thoughts(pen, game.shown.town, @crowd.walkers)
+  draw_nameplates(pen, board.town, growth)
+  draw_people(pen, board.town, @crowd.walkers)
+  draw_signs(pen, board.survey.shops, @signs, growth)
+  draw_thoughts(pen, board.town, @crowd.walkers)
   if game.hint is some(hint) { draw_hint(pen, hint.cell, seconds) }
-  cell = game.cursor else return
-  if game.tool == :shore and @outcome is some(changed) {
-    draw_shore_preview(pen, cell, game.shown.town, changed, growth)
+  cell = board.cursor else return
+  if board.tool == :shore and @outcome is some(changed) {
+    draw_shore_preview(pen, cell, board.town, changed, growth)
   } else {
-    draw_preview(pen, cell, game.shown.town, @outcome)
+    draw_preview(pen, cell, board.town, @outcome)
   }
 }
 
 fn follow(event: PointerEvent) {
-  game.point_at(Camera(game.shown.town, event.width, event.height).cell_at(event.x, event.y))
+  game.point_at(Camera(board.town, event.width, event.height).cell_at(event.x, event.y))
 }
 
 // A right click, a Mac's Control-click and a long press all ask for a context menu. So do the Menu
@@ -86,8 +81,8 @@ fn is_from_pointer(menu: PointerEvent) -> Bool {
 
 // What the preview shows, for someone who can't see it.
 fn describe(cell: Cell) -> Text {
-  town = game.shown.town
-  if game.tool != :shore {
+  town = board.town
+  if board.tool != :shore {
     contents = town.blocks.get(cell)?.kind().label else "Empty"
     return "Column {cell.column + 1}, story {cell.story + 1}: {contents}"
   }
@@ -99,8 +94,6 @@ fn describe(cell: Cell) -> Text {
 }
 
 pub view Stage() {
-  keys = if making.is_open { " and Enter lifts" } else { ", Enter builds and Delete removes" }
-
   <div
     class="viewport"
     role="presentation"
@@ -108,27 +101,27 @@ pub view Stage() {
     on.pointerleave={game.point_at(none)}
     on.click={
       follow(event)
-      game.use_tool(game.tool)
+      board.use_tool(board.tool)
 
       // A finger that has left would go on showing the opposite of what it had just done.
-      if event.touch and game.tool == :shore { game.point_at(none) }
+      if event.touch and board.tool == :shore { game.point_at(none) }
     }
     on.contextmenu.prevent={
       if not is_from_pointer(event) { return }
       follow(event)
-      game.use_tool(:erase)
+      board.use_tool(:erase)
     }
   >
     <canvas
       id="town"
       role="application"
       tabindex="0"
-      aria-label="The town and its reflection. The arrows move{keys}."
+      aria-label="The town and its reflection. {board.scene.keys}"
       on.mount={await animate(element)}
       on.keydown={keyboard.press_in_town(event)}
     ></canvas>
   </div>
   <p id="cursor" class="sr-only" role="status">
-    if game.cursor is some(cell) { {describe(cell)} }
+    if board.cursor is some(cell) { {describe(cell)} }
   </p>
 }

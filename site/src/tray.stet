@@ -2,6 +2,7 @@
 import browser
 import icons { Icon }
 import ./blocks { Kind }
+import ./board
 import ./game
 import ./picture/block_art { draw_block, draw_railing, plasters }
 import ./picture/brush { Pen, cream }
@@ -13,20 +14,20 @@ const most_worth_counting = 9
 pub view Tray() {
   <section class="tray" aria-label="Tools">
     <div class="tools">
-      for tool in game.toolbox key tool.label() { <ToolButton tool={tool}/> }
+      for tool in board.toolbox key tool.label() { <ToolButton tool={tool}/> }
     </div>
     <p class="advice" role="status">
       if game.hint is some(hint) {
         <strong>{hint.wording(game.project.town)}</strong>
       } else {
-        {advice(game.tool)}
+        {advice(board.tool)}
       }
     </p>
   </section>
 }
 
 view ToolButton(tool: Tool) {
-  <button class="plain tool" aria-pressed={game.tool == tool} on.click={game.pick(tool)}>
+  <button class="plain tool" aria-pressed={board.tool == tool} on.click={game.pick(tool)}>
     <span class="name">{tool.label()}</span>
     match tool {
       :build(kind) => {

@@ -1,5 +1,6 @@
 // What the player is about to do: the places where a block could go, and a preview of it.
 import browser
+import ../blocks { Block }
 import ../camera { cell_units, corner_of }
 import ../town { Cell, Town }
 import ./block_art { draw_block, draw_outline }
@@ -31,12 +32,10 @@ pub fn draw_open_cells(pen: Pen, cells: [Cell]) {
   })
 }
 
-// The blocks of `whole` that have been lifted out of it.
-pub fn draw_lifted(pen: Pen, whole: Town, left: Town) {
+pub fn draw_lifted(pen: Pen, lifted: Map<Cell, Block>) {
   in_both_towns(pen, realm => {
     color = if realm == :above { "rgb(84 44 70 / 0.6)" } else { "rgb(200 240 250 / 0.6)" }
-    for cell, block in whole.blocks {
-      if left.blocks.has(cell) { continue }
+    for cell, block in lifted {
       from_point(pen, corner_of(cell), () => draw_outline(pen, block, color))
     }
   })
