@@ -5,7 +5,6 @@ import widgets/tooltips
 import ./chooser { Banner, Chooser }
 import ./controls { Controls }
 import ./game
-import ./harbor { harbor }
 import ./help { Help }
 import ./keyboard
 import ./ledger { Ledger }
@@ -54,9 +53,9 @@ view Intro() {
 
 view LevelIntro() {
   <h2 id="level">
-    if game.puzzle_index is some(index) { "{index + 1}. " }
+    if game.level.kind is :numbered(number) { "{number}. " }
     <bdi>{game.level.title}</bdi>
   </h2>
   <p>{game.level.brief}</p>
-  if game.level == harbor { <MakeButton/> }
+  if game.level.kind is :harbor { <MakeButton/> }
 }

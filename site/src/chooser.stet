@@ -25,7 +25,7 @@ pub view Chooser() {
   <button class="small" on.click={@is_open = true}>
     <Icon name={icons.layout_grid}/>"Puzzles"
   </button>
-  if game.level != harbor {
+  if game.level.kind is not :harbor {
     <button class="small" on.click={game.open(harbor)}>
       <Icon name={icons.anchor}/>"Free build"
     </button>

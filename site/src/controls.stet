@@ -27,12 +27,12 @@ pub view Controls() {
       <Icon name={icons.redo_2}/>
     </button>
     <button disabled={not board.scene.can_clear} on.click={board.play(:clear)}>"Clear"</button>
-    if game.level.answer is not none {
+    if game.level.kind is not :harbor {
       <button disabled={game.stars == 3} on.click={game.ask_for_hint()}>"Hint"</button>
     }
     if making.is_open {
       <button class="primary" on.click={sharing.send_puzzle()}>"Send puzzle"</button>
-    } else if game.puzzle_index is none {
+    } else if game.level.kind is :harbor | :from_friend(_) {
       <button on.click={sharing.share(game.level)}>"Share"</button>
     }
     <button

@@ -52,7 +52,7 @@ pub live stars: Stars = if @par is some(par) {
 }
 
 live toolbox: List<Tool> = {
-  others: List<Tool> = if @project.has_fixed_shore() { [:erase] } else { [:shore, :erase] }
+  others: List<Tool> = if @level.kind is :harbor { [:shore, :erase] } else { [:erase] }
   @level.stock.map(((kind, _)) => Tool.build(kind)) + others
 }
 
@@ -68,8 +68,8 @@ pub live scene = Scene {
   can_clear: @project.blocks_used() > 0,
 }
 
-pub live puzzle_index = puzzles.find(@level)
-pub live next_level = if @puzzle_index is some(index) { levels.get(index + 1) } else { none }
+// The harbor comes after the last puzzle.
+pub live next_level = if @level.kind is :numbered(number) { levels.get(number) } else { none }
 
 fn last_level(kept: Progress) -> Level {
   name = kept.last_level
@@ -161,7 +161,7 @@ fn use_tool(used: Tool, cell: Cell) {
 action clear() {
   skip if running
 
-  if @level != harbor {
+  if @level.kind is not :harbor {
     rebuild(@project.cleared())
     return
   }

@@ -7,6 +7,7 @@ const plenty = 60
 
 pub const harbor = Level {
   name: "harbor",
+  kind: :harbor,
   title: "The Open Harbor",
   brief: "Build whatever you like, homes and shops included. Find customers for every shop, "
     + "or clear the quay and start afresh.",

@@ -3,6 +3,9 @@ import ./player { Player, arrive, settle }
 
 with test_tabs
 
+// The page goes by a level's kind, and the building rules by whether it gives any block.
+expect harbor.kind == :harbor and not harbor.begin().has_fixed_shore()
+
 test "the harbor opens with a town, which can be cleared and built again" {
   set_time_limit(120s)
   player = Player { ..arrive(), given: harbor.given }

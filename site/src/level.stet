@@ -5,9 +5,13 @@ import ./sketch { town_of }
 import ./survey { Survey, all_friends_meet, all_shops_double }
 import ./town { Town }
 
+// A friend's puzzle has the code that's in its link.
+pub type LevelKind = numbered(number: Int) | harbor | from_friend(code: Text)
+
 pub data Level {
   // Towns are saved under this name, so it mustn't change.
   key name: Text,
+  kind: LevelKind,
   title: Text,
   brief: Text,
   stock: List<(Kind, Size)>,
@@ -17,13 +21,6 @@ pub data Level {
   // What stands on a first visit, if that's more than is given. The player may take it down.
   opening: Text = "",
 }
-
-// The name of a friend's puzzle is this, and then the code in its link.
-pub const friend_prefix = "friend/"
-
-pub fn Level.link_code(self) -> Str? { @name.strip_prefix(friend_prefix) }
-
-pub fn Level.is_from_friend(self) -> Bool { @name.starts_with(friend_prefix) }
 
 pub type Stars = Int where 0 <= it <= 3
 

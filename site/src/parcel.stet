@@ -6,7 +6,7 @@ import unicode
 import ./blocks { Kind }
 import ./draft { Draft, has_owners_of, is_finished, keeps_owners, lacks }
 import ./harbor { harbor }
-import ./level { Level, friend_prefix }
+import ./level { Level }
 import ./project { Project, is_allowed }
 import ./sketch
 import ./survey { Survey, all_friends_meet }
@@ -14,6 +14,9 @@ import ./town { Town }
 
 pub const spare_kinds: List<Kind> = Kind.all.filter(kind => kind is not :home | :shop)
 pub const most_spares = 3
+
+// The name of a friend's puzzle is this, and then the code in its link.
+const friend_prefix = "friend/"
 
 pub const longest_title = 40
 pub const default_title = "A friend's puzzle"
@@ -103,7 +106,12 @@ pub fn Parcel.unpack(self) -> Level {
   }
 
   // Its name holds all of it. So no other puzzle is saved under that name, and nor is the harbor.
-  claim if succeeds { result.link_code() is some(code) and decode(code) == self }
+  claim if succeeds {
+    result.kind is :from_friend(code)
+      and result.name == friend_prefix + code
+      and decode(code) == self
+  }
+
   claim if succeeds { result.name != harbor.name }
 
   if is_too_long(@title) { fail Flaw.long_title }
@@ -117,8 +125,10 @@ pub fn Parcel.unpack(self) -> Level {
   whole = read_town(@answer) else fail Flaw.malformed
   if not lacks(whole).is_empty() or not keeps_owners(left.town, whole.town) { fail Flaw.malformed }
 
+  code = @code()
   level = Level {
-    name: friend_prefix + @code(),
+    name: friend_prefix + code,
+    kind: :from_friend(code),
     title: @title,
     brief: "A friend took this town apart. Put it together again, their way or yours.",
     stock: count_stock(left.town, whole.town, @spares),
@@ -144,7 +154,7 @@ pub fn open_code(code: Str) -> Level? {
 // Whatever is sent opens, and is the same level.
 pub proof fn opens_as_sent(parcel: Parcel, code: Str) {
   claim if parcel.unpack() returns sent {
-    if sent.link_code() == code {
+    if sent.kind == :from_friend(code) {
       if open_code(code) returns opened { opened == sent }
     }
   }

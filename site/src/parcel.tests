@@ -13,6 +13,11 @@ fn lifting(stories: Str, cells: [(Int, Int)]) -> Draft {
   made
 }
 
+fn code_in(level: Level) -> Text {
+  :from_friend(code) = level.kind else panic("it isn't a friend's puzzle")
+  code
+}
+
 fn titled(title: Str) -> Text {
   Parcel(lifting(street, [(7, 0)]), title, no_spares).unpack().title
 }
@@ -21,7 +26,7 @@ test "the stock is the lifted blocks and the spares, and par is the number lifte
   level = Parcel(lifting(hatters, [(8, 1)]), "", [3, 0, 0, 0, 0, 0, 0, 2]).unpack()
   expect level.stock == [(:room, 4), (:arch, 1), (:tree, 2)] and level.par() == 2
   expect level.begin().town == in_harbor("......^...2. ......1=h/#.").town
-  expect open_code(level.link_code() else "") == level
+  expect open_code(code_in(level)) == level
 }
 
 test "a puzzle can't be sent while what's left would earn a star" {
@@ -119,7 +124,7 @@ test "any draft with no star can be sent, and opens as it was made" (seed: u16, 
     return
   }
 
-  level = open_code(parcel.unpack().link_code() else "") else panic("the link doesn't open")
+  level = open_code(code_in(parcel.unpack())) else panic("the link doesn't open")
   expect level.title == title and level.par() == made.par()
   expect level.begin().town == made.left.town and sketch.parse(level.answer else "") == made.answer
   expect spare_kinds.map(kind => level.begin().remaining(kind) - made.lifted(kind)) == spares

@@ -44,7 +44,7 @@ pub fn Progress.record(edit self, level: Level, town: Town, stars: Stars) {
 
 // The game's own levels are always there, and a friend's puzzle is once it has been kept.
 pub fn Progress.has(self, level: Level) -> Bool {
-  not level.is_from_friend() or @from_friends.has(level.name)
+  level.kind is not :from_friend(_) or @from_friends.has(level.name)
 }
 
 pub fn Progress.keep(edit self, puzzle: Level) {

@@ -4,6 +4,7 @@ import ./level { Level }
 pub const puzzles: List<Level> = [
   Level {
     name: "underside",
+    kind: :numbered(1),
     title: "The Underside",
     brief: "Nora can stroll along the quay to Leon's. Her reflection, Aron, has the quay for a "
       + "ceiling. Hang balconies between the houses, and he can walk on their undersides.",
@@ -13,6 +14,7 @@ pub const puzzles: List<Level> = [
   },
   Level {
     name: "bowl",
+    kind: :numbered(2),
     title: "The Bowl",
     brief: "There are no balconies today. But an arch over the street is a bowl in the puddle, "
       + "and a bowl can be walked through.",
@@ -22,6 +24,7 @@ pub const puzzles: List<Level> = [
   },
   Level {
     name: "rungs",
+    kind: :numbered(3),
     title: "Upstairs, Downstairs",
     brief: "Leon lives upstairs, so Noel lives downstairs. A ladder joins two floors above, and "
       + "two ceilings below. One won't do for both.",
@@ -31,6 +34,7 @@ pub const puzzles: List<Level> = [
   },
   Level {
     name: "rooftops",
+    kind: :numbered(4),
     title: "Over the Rooftops",
     brief: "The quay has a gap. The people below don't mind, since they never used it. The "
       + "people above will have to climb.",
@@ -40,6 +44,7 @@ pub const puzzles: List<Level> = [
   },
   Level {
     name: "stairs",
+    kind: :numbered(5),
     title: "Two Kinds of Stairs",
     brief: "Stairs are no use upside down, and half an arch is no use until it is. Leon's house "
       + "needs one of each.",
@@ -49,6 +54,7 @@ pub const puzzles: List<Level> = [
   },
   Level {
     name: "newcomer",
+    kind: :numbered(6),
     title: "Amir Moves In",
     brief: "Now there are three families, and each wants to visit both of the others.",
     stock: [(:room, 2), (:balcony, 2), (:stairs, 1), (:arch, 2), (:ladder, 2)],
@@ -57,6 +63,7 @@ pub const puzzles: List<Level> = [
   },
   Level {
     name: "hatter",
+    kind: :numbered(7),
     title: "The Hatter's Loft",
     brief: "The neighbors are easily introduced. Getting both towns up to the hat shop is "
       + "another matter.",
@@ -66,6 +73,7 @@ pub const puzzles: List<Level> = [
   },
   Level {
     name: "pillars",
+    kind: :numbered(8),
     title: "No Ladders",
     brief: "Every ladder in town is out on loan. Remember that stairs can hang from a wall, and "
       + "that their underside is flat.",
@@ -75,6 +83,7 @@ pub const puzzles: List<Level> = [
   },
   Level {
     name: "tower",
+    kind: :numbered(9),
     title: "The Tower",
     brief: "Amir lives on the quay, and his friends live a long way up. Or a long way down.",
     stock: [(:room, 2), (:balcony, 2), (:stairs, 2), (:arch, 1), (:ladder, 2)],
@@ -83,6 +92,7 @@ pub const puzzles: List<Level> = [
   },
   Level {
     name: "courtyard",
+    kind: :numbered(10),
     title: "The Courtyard",
     brief: "There's little room here, and one town's staircase is the other's wall.",
     stock: [(:room, 1), (:balcony, 2), (:stairs, 2), (:arch, 1), (:ladder, 2)],
@@ -91,6 +101,7 @@ pub const puzzles: List<Level> = [
   },
   Level {
     name: "islands",
+    kind: :numbered(11),
     title: "Two Islands",
     brief: "The tree is older than the town, and it stays where it is.",
     stock: [(:room, 1), (:balcony, 3), (:stairs, 2), (:arch, 2), (:ladder, 2)],
@@ -99,6 +110,7 @@ pub const puzzles: List<Level> = [
   },
   Level {
     name: "teatime",
+    kind: :numbered(12),
     title: "High Tea",
     brief: "Everybody wants tea, and the way to it winds through every story. You'll need all that "
       + "the puddle has taught you.",

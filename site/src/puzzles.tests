@@ -1,4 +1,4 @@
-import ./level { count_stars }
+import ./level { LevelKind, count_stars }
 import ./sketch { town_of }
 import ./survey { Survey }
 
@@ -12,6 +12,7 @@ test "each puzzle starts with no stars, and its answer earns three from its stoc
 }
 
 expect puzzles.filter_map(puzzle => puzzle.par()) == [3, 2, 3, 4, 4, 4, 5, 6, 6, 7, 8, 8]
+expect puzzles.map(puzzle => puzzle.kind) == List.filled_by(12, i => LevelKind.numbered(i + 1))
 expect Set.of(puzzles.map(puzzle => puzzle.name)).size == puzzles.size
 
 test "no answer has a block to spare" {

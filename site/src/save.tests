@@ -12,8 +12,8 @@ fn friend(title: Str) -> Level { Parcel { ..street_puzzle(), title }.unpack() }
 fn carry_out(edit progress: Progress, level: Level, deed: Deed) {
   match deed {
     :open => progress.last_level = level.name
-    :keep => if level.is_from_friend() { progress.keep(level) }
-    :forget => if level.is_from_friend() { progress.forget(level) }
+    :keep => if level.kind is :from_friend(_) { progress.keep(level) }
+    :forget => if level.kind is :from_friend(_) { progress.forget(level) }
     :build(column, stars) => {
       var town = level.begin().town
       town.quay[Int(column) % town.columns()] = false

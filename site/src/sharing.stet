@@ -34,9 +34,10 @@ pub fn send_puzzle() {
 
 // A friend's puzzle is shared without the player's moves. In the harbor, it's the town.
 pub fn share(level: Level) {
-  match level.link_code() {
-    some(code) => copy_link(:puzzle, code)
-    none => copy_link(:town, link_code(game.project))
+  match level.kind {
+    :from_friend(code) => copy_link(:puzzle, code)
+    :harbor => copy_link(:town, link_code(game.project))
+    :numbered(_) => panic("a numbered puzzle has no link")
   }
 }
 

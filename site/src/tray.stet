@@ -33,7 +33,7 @@ view ToolButton(tool: Tool) {
       :build(kind) => {
         remaining = game.project.remaining(kind)
         <Sample kind={kind}/>
-        if game.level.is_from_friend() or remaining <= most_worth_counting {
+        if game.level.kind is :from_friend(_) or remaining <= most_worth_counting {
           <span class="stock" class.spent={remaining == 0}>
             "{remaining}" <span class="sr-only">" left"</span>
           </span>
