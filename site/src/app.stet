@@ -10,6 +10,7 @@ import ./keyboard
 import ./ledger { Ledger }
 import ./maker { MakeButton, MakerIntro, PuzzleTray }
 import ./making
+import ./receiving
 import ./sharing { UncopiedLink }
 import ./shelf
 import ./stage { Stage }
@@ -28,7 +29,7 @@ claim before game.forget(_) { dialog.confirm returned true }
 // Only what's held back is ever stored, so no tab writes more of the save than it has to.
 claim never uses shelf.store except [shelf.store_held_back]
 
-task open_link { await sharing.follow_link() }
+task open_link { await receiving.follow_link() }
 
 view Page() {
   <main class="game dark" on.keydown={keyboard.press_anywhere(event)}>
