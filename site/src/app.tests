@@ -1,6 +1,6 @@
 import test_tabs { css }
 import ./hints { next_hint }
-import ./player { Player, arrive }
+import ./player { open_game }
 import ./puzzles { puzzles }
 import ./sketch { town_of }
 
@@ -8,10 +8,10 @@ with test_tabs
 
 test "each puzzle can be played to three stars, and leads on to the next" {
   set_time_limit(10m)
-  tab = arrive().tab
+  player = open_game()
+  tab = player.tab
   for index, puzzle in puzzles {
     expect tab.texts(css("#level")) == ["{index + 1}. {puzzle.title}"]
-    player = Player { tab, given: puzzle.given }
     var project = puzzle.begin()
     while next_hint(project, town_of(puzzle.answer else "")) is some(hint) {
       player.pick(hint.tool.label())
@@ -28,7 +28,7 @@ test "each puzzle can be played to three stars, and leads on to the next" {
 
 test "the page fits a phone, and is played there" {
   set_time_limit(120s)
-  player = arrive()
+  player = open_game()
   player.tab.resize(390, 800, pixel_ratio: 2.0)
   for column in [2, 3] { player.click(column, 0) }
   expect player.stars() == 1 and not player.tab.overflows_horizontally(css("html"))
@@ -38,5 +38,5 @@ test "the page fits a phone, and is played there" {
 
 test "random clicks and keys break nothing" {
   set_time_limit(5m)
-  arrive().tab.run_random_steps(60)
+  open_game().tab.run_random_steps(60)
 }

@@ -46,7 +46,10 @@ pub fn cells_of(town: Town) -> List<Cell> {
   })
 }
 
-// The ticket's street, and its town in which the hat shop holds up a room and an arch.
+// The lowest stories of three harbor towns that have their highest score. Two homes and a shop are
+// side by side in the first, and joined by balconies in the second. In the third, the hat shop
+// holds up a room and an arch.
+pub const small_town = "12b........."
 pub const street = "............ ......1==2=b"
 pub const hatters = "......^.R(2. ......1=h/#."
 
@@ -64,7 +67,7 @@ pub fn in_harbor(stories: Str) -> Project {
   project
 }
 
-// The ticket's street puzzle, with its one spare balcony.
+// The street with its three balconies lifted, and one spare.
 pub fn street_puzzle() -> Parcel {
   Parcel {
     title: "Café <b>水</b> & 1+1",

@@ -2,7 +2,10 @@
 import test_tabs { css, wait }
 import ./builder { harbor_sketch, street_puzzle }
 import ./parcel { Parcel }
-import ./player { Player, address_of, come_back, follow, old_save, save_with_friends }
+import ./player {
+  Player, old_save, open_game, open_harbor, open_link, open_saved_game, puzzle_address,
+  save_with_friends,
+}
 
 with test_tabs
 
@@ -10,8 +13,7 @@ const title = "Café <b>水</b> & 1+1"
 
 // Leaves 29 of 74 in the harbor.
 fn remove_first_ladder() -> Player {
-  player = follow("/")
-  player.tab.click("Free build")
+  player = open_harbor()
   player.pick("Remove")
   player.click(0, 0)
   player
@@ -21,13 +23,13 @@ fn remove_first_ladder() -> Player {
 fn cards(player: Player) -> List<Text> { player.tab.texts(css(".friends .earned")) }
 
 fn solve_street() -> Player {
-  player = follow(address_of(street_puzzle()))
+  player = open_link(puzzle_address(street_puzzle()))
   for column in [7, 8, 10] { player.click(column, 0) }
   expect player.stars() == 3
   player
 }
 
-fn without_spare() -> Text { address_of(Parcel { ..street_puzzle(), spares: [0; 8] }) }
+fn without_spare() -> Text { puzzle_address(Parcel { ..street_puzzle(), spares: [0; 8] }) }
 
 fn has_saved_a_puzzle(player: Player) -> Bool {
   player.saved().any((place, text) => place.1.contains("friend/") or text.contains("friend/"))
@@ -42,7 +44,7 @@ test "a link opens its puzzle with no question, and the harbor is left alone" {
   set_time_limit(120s)
   player = remove_first_ladder()
   tab = player.tab
-  tab.visit(address_of(street_puzzle()))
+  tab.visit(puzzle_address(street_puzzle()))
   expect player.title() == title and tab.count(css("dialog, #level b")) == 0
   expect player.score() == "Score 7 of 14" and player.stars() == 0 and player.stock() == [4]
   expect player.goal().contains("at most 3 blocks") and not tab.address().contains("puzzle")
@@ -66,15 +68,15 @@ test "a link opens its puzzle with no question, and the harbor is left alone" {
 test "a link that's cut short or forged gives a notice, and changes nothing" {
   set_time_limit(120s)
   sent = street_puzzle()
-  whole = address_of(sent)
+  whole = puzzle_address(sent)
   player = remove_first_ladder()
   saved = player.saved()
   for address in [
     whole[..whole.size - 1],
     whole[..whole.size - 20],
     "/?puzzle=",
-    address_of(Parcel { ..sent, answer: harbor_sketch("......1==2.b") }),
-    address_of(Parcel { ..sent, given: harbor_sketch("......1==2.b") }),
+    puzzle_address(Parcel { ..sent, answer: harbor_sketch("......1==2.b") }),
+    puzzle_address(Parcel { ..sent, given: harbor_sketch("......1==2.b") }),
   ] {
     player.tab.visit(address)
     expect player.tab.is_visible("The puzzle in that link couldn't be read.")
@@ -88,7 +90,7 @@ test "a link that's cut short or forged gives a notice, and changes nothing" {
 
 test "a puzzle is kept beside those of an older page, which writes its save all in one" {
   set_time_limit(120s)
-  player = follow(address_of(street_puzzle()))
+  player = open_link(puzzle_address(street_puzzle()))
   player.tab.store(:unsent, "progress", save_with_friends)
   player.tab.reload()
   player.tab.click("Puzzles")
@@ -99,8 +101,8 @@ test "a puzzle is kept beside those of an older page, which writes its save all 
 test "a hint doesn't show in another puzzle that starts the same, but has another answer" {
   set_time_limit(120s)
   answer = harbor_sketch(".....=1==2=b")
-  player = follow(address_of(Parcel { ..street_puzzle(), answer, spares: [0; 8] }))
-  player.tab.visit(address_of(street_puzzle()))
+  player = open_link(puzzle_address(Parcel { ..street_puzzle(), answer, spares: [0; 8] }))
+  player.tab.visit(puzzle_address(street_puzzle()))
   player.tab.click("Hint")
   expect player.tab.has_text(css(".advice"), "Hint")
   for target in ["Puzzles", css(".received:nth-child(2) > .plain")] { player.tab.click(target) }
@@ -109,7 +111,7 @@ test "a hint doesn't show in another puzzle that starts the same, but has anothe
 
 test "every count shows, even above 9, and a town that isn't the maker's earns its stars" {
   set_time_limit(120s)
-  player = follow(address_of(Parcel {
+  player = open_link(puzzle_address(Parcel {
     ..street_puzzle(),
     answer: harbor_sketch("RRR...R..R.R RRR...1==2=b"),
     spares: [3, 0, 0, 0, 0, 0, 0, 0],
@@ -125,15 +127,15 @@ test "the same link resumes a puzzle, and Share gives that link without the play
   player = solve_street()
   player.tab.click("Clear")
   player.click(10, 0)
-  player.tab.visit(address_of(street_puzzle()))
+  player.tab.visit(puzzle_address(street_puzzle()))
   expect player.score() == "Score 12 of 14" and player.stock() == [3]
   player.tab.click("Puzzles")
   expect cards(player) == ["★★★"] and player.tab.texts(css(".friends bdi")) == [title]
   player.tab.click("Close")
   player.tab.click("Share")
   expect player.tab.is_visible("A link to this puzzle is copied.")
-  expect player.copied_address() == address_of(street_puzzle())
-  friend = follow(player.copied_address(), device: "friend")
+  expect player.copied_address() == puzzle_address(street_puzzle())
+  friend = open_link(player.copied_address(), device: "friend")
   expect friend.score() == "Score 7 of 14" and friend.stock() == [4]
 }
 
@@ -153,7 +155,7 @@ test "a puzzle that differs is a separate one, and each can be forgotten after a
   tab.reload()
   tab.click("Puzzles")
   expect cards(player) == ["☆☆☆"]
-  tab.visit(address_of(street_puzzle()))
+  tab.visit(puzzle_address(street_puzzle()))
   expect player.score() == "Score 7 of 14" and player.stars() == 0
   tab.click("Puzzles")
   expect cards(player) == ["☆☆☆", "☆☆☆"]
@@ -162,7 +164,7 @@ test "a puzzle that differs is a separate one, and each can be forgotten after a
 test "neither a link nor a card moves a puzzle in the list" {
   set_time_limit(120s)
   player = solve_street()
-  for address in [without_spare(), address_of(street_puzzle())] { player.tab.visit(address) }
+  for address in [without_spare(), puzzle_address(street_puzzle())] { player.tab.visit(address) }
   for (card, stock) in [(1, 3), (2, 1)] {
     player.tab.click("Puzzles")
     expect cards(player) == ["☆☆☆", "★★★"]
@@ -174,7 +176,7 @@ test "neither a link nor a card moves a puzzle in the list" {
 test "forgetting a puzzle opens puzzle 1 in each tab that had it open, and nothing is left of it" {
   set_time_limit(120s)
   player = solve_street()
-  other = follow("/")
+  other = open_game()
   expect other.title() == title
   player.tab.click("Puzzles")
   forget(player, 1, "Forget it")
@@ -190,7 +192,7 @@ test "a move in a tab that hasn't yet heard of a Forget doesn't bring the stars 
   set_time_limit(120s)
   player = solve_street()
   expect has_saved_a_puzzle(player)
-  other = come_back(player.saved(), "other")
+  other = open_saved_game(player.saved(), "other")
   other.tab.click("Puzzles")
   forget(other, 1, "Forget it")
   player.land(player.saved(), other.saved(), is_heard: false)
@@ -201,7 +203,7 @@ test "a move in a tab that hasn't yet heard of a Forget doesn't bring the stars 
 
 test "two tabs build in one friend's puzzle, and neither can undo the other's work" {
   set_time_limit(120s)
-  (first, second) = (follow(address_of(street_puzzle())), follow("/"))
+  (first, second) = (open_link(puzzle_address(street_puzzle())), open_game())
   first.click(7, 0)
   wait(100ms)
   second.click(8, 0)
@@ -211,16 +213,16 @@ test "two tabs build in one friend's puzzle, and neither can undo the other's wo
 
 test "a friend's puzzle can be played when nothing can be saved" {
   set_time_limit(120s)
-  player = follow("/")
+  player = open_game()
   player.tab.set_storage_full(true)
-  player.tab.visit(address_of(street_puzzle()))
+  player.tab.visit(puzzle_address(street_puzzle()))
   for column in [7, 8, 10] { player.click(column, 0) }
   expect player.title() == title and player.stars() == 3
 }
 
 test "the banner has words for each number of stars, and there are no hints at three" {
   set_time_limit(120s)
-  player = follow(address_of(street_puzzle()))
+  player = open_link(puzzle_address(street_puzzle()))
   tab = player.tab
   expect not tab.is_visible(css(".banner"))
   for column in [7, 8] { player.click(column, 0) }
@@ -238,7 +240,7 @@ test "the banner has words for each number of stars, and there are no hints at t
 
 test "of two all-in-one saves, only the one in :unsent counts, and its puzzles can be forgotten" {
   set_time_limit(120s)
-  player = follow("/")
+  player = open_game()
   tab = player.tab
   tab.store(:local, "progress", old_save, is_heard: false)
   tab.store(:unsent, "progress", save_with_friends, is_heard: false)
@@ -250,7 +252,7 @@ test "of two all-in-one saves, only the one in :unsent counts, and its puzzles c
   tab.reload()
   tab.click("Puzzles")
   expect tab.texts(css(".friends bdi")) == ["Played"]
-  tab.visit(address_of(Parcel { ..street_puzzle(), title: "Dropped" }))
+  tab.visit(puzzle_address(Parcel { ..street_puzzle(), title: "Dropped" }))
   expect player.title() == "Dropped" and player.score() == "Score 7 of 14"
   tab.click("Puzzles")
   expect tab.texts(css(".friends bdi")) == ["Dropped", "Played"]

@@ -1,11 +1,11 @@
 import test_tabs { css, open_blank_tab, wait }
-import ./player { arrive, old_save }
+import ./player { old_save, open_game, open_harbor }
 
 with test_tabs
 
 test "undo and redo step through building and clearing, and skip what changed nothing" {
   set_time_limit(120s)
-  player = arrive()
+  player = open_game()
   expect player.tab.is_disabled("Undo") and player.tab.is_disabled("Clear")
   for column in [2, 3, 3, 1] { player.click(column, 0) }
   player.tab.click("Clear")
@@ -21,7 +21,7 @@ test "undo and redo step through building and clearing, and skip what changed no
 
 test "each puzzle keeps its town and its best stars" {
   set_time_limit(120s)
-  player = arrive()
+  player = open_game()
   tab = player.tab
   expect not tab.is_visible("Next")
   for column in [2, 3, 5] { player.click(column, 0) }
@@ -38,7 +38,7 @@ test "each puzzle keeps its town and its best stars" {
 
 test "two tabs build one town, and neither can undo the other's work" {
   set_time_limit(120s)
-  (first, second) = (arrive(), arrive())
+  (first, second) = (open_game(), open_game())
   first.click(2, 0)
   wait(100ms)
   second.click(3, 0)
@@ -49,7 +49,7 @@ test "two tabs build one town, and neither can undo the other's work" {
 
 test "the game goes on when nothing can be saved" {
   set_time_limit(120s)
-  player = arrive()
+  player = open_game()
   player.tab.set_storage_full(true)
   for column in [2, 3] { player.click(column, 0) }
   expect player.stars() == 1
@@ -64,7 +64,7 @@ test "the game goes on when nothing can be saved" {
 
 test "no change to a town is kept only where a crash can take it" {
   set_time_limit(5m)
-  player = arrive()
+  player = open_game()
   tab = player.tab
   for column in [2, 3, 5] { player.click(column, 0) }
   for key in each("", "delete", "ctrl+z", "ctrl+z ctrl+shift+z").words() { tab.press(key) }
@@ -79,7 +79,7 @@ test "no change to a town is kept only where a crash can take it" {
 test "a save in :local is carried on, and never comes back over a newer one" {
   set_time_limit(120s)
   open_blank_tab(browser: "own").store(:local, "progress", old_save)
-  player = arrive()
+  player = open_game()
   tab = player.tab
   expect tab.texts(css("#level")) == ["2. The Bowl"] and player.stars() == 3
   tab.click("Clear")
@@ -93,7 +93,7 @@ test "a save in :local is carried on, and never comes back over a newer one" {
 
 test "a cleared town can be brought back after its own card is picked in the gallery" {
   set_time_limit(120s)
-  player = arrive()
+  player = open_game()
   for column in [2, 3] { player.click(column, 0) }
   for target in ["Clear", "Puzzles"] { player.tab.click(target) }
   player.tab.click(css(".cards button", showing: "The Underside"))
@@ -103,7 +103,7 @@ test "a cleared town can be brought back after its own card is picked in the gal
 
 test "Undo and Redo last for as long as the level stays open, and nobody else builds in it" {
   set_time_limit(5m)
-  (player, other) = (arrive(), arrive())
+  (player, other) = (open_game(), open_game())
   tab = player.tab
   for column in [2, 3] { player.click(column, 0) }
   tab.click("Undo")
@@ -145,8 +145,7 @@ test "an entry that was stored long ago still opens, beside one that's damaged" 
   tab = open_blank_tab(browser: "own")
   tab.store(:local, "entry/town/{digest}", entry)
   tab.store(:local, "entry/last_level/", entry[..100])
-  player = arrive()
-  player.tab.click("Free build")
+  player = open_harbor()
   expect player.score() == "Score 14 of 14"
   for target in ["Clear", "Clear it"] { player.tab.click(target) }
   expect not (player.tab.stored(:local, "entry/town/{digest}") else "12b").contains("12b")

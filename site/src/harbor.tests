@@ -1,5 +1,5 @@
 import test_tabs { css }
-import ./player { Player, arrive, settle }
+import ./player { open_game, open_harbor, open_town }
 
 with test_tabs
 
@@ -8,8 +8,7 @@ expect harbor.kind == :harbor and not harbor.begin().has_fixed_shore()
 
 test "the harbor opens with a town, which can be cleared and built again" {
   set_time_limit(120s)
-  player = Player { ..arrive(), given: harbor.given }
-  player.tab.click("Free build")
+  player = open_harbor()
   expect player.lines().size == 11
   for target in ["Clear", "Clear it"] { player.tab.click(target) }
   player.tab.reload()
@@ -24,9 +23,8 @@ test "the harbor opens with a town, which can be cleared and built again" {
 
 test "Clear asks first in the harbor, and both Keep it and Escape keep the town" {
   set_time_limit(120s)
-  player = arrive()
+  player = open_harbor()
   tab = player.tab
-  tab.click("Free build")
   for is_by_key in [false, true] {
     tab.click("Clear")
     expect tab.is_visible("Clear your harbor?") and player.score() == "Score 34 of 74"
@@ -39,9 +37,8 @@ test "Clear asks first in the harbor, and both Keep it and Escape keep the town"
 
 test "keeping the harbor leaves Undo, Redo and the save alone" {
   set_time_limit(120s)
-  player = Player { ..arrive(), given: harbor.given }
+  player = open_harbor()
   tab = player.tab
-  tab.click("Free build")
   player.pick("Remove")
   for column in [0, 1] { player.click(column, 0) }
   tab.click("Undo")
@@ -55,7 +52,7 @@ test "keeping the harbor leaves Undo, Redo and the save alone" {
 
 test "clearing the harbor is one step of Undo" {
   set_time_limit(120s)
-  player = arrive()
+  player = open_game()
   for target in ["Free build", "Clear", "Clear it"] { player.tab.click(target) }
   expect player.score() == "Score 0 of 0"
   if each(false, true) { player.tab.press("ctrl+z") } else { player.tab.click("Undo") }
@@ -64,7 +61,7 @@ test "clearing the harbor is one step of Undo" {
 
 test "Clear asks nothing in a puzzle" {
   set_time_limit(120s)
-  player = arrive()
+  player = open_game()
   player.click(2, 0)
   player.tab.click("Clear")
   expect player.tab.count(css("dialog")) == 0 and player.stock() == [3]
@@ -72,7 +69,7 @@ test "Clear asks nothing in a puzzle" {
 
 test "Clear takes the blocks, and leaves the shore that came in a link" {
   set_time_limit(120s)
-  player = settle("1b..R.......", shore: "__~~_~~~~~~_")
+  player = open_town("1b..R.......", shore: "__~~_~~~~~~_")
   expect player.shore() == "__~~_~~~~~~_" and player.score() == "Score 10 of 10"
   for target in ["Clear", "Clear it"] { player.tab.click(target) }
   expect player.shore() == "__~~_~~~~~~_" and player.tab.is_disabled("Clear")
@@ -82,9 +79,8 @@ test "Clear takes the blocks, and leaves the shore that came in a link" {
 
 test "the harbor only counts homes and shops, which 9 and 0 pick, and it has no hints" {
   set_time_limit(120s)
-  player = arrive()
+  player = open_harbor()
   tab = player.tab
-  tab.click("Free build")
   expect tab.texts(css(".tool:has(.stock) .name")) == ["Home", "Shop"] and player.stock() == [0, 1]
   for target in ["Clear", "Clear it"] { tab.click(target) }
   expect player.stock() == [4, 6] and not tab.is_visible("Hint")

@@ -4,7 +4,7 @@ import ./blocks { Kind }
 import ./builder { draft_at_random, tinker }
 import ./level { count_stars }
 import ./parcel { Parcel, spare_kinds }
-import ./player { arrive }
+import ./player { open_game }
 import ./puzzles { puzzles }
 import ./sketch { sketch_of, town_of }
 import ./survey { Survey }
@@ -84,7 +84,7 @@ test "hints rebuild any town from any part of it, with no spares, however its bl
 
 test "a hint picks its tool and marks its cell, until the town changes" with test_tabs {
   set_time_limit(120s)
-  player = arrive()
+  player = open_game()
   player.click(3, 1)
   player.tab.click("Hint")
   wait(1s)
@@ -99,7 +99,7 @@ test "a hint picks its tool and marks its cell, until the town changes" with tes
 
 test "a hint goes while another tool is picked, and comes back with its own" with test_tabs {
   set_time_limit(120s)
-  tab = arrive().tab
+  tab = open_game().tab
   hint = "Hint: build the balcony in the marked place."
   tab.click("Hint")
   expect tab.texts(css(".advice")) == [hint]

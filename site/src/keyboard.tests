@@ -1,11 +1,11 @@
 import test_tabs { css }
-import ./player { arrive }
+import ./player { open_game }
 
 with test_tabs
 
 test "a puzzle can be played by the keyboard alone" {
   set_time_limit(120s)
-  player = arrive()
+  player = open_game()
   tab = player.tab
   tab.focus(css("#town"))
   for key in ["right", "left", "down", "right", "right", "enter", "right", "space"] {
@@ -23,7 +23,7 @@ test "a puzzle can be played by the keyboard alone" {
 
 test "no key changes the town while the help is open" {
   set_time_limit(120s)
-  player = arrive()
+  player = open_game()
   player.click(2, 0)
   player.tab.click("Help")
   expect player.tab.has_text(css(".help"), "scores 5, or 10 if it has them in both towns")
@@ -33,7 +33,7 @@ test "no key changes the town while the help is open" {
 
 test "the Menu key and Shift+F10 keep the cursor's place, and a right click still removes" {
   set_time_limit(120s)
-  player = arrive()
+  player = open_game()
   tab = player.tab
   tab.focus(css("#town"))
   for key in ["right", "right", "right", "enter", "ContextMenu", "shift+f10"] { tab.press(key) }
@@ -47,7 +47,7 @@ test "the Menu key and Shift+F10 keep the cursor's place, and a right click stil
 
 test "no key that has no job moves the cursor or changes the town, wherever the pointer rests" {
   set_time_limit(5m)
-  player = arrive()
+  player = open_game()
   tab = player.tab
   player.click(2, 0)
   if each(false, true) {

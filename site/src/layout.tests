@@ -3,15 +3,14 @@ import test_tabs { BoundingBox, css }
 import ./builder { street, street_puzzle }
 import ./harbor { harbor }
 import ./parcel { Parcel }
-import ./player { Player, address_of, arrive, old_save, settle }
+import ./player { Player, old_save, open_game, open_town, puzzle_address }
 import ./puzzles { puzzles }
-import ./sketch { town_of }
 
 with test_tabs
 
 test "on a phone that's on its side, a tap on the top story doesn't clear the harbor" {
   set_time_limit(120s)
-  player = Player { ..arrive(has_touch_screen: true), given: harbor.given }
+  player = open_game(has_touch_screen: true)
   player.tab.resize(844, 390)
   player.tab.click("Free build")
   pixel = player.pixel(570.0, -300.0)
@@ -22,7 +21,7 @@ test "on a phone that's on its side, a tap on the top story doesn't clear the ha
 
 // All the cells, above the water and in it.
 fn building_site(player: Player) -> BoundingBox {
-  town = town_of(player.given)
+  town = player.site()
   height = 10.0 + 60.0 * F64(town.stories)
   (from, to) = (player.pixel(0.0, -height), player.pixel(60.0 * F64(town.columns()), height))
   canvas = player.tab.bounding_box(css("#town"))
@@ -44,7 +43,7 @@ fn make_mistakes(player: Player) {
 
 test "on a phone, a few mistakes don't hide the puddle" {
   set_time_limit(120s)
-  player = arrive(has_touch_screen: true)
+  player = open_game(has_touch_screen: true)
   player.tab.resize(375, 600)
   make_mistakes(player)
   site = building_site(player)
@@ -53,7 +52,7 @@ test "on a phone, a few mistakes don't hide the puddle" {
 
 test "the narrowest phone shows all of the points" {
   set_time_limit(120s)
-  tab = arrive().tab
+  tab = open_game().tab
   tab.resize(320, 568)
   expect not tab.overflows_horizontally(css(".ledger div:has(> table)"))
 }
@@ -66,7 +65,7 @@ const windows = [
 test "in any window, nothing lies over a cell or a tool, and the table is whole" {
   set_time_limit(5m)
   level = each(puzzles[0], puzzles[puzzles.size - 1], harbor)
-  player = Player { ..arrive(has_touch_screen: true), given: level.given }
+  player = open_game(has_touch_screen: true)
   tab = player.tab
   tab.store(:unsent, "progress", old_save.replace(`: "bowl"`, `: "` + level.name + `"`))
   tab.reload()
@@ -107,11 +106,11 @@ fn faults_in_each_window(player: Player) -> List<Text> {
 
 test "in any window, the maker fits, and so does a friend's puzzle with the widest title" {
   set_time_limit(5m)
-  player = settle(street, has_touch_screen: true)
+  player = open_town(street, has_touch_screen: true)
   if each(false, true) {
     player.tab.click("Make a puzzle")
   } else {
-    player.tab.visit(address_of(Parcel {
+    player.tab.visit(puzzle_address(Parcel {
       ..street_puzzle(),
       title: "W".repeat(40),
       spares: [3; 8],
@@ -130,7 +129,7 @@ fn tap_cell(player: Player, column: Int) {
 
 test "by touch, on the narrowest phone, a puzzle is made, sent, solved and forgotten" {
   set_time_limit(5m)
-  player = settle(street, has_touch_screen: true)
+  player = open_town(street, has_touch_screen: true)
   tab = player.tab
   tab.resize(320, 568)
   tab.tap("Make a puzzle")

@@ -1,11 +1,11 @@
 import test_tabs { css }
 import ./builder { street_puzzle }
-import ./player { Player, address_of, arrive, follow, inspect }
+import ./player { Player, open_game, open_link, open_town_close_up, puzzle_address }
 import ./puzzles { puzzles }
 
 test "the table, the score and the stars follow each block" with test_tabs {
   set_time_limit(120s)
-  player = arrive()
+  player = open_game()
   expect player.lines() == ["Nora & Leon Aron & Noel yes no 2", "Bread yes no 5"]
   expect player.score() == "Score 7 of 14" and player.stars() == 0
   player.click(2, 0)
@@ -23,7 +23,7 @@ test "the table, the score and the stars follow each block" with test_tabs {
 
 test "one block too many costs the third star, until it's taken back" with test_tabs {
   set_time_limit(120s)
-  player = Player { ..arrive(), given: puzzles[2].given }
+  player = open_game()
   player.tab.click("Puzzles")
   player.tab.click(css(".cards button", showing: "Upstairs, Downstairs"))
   for story in [0, 1] { player.click(3, story) }
@@ -38,7 +38,7 @@ test "one block too many costs the third star, until it's taken back" with test_
 
 test "the table has a line for each of a full town's friendships and shops" with test_tabs {
   set_time_limit(120s)
-  player = inspect("4=m...jf.h.b #.#...12.t.3")
+  player = open_town_close_up("4=m...jf.h.b #.#...12.t.3")
   expect player.lines() == [
     "Nora & Leon Aron & Noel yes yes 4",
     "Nora & Amir Aron & Rima yes no 2",
@@ -58,7 +58,7 @@ test "the table has a line for each of a full town's friendships and shops" with
 
 test "the table's last column isn't cut off" with test_tabs {
   set_time_limit(120s)
-  tab = arrive().tab
+  tab = open_game().tab
   (table, ledger) = (tab.bounding_box(css("table")), tab.bounding_box(css(".ledger")))
   expect table.x + table.width <= ledger.x + ledger.width
 }
@@ -75,7 +75,7 @@ fn stars_shown(player: Player) -> Text {
 
 test "wherever stars are shown, just the earned ones are solid" with test_tabs {
   set_time_limit(120s)
-  player = follow(address_of(street_puzzle()))
+  player = open_link(puzzle_address(street_puzzle()))
   moves: List<List<Int>> = [[], [7, 8], [5, 10], [5]]
   for earned, columns in moves {
     if earned == 3 { player.pick("Remove") }

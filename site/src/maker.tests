@@ -1,12 +1,12 @@
 import test_tabs { css, wait }
 import ./builder { hatters, street, street_puzzle }
 import ./camera { Point }
-import ./player { Player, address_of, follow, settle }
+import ./player { Player, open_game, open_link, open_town, puzzle_address }
 
 with test_tabs
 
 fn make(stories: Str) -> Player {
-  player = settle(stories)
+  player = open_town(stories)
   player.tab.click("Make a puzzle")
   expect player.title() == "The Puzzle Maker"
   player
@@ -19,13 +19,13 @@ fn lifted(player: Player) -> List<Int> {
 
 test "a town that isn't ready gets a notice of what's missing, and the harbor stays open" {
   set_time_limit(120s)
-  player = follow("/")
+  player = open_game()
   expect not player.tab.is_visible("Make a puzzle")
   for target in ["Free build", "Make a puzzle"] { player.tab.click(target) }
   expect player.tab.has_text(css(".toast"), "Not everyone is reached")
   expect player.title() == "The Open Harbor" and player.score() == "Score 34 of 74"
 
-  alone = settle("......1b....")
+  alone = open_town("......1b....")
   alone.tab.click("Make a puzzle")
   expect alone.tab.is_visible("A puzzle needs a second home.")
   expect alone.title() == "The Open Harbor" and alone.score() == "Score 10 of 10"
@@ -50,7 +50,7 @@ test "a lift takes what the block alone held up, but never a home or a shop" {
 
 test "no move in the maker reaches the harbor, its Undo or the save" {
   set_time_limit(120s)
-  player = settle(street)
+  player = open_town(street)
   tab = player.tab
   player.pick("Tree")
   player.click(0, 0)
@@ -100,7 +100,7 @@ test "going back, a change of level and a reload each drop the draft" {
 
 test "another tab's work in the harbor leaves the draft alone, and is there afterward" {
   set_time_limit(120s)
-  (player, other) = (make(street), follow("/"))
+  (player, other) = (make(street), open_game())
   player.click(10, 0)
   for target in ["Clear", "Clear it"] { other.tab.click(target) }
   wait(100ms)
@@ -125,7 +125,7 @@ test "a puzzle is only sent once what's left would earn no star" {
   player.click(7, 0)
   tab.click("Send puzzle")
   expect player.score() == "Score 7 of 14" and tab.is_visible("A link to this puzzle is copied.")
-  expect follow(player.copied_address(), device: "friend").stock() == [2]
+  expect open_link(player.copied_address(), device: "friend").stock() == [2]
   tab.click("Undo")
   expect player.score() == "Score 9 of 14"
   tab.click("Back to the harbor")
@@ -139,7 +139,7 @@ test "a puzzle with a blank title opens as A friend's puzzle, and its hints give
   maker = make(hatters)
   maker.click(8, 1)
   maker.tab.click("Send puzzle")
-  friend = follow(maker.copied_address(), device: "friend")
+  friend = open_link(maker.copied_address(), device: "friend")
   expect friend.title() == "A friend's puzzle" and friend.goal().contains("at most 2 blocks")
   expect friend.tab.texts(css(".tool .name")) == ["Room", "Arch", "Remove"]
   expect friend.stock() == [1, 1]
@@ -158,7 +158,7 @@ test "a puzzle with a blank title opens as A friend's puzzle, and its hints give
 
 test "the street puzzle is made by the keyboard, and neither Clear nor Undo touches its title" {
   set_time_limit(120s)
-  player = settle(street)
+  player = open_town(street)
   tab = player.tab
   tab.press_in("Make a puzzle", "enter")
   expect tab.is_focused(css("#town"))
@@ -167,7 +167,7 @@ test "the street puzzle is made by the keyboard, and neither Clear nor Undo touc
   tab.press_in("Balcony spares", "down")
   tab.type("Title", street_puzzle().title)
   for target in ["Clear", "Undo", "Send puzzle"] { tab.press_in(target, "enter") }
-  expect player.copied_address() == address_of(street_puzzle())
+  expect player.copied_address() == puzzle_address(street_puzzle())
   tab.press_in("Back to the harbor", "enter")
   expect tab.is_focused("Make a puzzle")
 }
@@ -191,7 +191,7 @@ test "a title that's too long says so, and isn't sent" {
   expect tab.has_text(css(".toast"), "too long") and tab.copied() is none
   tab.type("Title", "𠮷".repeat(40))
   tab.click("Send puzzle")
-  expect follow(player.copied_address(), device: "friend").title() == "𠮷".repeat(40)
+  expect open_link(player.copied_address(), device: "friend").title() == "𠮷".repeat(40)
 }
 
 // How much the green varies along the lower edge of a balcony in column 9, in each town. A dashed
@@ -213,7 +213,7 @@ test "a lifted block is outlined in both towns for the maker, and in neither for
   for column in [7, 8] { maker.click(column, 0) }
   expect dashes(maker).all(contrast => contrast > 40)
   maker.tab.click("Send puzzle")
-  friend = follow(maker.copied_address(), device: "friend")
+  friend = open_link(maker.copied_address(), device: "friend")
   friend.pick("Remove")
   expect dashes(friend).all(contrast => contrast < 20)
 }

@@ -1,7 +1,7 @@
 // The setting for reduced motion. Each test also sees the same thing move without it.
 import test_tabs { wait }
 import ./camera { Point }
-import ./player { Player, arrive, inspect }
+import ./player { Player, open_game, open_town_close_up }
 
 with test_tabs
 
@@ -18,7 +18,7 @@ fn moves(player: Player, points: [Point]) -> Bool {
 
 test "reduced motion stills the clouds, the boat and the ripples, without a reload" {
   set_time_limit(5m)
-  player = inspect("#........... #...........")
+  player = open_town_close_up("#........... #...........")
   clouds = line(0.0, -236.0, 3.0, 0.0, 240)
   boat = line(0.0, -4.0, 6.0, 0.0, 120)
   ripples = line(60.0, 20.0, 0.0, 4.0, 25)
@@ -31,7 +31,7 @@ test "reduced motion stills the clouds, the boat and the ripples, without a relo
 test "reduced motion stills a hint's pulse, and the lanterns for a perfect score" {
   set_time_limit(5m)
   is_reduced = each(false, true)
-  player = arrive()
+  player = open_game()
   player.tab.set_reduced_motion(is_reduced)
   player.tab.click("Hint")
   expect moves(player, line(123.0, -62.0, 0.5, 0.0, 10)) == not is_reduced

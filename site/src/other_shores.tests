@@ -1,8 +1,9 @@
 // Where the harbor's shore goes, and where it doesn't: puzzles, the maker, links and other tabs.
 import test_tabs { css, wait }
 import ./builder { first_shore, street, street_puzzle }
-import ./player { Player, address_of, follow, settle, town_address }
-import ./puzzles { puzzles }
+import ./player {
+  Player, open_game, open_harbor, open_link, open_town, puzzle_address, town_address,
+}
 
 with test_tabs
 
@@ -21,7 +22,7 @@ fn expect_no_shore_tool(player: Player) {
 
 test "filling the harbor leaves a friend's puzzle its water, its town and its star" {
   set_time_limit(5m)
-  player = follow(address_of(street_puzzle()))
+  player = open_link(puzzle_address(street_puzzle()))
   tab = player.tab
   for column in [7, 8] { player.click(column, 0) }
   expect player.stars() == 1
@@ -37,15 +38,14 @@ test "filling the harbor leaves a friend's puzzle its water, its town and its st
 
   tab.click("Puzzles")
   tab.click(css(".cards button", showing: "The Underside"))
-  first = Player { tab, given: puzzles[0].given }
-  expect_no_shore_tool(first)
-  first.click(2, 0)
-  expect first.shore() == "________" and first.stock() == [2]
+  expect_no_shore_tool(player)
+  player.click(2, 0)
+  expect player.shore() == "________" and player.stock() == [2]
 }
 
 test "the maker has no Shore tool, even if that was picked in the harbor" {
   set_time_limit(120s)
-  player = settle(street)
+  player = open_town(street)
   tab = player.tab
   player.pick("Shore")
   tab.click("Make a puzzle")
@@ -65,7 +65,7 @@ test "the maker has no Shore tool, even if that was picked in the harbor" {
 
 test "a puzzle keeps the shore that it was made on, for its maker and for a friend" {
   set_time_limit(5m)
-  maker = settle(street)
+  maker = open_town(street)
   change_columns(maker, [0, 4])
   maker.tab.click("Make a puzzle")
   maker.click(7, 0)
@@ -74,7 +74,7 @@ test "a puzzle keeps the shore that it was made on, for its maker and for a frie
   maker.tab.click("Back to the harbor")
   change_columns(maker, [1])
 
-  player = follow(address, device: each("own", "friend"))
+  player = open_link(address, device: each("own", "friend"))
   expect player.shore() == "~__~_~______" and player.stars() == 0
   player.click(7, 0)
   player.tab.reload()
@@ -88,12 +88,11 @@ test "a puzzle keeps the shore that it was made on, for its maker and for a frie
 
 test "a town's link carries its shore, and asks before it replaces a shore that was changed" {
   set_time_limit(5m)
-  sender = settle(street)
+  sender = open_town(street)
   change_columns(sender, [0, 4])
   sender.tab.click("Share")
 
-  friend = follow("/", device: "friend")
-  friend.tab.click("Free build")
+  friend = open_harbor(device: "friend")
   change_columns(friend, [3])
   friend.tab.visit(sender.copied_address())
   friend.tab.click("Keep mine")
@@ -104,15 +103,15 @@ test "a town's link carries its shore, and asks before it replaces a shore that 
   friend.tab.click("Undo")
   expect friend.shore() == "____~~______" and friend.score() == "Score 34 of 74"
 
-  friend.tab.visit(town_address(street, first_shore))
+  friend.tab.visit(town_address(street))
   friend.tab.click("Open it")
   expect friend.shore() == first_shore
 }
 
 test "two tabs share one shore, and Clear leaves what the other dug while it was asking" {
   set_time_limit(120s)
-  first = settle(street)
-  second = follow("/")
+  first = open_town(street)
+  second = open_game()
   change_columns(first, [3])
   first.tab.click("Clear")
   wait(100ms)

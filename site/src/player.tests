@@ -7,6 +7,7 @@ import ./harbor { harbor }
 import ./parcel { Parcel }
 import ./puzzles { puzzles }
 import ./sketch { town_of }
+import ./town { Town }
 
 // Players' browsers hold saves like this one, so it mustn't be edited to suit a change.
 pub const old_save: Str = embed "saved_progress.json"
@@ -15,41 +16,54 @@ pub const old_save: Str = embed "saved_progress.json"
 // "Dropped", each at 12 of 14.
 pub const save_with_friends: Str = embed "saved_with_friends.json"
 
-// `given` is a sketch of the level's town, which says how large its cells are drawn.
-pub data Player { tab: BrowserTab, given: Text }
+pub data Player { tab: BrowserTab }
 
-pub fn arrive(address: Str = "/", device: Str = "own", has_touch_screen: Bool = false) -> Player {
+pub fn puzzle_address(parcel: Parcel) -> Text { "/?puzzle={code_of(parcel)}" }
+
+// The link to a harbor that has only these lowest stories.
+pub fn town_address(stories: Str, shore: Str = first_shore) -> Text {
+  "/?town={codec.base64_url(harbor_sketch(stories, shore: shore))}"
+}
+
+// Each `open_` function opens a new tab. Tabs on the same device share a save.
+pub fn open_link(address: Str, device: Str = "own", has_touch_screen: Bool = false) -> Player {
   tab = open_blank_tab(browser: device)
   if has_touch_screen { tab.add_touch_screen() }
   tab.set_frame_rate(3)
   tab.visit(address)
-  Player { tab, given: puzzles[0].given }
+  Player { tab }
 }
 
-pub fn address_of(parcel: Parcel) -> Text { "/?puzzle={code_of(parcel)}" }
-
-// Opens a link to a town or a puzzle, both of which are as large as the harbor.
-pub fn follow(address: Str, device: Str = "own", has_touch_screen: Bool = false) -> Player {
-  Player { ..arrive(address, device, has_touch_screen), given: harbor.given }
+// With no link, the game opens at the level that was last, or else at puzzle 1.
+pub fn open_game(device: Str = "own", has_touch_screen: Bool = false) -> Player {
+  open_link("/", device: device, has_touch_screen: has_touch_screen)
 }
 
-// Opens a harbor that has only these lowest stories.
-pub fn settle(stories: Str, has_touch_screen: Bool = false, shore: Str = first_shore) -> Player {
-  follow(town_address(stories, shore), has_touch_screen: has_touch_screen)
+// The game, on a device that has been given this save.
+pub fn open_saved_game(saved: Saved, device: Str) -> Player {
+  player = open_game(device: device)
+  player.land(Saved(), saved)
+  player.tab.reload()
+  player
 }
 
-pub fn town_address(stories: Str, shore: Str) -> Text {
-  "/?town={codec.base64_url(harbor_sketch(stories, shore: shore))}"
+// The harbor as it was saved, or else with its starting town.
+pub fn open_harbor(device: Str = "own") -> Player {
+  player = open_game(device: device)
+  player.tab.click("Free build")
+  player
 }
 
-// Opens a town in the harbor, large enough for its details to be read, and with still scenery.
-// `stories` is a sketch of the lowest two.
-pub fn inspect(stories: Str) -> Player {
-  sketch = "............ ............ ............ {stories} ___~~~______"
-  tab = arrive(address: "/?town={codec.base64_url(sketch)}").tab
-  tab.resize(1500, 1000, pixel_ratio: 2.0)
-  tab.set_reduced_motion(true)
-  player = Player { tab, given: harbor.given }
+// The harbor, with a town from a link that has only these lowest stories.
+pub fn open_town(stories: Str, shore: Str = first_shore, has_touch_screen: Bool = false) -> Player {
+  open_link(town_address(stories, shore: shore), has_touch_screen: has_touch_screen)
+}
+
+// The same, but large enough for its details to be read, and with still scenery.
+pub fn open_town_close_up(stories: Str) -> Player {
+  player = open_town(stories)
+  player.tab.resize(1500, 1000, pixel_ratio: 2.0)
+  player.tab.set_reduced_motion(true)
 
   // Any other tool marks the cells that it could build in.
   player.pick("Remove")
@@ -57,12 +71,21 @@ pub fn inspect(stories: Str) -> Player {
   player
 }
 
+// The given town of the level that's open, which says how large its cells are drawn. The maker's
+// and a friend's puzzle are as large as the harbor.
+pub fn Player.site(self) -> Town {
+  title = @title()
+  town_of(
+    puzzles.first_where(puzzle => title.ends_with(". {puzzle.title}"))?.given else harbor.given
+  )
+}
+
 // The pixel that shows a point, which is given in units from the left end of the waterline.
 pub fn Player.pixel(self, x: F64, y: F64) -> Point { pixel_of(@camera(), Point { x, y }) }
 
 fn Player.camera(self) -> Camera {
   box = @tab.bounding_box(css("#town"))
-  Camera(town_of(@given), box.width, box.height)
+  Camera(@site(), box.width, box.height)
 }
 
 fn pixel_of(camera: Camera, point: Point) -> Point {
@@ -101,7 +124,7 @@ pub fn Player.colors_at(self, points: [Point]) -> List<TestColor> {
 pub fn Player.shore(self) -> Text {
   @tab.hover("Help")
   wait(1s)
-  points = List.filled_by(town_of(@given).columns(), i => Point { x: 60.0 * F64(i) + 3.0, y: -4.0 })
+  points = List.filled_by(@site().columns(), i => Point { x: 60.0 * F64(i) + 3.0, y: -4.0 })
   @colors_at(points)
     .map(color => if (color.r, color.g, color.b) == (125, 106, 112) { "_" } else { "~" })
     .join("")
@@ -140,11 +163,4 @@ pub fn Player.land(self, before: Saved, after: Saved, is_heard: Bool = true) {
     if before.get(place) == after.get(place) { continue }
     @tab.store(place.0, place.1, after.get(place), is_heard: is_heard)
   }
-}
-
-pub fn come_back(saved: Saved, device: Str) -> Player {
-  player = follow("/", device: device)
-  player.land(Saved(), saved)
-  player.tab.reload()
-  player
 }

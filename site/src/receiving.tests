@@ -1,13 +1,13 @@
 import test_tabs { css, wait }
-import ./builder { first_shore, street_puzzle }
+import ./builder { small_town, street_puzzle }
 import ./parcel { Parcel }
-import ./player { address_of, arrive, follow, town_address }
+import ./player { open_game, open_harbor, open_link, puzzle_address, town_address }
 
 with test_tabs
 
 test "a damaged link says so, and opens the game as usual" {
   set_time_limit(120s)
-  tab = arrive(address: "/?town=Li4u").tab
+  tab = open_link("/?town=Li4u").tab
   expect tab.is_visible("The town in that link couldn't be read.")
   expect tab.texts(css("#level")) == ["1. The Underside"]
 }
@@ -16,13 +16,14 @@ test "a link that was sent long ago still opens" {
   set_time_limit(120s)
   code = "Li4uLi4uLi4uLi4uIC4uLi4uLi4uLi4uLiAuLi4uLi4uLi4uLi4g"
     + "Li4uLi4uLi4uLi4uIDE9Yi4uLi4uLi4uLiBfX19-fn5fX19fX18"
-  expect arrive(address: "/?town={code}").lines() == ["Bread yes yes 10"]
+  expect open_link("/?town={code}").lines() == ["Bread yes yes 10"]
 }
 
 test "a link that's cut short in a background tab says so later, until that's closed" {
   set_time_limit(120s)
-  player = follow(address_of(Parcel { ..street_puzzle(), title: "Old one" }))
-  (subject, whole) = each(("puzzle", address_of(street_puzzle())), ("town", small_town()))
+  player = open_link(puzzle_address(Parcel { ..street_puzzle(), title: "Old one" }))
+  (subject, whole) =
+    each(("puzzle", puzzle_address(street_puzzle())), ("town", town_address(small_town)))
   notice = "The {subject} in that link couldn't be read."
   tab = player.tab
   tab.hide()
@@ -41,12 +42,10 @@ test "a link that's cut short in a background tab says so later, until that's cl
   expect player.score() == "Score 34 of 74"
 }
 
-fn small_town() -> Text { town_address("12b.........", first_shore) }
-
 test "nothing but closing it ends or hides the notice of a link that couldn't be read" {
   set_time_limit(5m)
   subject = each(Subject.town, Subject.puzzle)
-  tab = arrive(address: "/?{subject.name}{each("=Li4u", "")}").tab
+  tab = open_link("/?{subject.name}{each("=Li4u", "")}").tab
   notice = "The {subject.name} in that link couldn't be read."
   always(
     () => tab.is_visible(notice),
@@ -73,7 +72,7 @@ test "nothing but closing it ends or hides the notice of a link that couldn't be
 
 test "an address that has both a puzzle and a town opens just the town" {
   set_time_limit(120s)
-  player = follow(address_of(street_puzzle()) + small_town().replace("/?", "&"))
+  player = open_link(puzzle_address(street_puzzle()) + town_address(small_town).replace("/?", "&"))
   tab = player.tab
   expect player.title() == "The Open Harbor" and player.score() == "Score 14 of 14"
   expect tab.count(css("dialog")) == 0 and not tab.address().contains("=")
@@ -83,19 +82,18 @@ test "an address that has both a puzzle and a town opens just the town" {
 
 test "a reload opens the level that any tab opened last, and drops a town's link that's asking" {
   set_time_limit(120s)
-  player = follow("/")
+  player = open_harbor()
   tab = player.tab
-  tab.click("Free build")
   player.pick("Remove")
   player.click(0, 0)
-  other = arrive().tab
+  other = open_game().tab
   for target in ["Puzzles", css(".cards button", showing: "The Bowl")] { other.click(target) }
   wait(100ms)
   expect player.title() == "The Open Harbor" and player.score() == "Score 29 of 74"
   tab.reload()
   expect player.title() == "2. The Bowl"
 
-  tab.visit(small_town())
+  tab.visit(town_address(small_town))
   expect tab.is_visible("Open the town from this link?")
   tab.reload()
   expect player.title() == "2. The Bowl" and tab.count(css("dialog")) == 0

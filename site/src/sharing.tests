@@ -1,21 +1,19 @@
-import codec
 import test_tabs { css }
-import ./harbor { harbor }
-import ./player { Player, arrive }
+import ./builder { small_town }
+import ./player { open_game, open_link, town_address }
 
 with test_tabs
 
 test "a link carries a town to a friend, and asks before it replaces one" {
   set_time_limit(120s)
-  sender = Player { ..arrive(), given: harbor.given }
+  sender = open_game()
   for target in ["Free build", "Clear", "Clear it"] { sender.tab.click(target) }
   sender.pick("Shop")
   sender.click(0, 0)
   sender.tab.click("Share")
-  link = sender.tab.copied() else ""
-  address = "/?{link.cut('?').1 else ""}"
+  address = sender.copied_address()
 
-  friend = arrive(address: address, device: "friend")
+  friend = open_link(address, device: "friend")
   expect friend.lines() == ["Bread no no 0"] and not friend.tab.address().contains("town")
 
   sender.click(1, 0)
@@ -31,8 +29,8 @@ test "a link carries a town to a friend, and asks before it replaces one" {
 
 test "a link that's copied isn't shown" {
   set_time_limit(120s)
-  address = "/?town=" + codec.base64_url("............ ".repeat(4) + "12b......... ___~~~______")
-  tab = arrive(address: address).tab
+  address = town_address(small_town)
+  tab = open_link(address).tab
   tab.click("Share")
   expect tab.is_visible("A link to this town is copied.") and tab.count(css("dialog")) == 0
   expect (tab.copied() else "").ends_with(address)

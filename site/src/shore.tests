@@ -2,17 +2,11 @@
 import test_tabs { TestColor, css, wait }
 import ./builder { first_shore }
 import ./camera { Point }
-import ./player { Player, follow, inspect, settle }
+import ./player { Player, open_game, open_harbor, open_town, open_town_close_up }
 
 with test_tabs
 
 const all_quay = "____________"
-
-fn open_harbor() -> Player {
-  player = follow("/")
-  player.tab.click("Free build")
-  player
-}
 
 fn clear(player: Player) {
   for target in ["Clear", "Clear it"] { player.tab.click(target) }
@@ -61,7 +55,7 @@ test "filling the gap lets Nora cross, in one step of Undo, and outlasts a reloa
 
 test "a column is filled from its reflection, and the new quay only joins the town above" {
   set_time_limit(120s)
-  player = settle("..1...2b....")
+  player = open_town("..1...2b....")
   expect player.score() == "Score 10 of 14"
   player.pick("Shore")
   for column in [3, 4, 5] { player.click(column, column - 3, in_water: true) }
@@ -153,7 +147,7 @@ fn click_waterline(player: Player, x: F64, y: F64) {
 
 test "the waterline takes a click with Shore, within the harbor, and nothing else does anything" {
   set_time_limit(120s)
-  player = settle("1b..........")
+  player = open_town("1b..........")
   tab = player.tab
   player.pick("Remove")
   click_waterline(player, 30.0, 0.0)
@@ -170,7 +164,7 @@ test "the waterline takes a click with Shore, within the harbor, and nothing els
 
 test "on the narrowest phone, a tap changes a column, from a cell or the waterline" {
   set_time_limit(120s)
-  player = follow("/", has_touch_screen: true)
+  player = open_game(has_touch_screen: true)
   tab = player.tab
   tab.resize(320, 568, pixel_ratio: 2.0)
   for target in ["Free build", css(".tool", showing: "Shore")] { tab.tap(target) }
@@ -192,7 +186,7 @@ fn differences(now: [TestColor], before: [TestColor]) -> List<Int> {
 
 test "pointing at a column shows what it will become, and which blocks will go, in both towns" {
   set_time_limit(120s)
-  player = inspect("............ #=#=........")
+  player = open_town_close_up("............ #=#=........")
   tab = player.tab
   player.pick("Shore")
   for downward in [-1.0, 1.0] {
@@ -229,7 +223,7 @@ test "pointing at a column shows what it will become, and which blocks will go, 
 
 test "Help explains the shore, and lists its key only in the harbor" {
   set_time_limit(120s)
-  tab = follow("/").tab
+  tab = open_game().tab
   for is_in_harbor in [false, true] {
     if is_in_harbor { tab.click("Free build") }
     tab.click("Help")

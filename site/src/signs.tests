@@ -1,6 +1,6 @@
 import test_tabs { TestColor, wait }
 import ./camera { Point }
-import ./player { Player, arrive, inspect }
+import ./player { Player, open_game, open_town_close_up }
 import ./sketch { town_of }
 import ./survey { Survey }
 
@@ -26,7 +26,7 @@ fn bakery_sign_is_upright(player: Player, y: F64) -> Bool {
 
 test "the bakery's sign is drawn upright in the water once a balcony reaches it" with test_tabs {
   set_time_limit(120s)
-  player = arrive()
+  player = open_game()
   wait(1s)
   expect bakery_sign_is_upright(player, -63.5) and not bakery_sign_is_upright(player, 63.5)
   player.click(5, 0)
@@ -77,14 +77,14 @@ test "a sign's letters read correctly where it's reached, and are upside down el
     ("1=t......... #.#.........", Lettering.inverted, Lettering.readable),
     ("1=t......... ###.........", Lettering.readable, Lettering.readable),
   )
-  player = inspect(stories)
+  player = open_town_close_up(stories)
   expect read_tea_sign(player, 150.0, -123.5) == above
   expect read_tea_sign(player, 150.0, 123.5) == below
 }
 
 test "a sign above the water turns over when its last customers are cut off" with test_tabs {
   set_time_limit(120s)
-  player = inspect("1.t......... ###.........")
+  player = open_town_close_up("1.t......... ###.........")
   player.click(1, 0)
   wait(1s)
   expect read_tea_sign(player, 150.0, -123.5) == :inverted
@@ -93,7 +93,7 @@ test "a sign above the water turns over when its last customers are cut off" wit
 test "a sign only wears its gold badge while the shop scores double" with test_tabs {
   set_time_limit(120s)
   gold = TestColor { r: 255, g: 197, b: 61, a: 255 }
-  player = arrive()
+  player = open_game()
   wait(1s)
   expect player.color_at(415.0, -75.0) != gold
   player.click(5, 0)
@@ -113,7 +113,7 @@ fn letter_height(player: Player, x: F64, y: F64, is_ink: fn(TestColor) -> Bool) 
 test "on the narrowest phone, a name's and a sign's capitals are over 5 pixels tall"
     with test_tabs {
   set_time_limit(5m)
-  player = inspect("1.t......... ###.........")
+  player = open_town_close_up("1.t......... ###.........")
   player.tab.resize(320, 568, pixel_ratio: 2.0)
   wait(1s)
   for y in [-115.5, 131.5] {

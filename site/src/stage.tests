@@ -1,11 +1,11 @@
 import test_tabs { TestColor, css, wait }
-import ./player { arrive }
+import ./player { open_game }
 
 with test_tabs
 
 test "it's evening above the water, and night in it" {
   set_time_limit(120s)
-  tab = arrive().tab
+  tab = open_game().tab
   wait(1s)
   height = tab.bounding_box(css("#town")).height
   expect tab.color_at(css("#town"), 5.0, height * 0.4).r > 200
@@ -15,7 +15,7 @@ test "it's evening above the water, and night in it" {
 
 test "a block that's placed in either town appears in both, upside down in the water" {
   set_time_limit(120s)
-  player = arrive()
+  player = open_game()
   wait(1s)
 
   // The balcony's slab will lie from 60 to 70 units from the waterline. Masonry is less blue than
@@ -30,7 +30,7 @@ test "a block that's placed in either town appears in both, upside down in the w
 
 test "a block is taken back by the eraser, or by a right click" {
   set_time_limit(120s)
-  player = arrive()
+  player = open_game()
   player.click(2, 0)
   player.click(3, 0)
   player.point(3, 0)
@@ -43,7 +43,7 @@ test "a block is taken back by the eraser, or by a right click" {
 
 test "a mistake is explained, and costs nothing" {
   set_time_limit(120s)
-  player = arrive()
+  player = open_game()
   player.click(1, 0)
   expect player.tab.is_visible("That was here before you, and it stays.")
   player.click(0, 2)
@@ -58,7 +58,7 @@ test "a mistake is explained, and costs nothing" {
 
 test "a finger builds, but not if its touch is interrupted" {
   set_time_limit(120s)
-  player = arrive()
+  player = open_game()
   pixel = player.pixel(150.0, -40.0)
   player.tab.finger_down(css("#town"), pixel.x, pixel.y)
   player.tab.cancel_touch()
@@ -70,7 +70,7 @@ test "a finger builds, but not if its touch is interrupted" {
 
 test "lights mark the floors that can be reached, and no others" {
   set_time_limit(120s)
-  player = arrive()
+  player = open_game()
   player.click(2, 0)
   player.click(3, 1)
   wait(1s)
@@ -81,7 +81,7 @@ test "lights mark the floors that can be reached, and no others" {
 
 test "Aron's red coat is seen crossing a balcony's underside, even with reduced motion" {
   set_time_limit(120s)
-  player = arrive()
+  player = open_game()
   player.tab.set_reduced_motion(each(false, true))
   player.click(2, 0)
 
@@ -97,7 +97,7 @@ test "Aron's red coat is seen crossing a balcony's underside, even with reduced 
 
 test "an open cell is marked clearly in both towns, and no other cell is" {
   set_time_limit(120s)
-  player = arrive()
+  player = open_game()
   player.tab.set_reduced_motion(true)
   wait(1s)
   for y in [-100.0, 100.0] {

@@ -1,10 +1,11 @@
 // Tabs that save at the same moment. Each plays in a browser of its own, so that it hears nothing
 // of the others, and then all of their writes land together.
 import test_tabs { css, wait }
-import ./builder { first_shore, street_puzzle }
+import ./builder { small_town, street_puzzle }
 import ./parcel { Parcel }
-import ./player { Player, address_of, come_back, follow, save_with_friends, town_address }
-import ./puzzles { puzzles }
+import ./player {
+  Player, open_game, open_saved_game, puzzle_address, save_with_friends, town_address,
+}
 
 with test_tabs
 
@@ -19,7 +20,7 @@ table Deed        | title: Str         | score: Str {
   look_and_forget | "2. The Bowl"      | "Score 12 of 14"
 }
 
-fn link_to(title: Str) -> Text { address_of(Parcel { ..street_puzzle(), title }) }
+fn link_to(title: Str) -> Text { puzzle_address(Parcel { ..street_puzzle(), title }) }
 
 fn choose(player: Player, title: Str) {
   if title == "The Open Harbor" { return player.tab.click("Free build") }
@@ -31,7 +32,7 @@ fn carry_out(deed: Deed, player: Player) {
   tab = player.tab
   match deed {
     :take_town => {
-      tab.visit(town_address("12b.........", first_shore))
+      tab.visit(town_address(small_town))
       tab.click("Open it")
     }
     :clear_puzzle => {
@@ -66,11 +67,11 @@ fn expect_every_deed(player: Player) {
 
 test "whatever tabs do in different levels at the same moment, all of it is kept" {
   set_time_limit(10m)
-  first = follow("/")
+  first = open_game()
   first.tab.store(:unsent, "progress", save_with_friends)
   first.tab.visit(link_to("Unplayed"))
   before = first.saved()
-  players = Deed.all.map(deed => come_back(before, deed.name))
+  players = Deed.all.map(deed => open_saved_game(before, deed.name))
   for index, deed in Deed.all { carry_out(deed, players[index]) }
   saves = players.map(player => player.saved())
 
@@ -96,9 +97,9 @@ test "whatever tabs do in different levels at the same moment, all of it is kept
 
 test "work that couldn't be saved outlasts another tab's saves, and is saved with the next move" {
   set_time_limit(5m)
-  other = follow("/", device: "other")
+  other = open_game(device: "other")
   other.tab.visit(link_to("a"))
-  player = Player { ..follow("/"), given: puzzles[0].given }
+  player = open_game()
   player.tab.set_storage_full(true)
   for column in [2, 3, 5] { player.click(column, 0) }
   player.tab.set_storage_full(false)

@@ -1,6 +1,6 @@
 import test_tabs { wait }
 import ../harbor { harbor }
-import ../player { inspect }
+import ../player { open_town_close_up }
 import ../puzzles { puzzles }
 import ../sketch { town_of }
 
@@ -42,7 +42,7 @@ test "on any of the harbor's shores, the boat sails if a column is water, and cl
 
 test "the boat has a red hull under its sail, and moves to the water that's left" with test_tabs {
   set_time_limit(120s)
-  player = inspect("............ ............")
+  player = open_town_close_up("............ ............")
 
   // It rests in the middle of the gap. That's columns 4 to 6, and then 3 to 6.
   for middle in [270.0, 240.0] {

@@ -1,6 +1,6 @@
 import test_tabs { wait }
 import ../camera { Point, feet_at }
-import ../player { inspect }
+import ../player { open_town_close_up }
 import ../sketch { town_of }
 import ../terrain { Realm, Spot, Terrain, altitude_of }
 
@@ -40,7 +40,7 @@ test "stairs, arches and ladders are drawn on just the tiles that are walked, in
   spots = spots_in(town, realm).filter(spot => not is_unreadable(town, realm, spot))
   middles = spots.map(spot => middle_of(town, realm, spot))
 
-  player = inspect(stories)
+  player = open_town_close_up(stories)
   built = player.colors_at(middles)
   for target in ["Clear", "Clear it"] { player.tab.click(target) }
   wait(1s)
@@ -58,7 +58,7 @@ test "stairs, arches and ladders are drawn on just the tiles that are walked, in
 
 test "a room, a home and a shop have their slab on top above, and underneath below" {
   set_time_limit(120s)
-  player = inspect("............ #Rb......#1#")
+  player = open_town_close_up("............ #Rb......#1#")
   for downward in [-1.0, 1.0] {
     masonry = player.color_at(5.0, downward * 65.0)
     for column in [1.0, 2.0, 10.0] {
