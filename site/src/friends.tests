@@ -11,14 +11,6 @@ with test_tabs
 
 const title = "Café <b>水</b> & 1+1"
 
-// Leaves 29 of 74 in the harbor.
-fn remove_first_ladder() -> Player {
-  player = open_harbor()
-  player.pick("Remove")
-  player.click(0, 0)
-  player
-}
-
 // The stars on each card under "From friends".
 fn cards(player: Player) -> List<Text> { player.tab.texts(css(".friends .earned")) }
 
@@ -42,7 +34,8 @@ fn forget(player: Player, card: Int, answer: Str) {
 
 test "a link opens its puzzle with no question, and the harbor is left alone" {
   set_time_limit(120s)
-  player = remove_first_ladder()
+  player = open_harbor()
+  player.remove_first_ladder()
   tab = player.tab
   tab.visit(puzzle_address(street_puzzle()))
   expect player.title() == title and tab.count(css("dialog, #level b")) == 0
@@ -69,7 +62,8 @@ test "a link that's cut short or forged gives a notice, and changes nothing" {
   set_time_limit(120s)
   sent = street_puzzle()
   whole = puzzle_address(sent)
-  player = remove_first_ladder()
+  player = open_harbor()
+  player.remove_first_ladder()
   saved = player.saved()
   for address in [
     whole[..whole.size - 1],

@@ -126,7 +126,8 @@ test "Undo and Redo last for as long as the level stays open, and nobody else bu
   // One of these clicks is refused, and the other changes nothing.
   player.pick("Balcony")
   for column in [1, 2] { player.click(column, 0) }
-  for target in ["Free build", "Clear", "Clear it"] { other.tab.click(target) }
+  other.tab.click("Free build")
+  other.clear_harbor()
   wait(100ms)
   tab.click("Redo")
   expect player.stock() == [1]
@@ -147,6 +148,6 @@ test "an entry that was stored long ago still opens, beside one that's damaged" 
   tab.store(:local, "entry/last_level/", entry[..100])
   player = open_harbor()
   expect player.score() == "Score 14 of 14"
-  for target in ["Clear", "Clear it"] { player.tab.click(target) }
+  player.clear_harbor()
   expect not (player.tab.stored(:local, "entry/town/{digest}") else "12b").contains("12b")
 }

@@ -10,7 +10,7 @@ test "the harbor opens with a town, which can be cleared and built again" {
   set_time_limit(120s)
   player = open_harbor()
   expect player.lines().size == 11
-  for target in ["Clear", "Clear it"] { player.tab.click(target) }
+  player.clear_harbor()
   player.tab.reload()
   expect player.tab.is_visible("Build a home and a shop.") and player.score() == "Score 0 of 0"
   for (tool, column) in [("Home", 0), ("Shop", 1), ("Shop", 7)] {
@@ -52,8 +52,8 @@ test "keeping the harbor leaves Undo, Redo and the save alone" {
 
 test "clearing the harbor is one step of Undo" {
   set_time_limit(120s)
-  player = open_game()
-  for target in ["Free build", "Clear", "Clear it"] { player.tab.click(target) }
+  player = open_harbor()
+  player.clear_harbor()
   expect player.score() == "Score 0 of 0"
   if each(false, true) { player.tab.press("ctrl+z") } else { player.tab.click("Undo") }
   expect player.score() == "Score 34 of 74" and player.tab.is_disabled("Undo")
@@ -71,7 +71,7 @@ test "Clear takes the blocks, and leaves the shore that came in a link" {
   set_time_limit(120s)
   player = open_town("1b..R.......", shore: "__~~_~~~~~~_")
   expect player.shore() == "__~~_~~~~~~_" and player.score() == "Score 10 of 10"
-  for target in ["Clear", "Clear it"] { player.tab.click(target) }
+  player.clear_harbor()
   expect player.shore() == "__~~_~~~~~~_" and player.tab.is_disabled("Clear")
   player.tab.reload()
   expect player.shore() == "__~~_~~~~~~_" and player.score() == "Score 0 of 0"
@@ -82,7 +82,7 @@ test "the harbor only counts homes and shops, which 9 and 0 pick, and it has no 
   player = open_harbor()
   tab = player.tab
   expect tab.texts(css(".tool:has(.stock) .name")) == ["Home", "Shop"] and player.stock() == [0, 1]
-  for target in ["Clear", "Clear it"] { tab.click(target) }
+  player.clear_harbor()
   expect player.stock() == [4, 6] and not tab.is_visible("Hint")
   for (key, picked) in [("9", "Home"), ("0", "Shop"), ("h", "Shop")] {
     tab.press_in(css("#town"), key)

@@ -10,31 +10,24 @@ import ./sketch { sketch_of, town_of }
 import ./survey { Survey }
 import ./tools { blocks_of }
 
+fn follow_hints(edit project: Project, answer: Town, most_hints: Int) {
+  for _ in 0..most_hints {
+    hint = next_hint(project, answer) else break
+    hint.tool.apply(edit project, hint.cell)
+  }
+}
+
+// No cell should need more than to be emptied, built in and turned, and that twice over.
+fn enough_hints(answer: Town) -> Int { 6 * answer.columns() * answer.stories }
+
 test "hints lead to the answer, whatever was built before" (seed: u16) {
   var rng = random.new(seed)
   puzzle = puzzles[rng.below(puzzles.size)]
   answer = town_of(puzzle.answer else "")
   var project = puzzle.begin()
-  for _ in 0..rng.below(30) {
-    cell = Cell { column: rng.below(answer.columns()), story: rng.below(answer.stories) }
-    (kind, _) = puzzle.stock[rng.below(puzzle.stock.size)]
-    Tool.build(kind).apply(edit project, cell) catch _ { continue }
-  }
-
-  for _ in 0..40 {
-    hint = next_hint(project, answer) else break
-    hint.tool.apply(edit project, hint.cell)
-  }
-
+  tinker(edit project, puzzle.stock.map(entry => entry.0), rng.below(30), edit rng, _ => true)
+  follow_hints(edit project, answer, 40)
   expect project.town == answer
-}
-
-// No cell should need more than to be emptied, built in and turned, and that twice over.
-fn follow_hints(edit project: Project, answer: Town) {
-  for _ in 0..6 * answer.columns() * answer.stories {
-    hint = next_hint(project, answer) else break
-    hint.tool.apply(edit project, hint.cell)
-  }
 }
 
 test "hints lead to three stars in a friend's puzzle, whatever was built before" (seed: u16) {
@@ -44,7 +37,8 @@ test "hints lead to three stars in a friend's puzzle, whatever was built before"
   level = Parcel(made, "", spare_kinds.map(_ => rng.below(4))).unpack() catch :too_easy { return }
   var project = level.begin()
   tinker(edit project, level.stock.map(entry => entry.0), rng.below(200), edit rng, _ => true)
-  follow_hints(edit project, town_of(level.answer else ""))
+  answer = town_of(level.answer else "")
+  follow_hints(edit project, answer, enough_hints(answer))
   expect count_stars(Survey(project.town), project.blocks_used(), made.par()) == 3
 }
 
@@ -77,7 +71,7 @@ test "hints rebuild any town from any part of it, with no spares, however its bl
       project.place(cell, choices[rng.below(choices.size)]) catch _ { continue }
     }
 
-    follow_hints(edit project, answer)
+    follow_hints(edit project, answer, enough_hints(answer))
     expect project.town == answer
   }
 }

@@ -13,9 +13,7 @@ test "on a phone that's on its side, a tap on the top story doesn't clear the ha
   player = open_game(has_touch_screen: true)
   player.tab.resize(844, 390)
   player.tab.click("Free build")
-  pixel = player.pixel(570.0, -300.0)
-  player.tab.finger_down(css("#town"), pixel.x, pixel.y)
-  player.tab.finger_up()
+  player.tap_at(570.0, -300.0)
   expect player.tab.is_visible("That has to stand on the quay, a flat roof or an arch.")
 }
 
@@ -120,26 +118,19 @@ test "in any window, the maker fits, and so does a friend's puzzle with the wide
   expect faults_in_each_window(player) == []
 }
 
-fn tap_cell(player: Player, column: Int) {
-  player.tab.focus(css("#town"))
-  pixel = player.pixel(30.0 + 60.0 * F64(column), 40.0)
-  player.tab.finger_down(css("#town"), pixel.x, pixel.y)
-  player.tab.finger_up()
-}
-
 test "by touch, on the narrowest phone, a puzzle is made, sent, solved and forgotten" {
   set_time_limit(5m)
   player = open_town(street, has_touch_screen: true)
   tab = player.tab
   tab.resize(320, 568)
   tab.tap("Make a puzzle")
-  tap_cell(player, 7)
+  player.tap(7, 0, in_water: true)
   tab.type("Title", "W".repeat(40))
   tab.type("Stone spares", "3 spares")
   tab.tap("Send puzzle")
   tab.visit(player.copied_address())
   expect player.stock() == [1, 3] and player.goal().contains("at most 1 block ")
-  tap_cell(player, 7)
+  player.tap(7, 0, in_water: true)
   expect player.stars() == 3
   tab.tap("Puzzles")
   tab.tap(css(".received > .small"))

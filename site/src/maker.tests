@@ -102,7 +102,7 @@ test "another tab's work in the harbor leaves the draft alone, and is there afte
   set_time_limit(120s)
   (player, other) = (make(street), open_game())
   player.click(10, 0)
-  for target in ["Clear", "Clear it"] { other.tab.click(target) }
+  other.clear_harbor()
   wait(100ms)
   expect player.score() == "Score 9 of 14"
   player.tab.click("Undo")

@@ -92,19 +92,63 @@ fn pixel_of(camera: Camera, point: Point) -> Point {
   Point { x: camera.origin.x + point.x * camera.zoom, y: camera.origin.y + point.y * camera.zoom }
 }
 
-pub fn Player.point(self, column: Int, story: Int, in_water: Bool = false) {
-  height = 40.0 + 60.0 * F64(story)
-  pixel = @pixel(30.0 + 60.0 * F64(column), if in_water { height } else { -height })
+// These three take a point in units, which needn't be in a cell.
+pub fn Player.point_at(self, x: F64, y: F64) {
+  pixel = @pixel(x, y)
   @tab.point_at(css("#town"), pixel.x, pixel.y)
 }
 
-pub fn Player.click(self, column: Int, story: Int, in_water: Bool = false) {
-  @point(column, story, in_water: in_water)
+pub fn Player.click_at(self, x: F64, y: F64) {
+  @point_at(x, y)
   @tab.pointer_down()
   @tab.pointer_up()
 }
 
+pub fn Player.tap_at(self, x: F64, y: F64) {
+  pixel = @pixel(x, y)
+  @tab.finger_down(css("#town"), pixel.x, pixel.y)
+  @tab.finger_up()
+}
+
+// These three take a cell, whose column and story count from 0.
+pub fn Player.point(self, column: Int, story: Int, in_water: Bool = false) {
+  middle = middle_of(column, story, in_water)
+  @point_at(middle.x, middle.y)
+}
+
+pub fn Player.click(self, column: Int, story: Int, in_water: Bool = false) {
+  middle = middle_of(column, story, in_water)
+  @click_at(middle.x, middle.y)
+}
+
+pub fn Player.tap(self, column: Int, story: Int, in_water: Bool = false) {
+  // On a phone, this scrolls the town into view.
+  @tab.focus(css("#town"))
+  middle = middle_of(column, story, in_water)
+  @tap_at(middle.x, middle.y)
+}
+
+fn middle_of(column: Int, story: Int, in_water: Bool) -> Point {
+  height = 40.0 + 60.0 * F64(story)
+  Point { x: 30.0 + 60.0 * F64(column), y: if in_water { height } else { -height } }
+}
+
 pub fn Player.pick(self, tool: Str) { @tab.click(css(".tool", showing: tool)) }
+
+pub fn Player.change_shore(self, columns: [Int]) {
+  @pick("Shore")
+  for column in columns { @click(column, 0) }
+}
+
+pub fn Player.clear_harbor(self) {
+  for target in ["Clear", "Clear it"] { @tab.click(target) }
+}
+
+// This leaves 29 of 74 in the harbor's starting town.
+pub fn Player.remove_first_ladder(self) {
+  @pick("Remove")
+  @click(0, 0)
+}
 
 pub fn Player.stock(self) -> List<Int> {
   @tab.texts(css(".stock")).filter_map(text => text.replace("left", "").trim().to_int())

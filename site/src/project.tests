@@ -3,12 +3,13 @@ import ./sketch { sketch_of, town_of }
 
 fn at(column: Int, story: Int) -> Cell { Cell { column, story } }
 
-fn harbor() -> Project {
+// Nora's home is given, and there are two of each block.
+fn tiny_puzzle() -> Project {
   Project(town_of("... ... 1.. __~"), Map.of(Kind.all, kind => (kind, 2)))
 }
 
 test "each mistake is refused for its own reason" {
-  var project = harbor()
+  var project = tiny_puzzle()
   expect project.place(at(0, 0), :room) fails Refusal.given
   expect project.remove(at(0, 0)) fails Refusal.given
   expect project.remove(at(1, 0)) fails Refusal.vacant
@@ -22,7 +23,7 @@ test "each mistake is refused for its own reason" {
 }
 
 test "no family gets a second home, and no trade a second shop, whatever is in stock" {
-  var project = harbor()
+  var project = tiny_puzzle()
   expect project.place(at(1, 0), :home(:nora)) fails Refusal.out_of_stock
   project.place(at(1, 0), :shop(:tea))
   project.place(at(1, 0), :shop(:tea))
@@ -32,7 +33,7 @@ test "no family gets a second home, and no trade a second shop, whatever is in s
 }
 
 test "a block can be turned when none is left, and one that's replaced goes back into stock" {
-  var project = harbor()
+  var project = tiny_puzzle()
   project.place(at(1, 0), :stairs(:left))
   project.place(at(0, 1), :stairs(:left))
   project.place(at(0, 1), :stairs(:right))
@@ -42,19 +43,19 @@ test "a block can be turned when none is left, and one that's replaced goes back
 }
 
 test "removing a block brings down what it held, and nothing else" {
-  var project = harbor()
+  var project = tiny_puzzle()
   expect project.adopt(town_of(".^. TR= 1R. __~"))
   project.remove(at(1, 0))
   expect sketch_of(project.town) == "... T.. 1.. __~"
 }
 
 test "a block that has a second support stays, until that goes too" {
-  var project = harbor()
+  var project = tiny_puzzle()
   expect project.adopt(town_of("... R(= 1R. __~"))
   project.remove(at(1, 0))
   expect sketch_of(project.town) == "... R(= 1.. __~"
   project.remove(at(0, 1))
-  expect project == harbor()
+  expect project == tiny_puzzle()
 }
 
 fn after_changing_shore(sketch: Str, columns: [Int]) -> Text {
@@ -83,13 +84,13 @@ test "filling a column again doesn't bring its blocks back" {
 }
 
 test "the shore stays as it is where blocks were given" {
-  var project = harbor()
+  var project = tiny_puzzle()
   expect project.change_shore(each(0..3)) fails Refusal.given
-  expect project == harbor()
+  expect project == tiny_puzzle()
 }
 
 test "a town that couldn't have been built isn't adopted" {
-  var project = harbor()
+  var project = tiny_puzzle()
   sketch = each(
     "... ... 1.. ___",
     "... 1.. __~",

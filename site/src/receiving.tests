@@ -84,8 +84,7 @@ test "a reload opens the level that any tab opened last, and drops a town's link
   set_time_limit(120s)
   player = open_harbor()
   tab = player.tab
-  player.pick("Remove")
-  player.click(0, 0)
+  player.remove_first_ladder()
   other = open_game().tab
   for target in ["Puzzles", css(".cards button", showing: "The Bowl")] { other.click(target) }
   wait(100ms)

@@ -1,13 +1,13 @@
 import test_tabs { css }
 import ./builder { small_town }
-import ./player { open_game, open_link, town_address }
+import ./player { open_harbor, open_link, town_address }
 
 with test_tabs
 
 test "a link carries a town to a friend, and asks before it replaces one" {
   set_time_limit(120s)
-  sender = open_game()
-  for target in ["Free build", "Clear", "Clear it"] { sender.tab.click(target) }
+  sender = open_harbor()
+  sender.clear_harbor()
   sender.pick("Shop")
   sender.click(0, 0)
   sender.tab.click("Share")

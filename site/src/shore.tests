@@ -1,16 +1,12 @@
 // Digging and filling the harbor's shore.
 import test_tabs { TestColor, css, wait }
-import ./builder { first_shore }
+import ./builder { first_shore, street }
 import ./camera { Point }
 import ./player { Player, open_game, open_harbor, open_town, open_town_close_up }
 
 with test_tabs
 
 const all_quay = "____________"
-
-fn clear(player: Player) {
-  for target in ["Clear", "Clear it"] { player.tab.click(target) }
-}
 
 // The cells, above the water, that are marked with a cross as open.
 fn marked_cells(player: Player) -> List<(Int, Int)> {
@@ -70,7 +66,7 @@ test "a room stands on a column that was filled, and not on one that was dug" {
   refusal = "That has to stand on the quay, a flat roof or an arch."
   player = open_harbor()
   tab = player.tab
-  clear(player)
+  player.clear_harbor()
   player.click(4, 0)
   expect tab.is_visible(refusal) and tab.texts(css("#cursor")) == ["Column 5, story 1: Empty"]
   wait(20s)
@@ -88,9 +84,8 @@ test "a room stands on a column that was filled, and not on one that was dug" {
 test "Clear leaves a column that was filled" {
   set_time_limit(120s)
   player = open_harbor()
-  player.pick("Shore")
-  player.click(4, 0)
-  clear(player)
+  player.change_shore([4])
+  player.clear_harbor()
   expect player.shore() == "___~_~______" and player.tab.is_disabled("Clear")
   player.tab.reload()
   expect player.shore() == "___~_~______" and player.tab.is_disabled("Clear")
@@ -100,7 +95,7 @@ test "by the keyboard alone, the whole quay is dug away, and Undo brings it back
   set_time_limit(5m)
   player = open_harbor()
   tab = player.tab
-  clear(player)
+  player.clear_harbor()
   tab.focus(css("#town"))
   tab.press("s")
   for letter in first_shore.bytes {
@@ -124,8 +119,7 @@ test "digging takes the blocks that stood there, and one Undo gives back just wh
   tab = player.tab
   tab.click("Share")
   before = player.copied_address()
-  player.pick("Shore")
-  player.click(1, 0)
+  player.change_shore([1])
 
   // The bread shop goes, and Nora's home over it. She was the only customer for tea and for maps.
   expect player.shore() == "_~_~~~______" and player.score() == "Score 12 of 52"
@@ -138,27 +132,19 @@ test "digging takes the blocks that stood there, and one Undo gives back just wh
   }
 }
 
-fn click_waterline(player: Player, x: F64, y: F64) {
-  pixel = player.pixel(x, y)
-  player.tab.point_at(css("#town"), pixel.x, pixel.y)
-  player.tab.pointer_down()
-  player.tab.pointer_up()
-}
-
 test "the waterline takes a click with Shore, within the harbor, and nothing else does anything" {
   set_time_limit(120s)
   player = open_town("1b..........")
   tab = player.tab
   player.pick("Remove")
-  click_waterline(player, 30.0, 0.0)
+  player.click_at(30.0, 0.0)
   player.pick("Shore")
-  for (x, y) in [(-5.0, 0.0), (725.0, 0.0), (30.0, -315.0)] { click_waterline(player, x, y) }
-  pixel = player.pixel(30.0, 0.0)
-  tab.point_at(css("#town"), pixel.x, pixel.y)
+  for (x, y) in [(-5.0, 0.0), (725.0, 0.0), (30.0, -315.0)] { player.click_at(x, y) }
+  player.point_at(30.0, 0.0)
   tab.right_click(css("#town"))
   tab.press_in(css("#town"), "delete")
   expect player.shore() == first_shore and player.score() == "Score 10 of 10"
-  for (x, y) in [(182.0, -8.0), (298.0, 8.0), (718.0, 0.0)] { click_waterline(player, x, y) }
+  for (x, y) in [(182.0, -8.0), (298.0, 8.0), (718.0, 0.0)] { player.click_at(x, y) }
   expect player.shore() == "_____~_____~" and tab.count(css(".toast")) == 0
 }
 
@@ -171,12 +157,7 @@ test "on the narrowest phone, a tap changes a column, from a cell or the waterli
   box = tab.bounding_box(css(".tool", showing: "Shore"))
   expect box.x >= 0.0 and box.x + box.width <= 320.0
   tab.focus(css("#town"))
-  for (x, y) in [(210.0, -100.0), (270.0, 0.0), (330.0, 280.0)] {
-    pixel = player.pixel(x, y)
-    tab.finger_down(css("#town"), pixel.x, pixel.y)
-    tab.finger_up()
-  }
-
+  for (x, y) in [(210.0, -100.0), (270.0, 0.0), (330.0, 280.0)] { player.tap_at(x, y) }
   expect player.score() == "Score 38 of 74" and tab.texts(css("#cursor")) == [""]
 }
 
@@ -231,4 +212,18 @@ test "Help explains the shore, and lists its key only in the harbor" {
     expect tab.is_visible(css(".help :not(p)", text: "Shore")) == is_in_harbor
     tab.click("Close")
   }
+}
+
+test "two tabs share one shore, and Clear leaves what the other dug while it was asking" {
+  set_time_limit(120s)
+  first = open_town(street)
+  second = open_game()
+  first.change_shore([3])
+  first.tab.click("Clear")
+  wait(100ms)
+  second.change_shore([0])
+  wait(100ms)
+  first.tab.click("Clear it")
+  expect first.shore() == "~___~~______" and second.shore() == "~___~~______"
+  expect second.score() == "Score 0 of 0" and second.tab.is_disabled("Undo")
 }

@@ -63,8 +63,7 @@ test "a finger builds, but not if its touch is interrupted" {
   player.tab.finger_down(css("#town"), pixel.x, pixel.y)
   player.tab.cancel_touch()
   expect player.stock() == [3]
-  player.tab.finger_down(css("#town"), pixel.x, pixel.y)
-  player.tab.finger_up()
+  player.tap_at(150.0, -40.0)
   expect player.stock() == [2]
 }
 

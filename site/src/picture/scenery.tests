@@ -49,8 +49,7 @@ test "the boat has a red hull under its sail, and moves to the water that's left
     (hull, sail) = (player.color_at(middle + 4.0, -4.0), player.color_at(middle + 4.0, -15.0))
     expect (hull.r, hull.g, hull.b) == (200, 55, 45) and (sail.r, sail.g, sail.b) == (255, 255, 255)
     expect player.color_at(middle + 4.0, 15.0).r < 100
-    player.pick("Shore")
-    player.click(2, 0)
+    player.change_shore([2])
     wait(1s)
   }
 }

@@ -42,7 +42,7 @@ test "stairs, arches and ladders are drawn on just the tiles that are walked, in
 
   player = open_town_close_up(stories)
   built = player.colors_at(middles)
-  for target in ["Clear", "Clear it"] { player.tab.click(target) }
+  player.clear_harbor()
   wait(1s)
   bare = player.colors_at(middles)
 

@@ -1,16 +1,9 @@
-// Where the harbor's shore goes, and where it doesn't: puzzles, the maker, links and other tabs.
-import test_tabs { css, wait }
+// Where the harbor's shore goes, and where it doesn't: puzzles, the maker and links.
+import test_tabs { css }
 import ./builder { first_shore, street, street_puzzle }
-import ./player {
-  Player, open_game, open_harbor, open_link, open_town, puzzle_address, town_address,
-}
+import ./player { Player, open_harbor, open_link, open_town, puzzle_address, town_address }
 
 with test_tabs
-
-fn change_columns(player: Player, columns: [Int]) {
-  player.pick("Shore")
-  for column in columns { player.click(column, 0) }
-}
 
 fn expect_no_shore_tool(player: Player) {
   tab = player.tab
@@ -27,7 +20,7 @@ test "filling the harbor leaves a friend's puzzle its water, its town and its st
   for column in [7, 8] { player.click(column, 0) }
   expect player.stars() == 1
   tab.click("Free build")
-  change_columns(player, [3, 4, 5])
+  player.change_shore([3, 4, 5])
   expect player.score() == "Score 38 of 74"
   if each(false, true) { tab.reload() }
   tab.click("Puzzles")
@@ -51,10 +44,7 @@ test "the maker has no Shore tool, even if that was picked in the harbor" {
   tab.click("Make a puzzle")
   expect_no_shore_tool(player)
   player.click(0, 0)
-  pixel = player.pixel(450.0, 0.0)
-  tab.point_at(css("#town"), pixel.x, pixel.y)
-  tab.pointer_down()
-  tab.pointer_up()
+  player.click_at(450.0, 0.0)
   expect tab.is_disabled("Undo") and player.shore() == first_shore
   player.click(7, 0)
   expect tab.texts(css("#cursor")) == ["Column 8, story 1: Empty"]
@@ -66,13 +56,13 @@ test "the maker has no Shore tool, even if that was picked in the harbor" {
 test "a puzzle keeps the shore that it was made on, for its maker and for a friend" {
   set_time_limit(5m)
   maker = open_town(street)
-  change_columns(maker, [0, 4])
+  maker.change_shore([0, 4])
   maker.tab.click("Make a puzzle")
   maker.click(7, 0)
   maker.tab.click("Send puzzle")
   address = maker.copied_address()
   maker.tab.click("Back to the harbor")
-  change_columns(maker, [1])
+  maker.change_shore([1])
 
   player = open_link(address, device: each("own", "friend"))
   expect player.shore() == "~__~_~______" and player.stars() == 0
@@ -89,11 +79,11 @@ test "a puzzle keeps the shore that it was made on, for its maker and for a frie
 test "a town's link carries its shore, and asks before it replaces a shore that was changed" {
   set_time_limit(5m)
   sender = open_town(street)
-  change_columns(sender, [0, 4])
+  sender.change_shore([0, 4])
   sender.tab.click("Share")
 
   friend = open_harbor(device: "friend")
-  change_columns(friend, [3])
+  friend.change_shore([3])
   friend.tab.visit(sender.copied_address())
   friend.tab.click("Keep mine")
   expect friend.shore() == "____~~______"
@@ -106,18 +96,4 @@ test "a town's link carries its shore, and asks before it replaces a shore that 
   friend.tab.visit(town_address(street))
   friend.tab.click("Open it")
   expect friend.shore() == first_shore
-}
-
-test "two tabs share one shore, and Clear leaves what the other dug while it was asking" {
-  set_time_limit(120s)
-  first = open_town(street)
-  second = open_game()
-  change_columns(first, [3])
-  first.tab.click("Clear")
-  wait(100ms)
-  change_columns(second, [0])
-  wait(100ms)
-  first.tab.click("Clear it")
-  expect first.shore() == "~___~~______" and second.shore() == "~___~~______"
-  expect second.score() == "Score 0 of 0" and second.tab.is_disabled("Undo")
 }
