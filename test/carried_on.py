@@ -3,8 +3,9 @@
 import pathlib
 import time
 
-from support.chromium import expect, new_profile, open_page
+from support.chromium import expect, new_profile
 from support.crash import MOVES, WATCH_DISK, play
+from support.game import open_page
 
 SAVE = (pathlib.Path(__file__).parent.parent / "site/src/saved_with_friends.json").read_text()
 

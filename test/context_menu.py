@@ -2,7 +2,8 @@
 """Each way to ask for a context menu removes a block if it points at one, and otherwise nothing."""
 import json
 
-from support.chromium import new_profile, open_page
+from support.chromium import new_profile
+from support.game import open_page
 
 # Other browsers and devices aren't here, so this sends their events, placed over column 3, story 1.
 ASK_FOR_MENU = """(options => {

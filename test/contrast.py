@@ -1,6 +1,8 @@
 #!/usr/bin/env python3
 """Every button can be read, including those in the dialogs, the banner and the notices."""
-from support.chromium import SMALL_TOWN, STREET_PUZZLE, expect, new_profile, open_page
+from support.chromium import expect, new_profile
+from support.game import open_page
+from support.links import SMALL_TOWN, STREET_PUZZLE
 
 FILL_STORAGE = "Storage.prototype.setItem = () => { throw new DOMException('', 'QuotaExceededError') }"
 

@@ -1,7 +1,9 @@
 #!/usr/bin/env python3
 """Nothing that's done while the save is being recovered costs the harbor, short of a yes."""
-from support.chromium import SMALL_TOWN, expect, new_profile, open_page
+from support.chromium import expect, new_profile
 from support.crash import MOVES, WATCH_DISK, crash_and_visit, expect_to_last, play
+from support.game import open_page
+from support.links import SMALL_TOWN
 
 with new_profile() as profile, open_page(profile, spy=WATCH_DISK) as page:
     crash_and_visit(page, play(page, [lambda page: page.build_after(3), *MOVES[:2]])[1], "/")

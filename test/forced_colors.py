@@ -1,6 +1,7 @@
 #!/usr/bin/env python3
 """In high contrast, where they all have one color, an earned star still looks different."""
-from support.chromium import new_profile, open_page
+from support.chromium import new_profile
+from support.game import open_page
 
 BOXES = "[...document.querySelectorAll('.star')].map(e => e.getBoundingClientRect().toJSON())"
 

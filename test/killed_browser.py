@@ -2,7 +2,8 @@
 """Blocks and stars outlast a browser that's killed."""
 import time
 
-from support.chromium import expect, new_profile, open_page
+from support.chromium import expect, new_profile
+from support.game import open_page
 
 with new_profile() as profile:
     with open_page(profile) as page:

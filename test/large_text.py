@@ -3,7 +3,9 @@
 import itertools
 import pathlib
 
-from support.chromium import SMALL_TOWN, STREET_PUZZLE, expect, new_profile, open_page
+from support.chromium import expect, new_profile
+from support.game import open_page
+from support.links import SMALL_TOWN, STREET_PUZZLE
 
 SOLVED = (pathlib.Path(__file__).parent.parent / "site/src/saved_progress.json").read_text()
 

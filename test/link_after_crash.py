@@ -2,8 +2,10 @@
 """A link that's the first thing opened after a crash asks, and gives the town that's chosen."""
 import time
 
-from support.chromium import SMALL_TOWN, expect, new_profile, open_page
+from support.chromium import expect, new_profile
 from support.crash import MOVES, WATCH_DISK, play
+from support.game import open_page
+from support.links import SMALL_TOWN
 
 for answer, score in [("Open it", "14 of 14"), ("Keep mine", "29 of 74")]:
     with new_profile() as profile:

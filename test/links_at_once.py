@@ -2,8 +2,11 @@
 """Puzzles whose links are opened at the same moment are all kept, and each tab shows its own."""
 import time
 
-from support.chromium import Page, expect, new_profile, open_page, puzzle_address, site_address
+from support.chromium import expect, new_profile
 from support.crash import MOVES, WATCH_DISK, play
+from support.game import open_page
+from support.links import puzzle_link
+from support.tabs import follow_at_once
 
 TITLES = ["a", "b", "c", "d"]
 
@@ -11,12 +14,8 @@ for _ in range(3):
     with new_profile() as profile, open_page(profile, spy=WATCH_DISK) as page:
         play(page, MOVES[:2])
         page.press_button("Puzzles")
-        tabs = [Page(page.process) for _ in TITLES]
-        moment = time.time() * 1000 + 500
-        for tab, title in zip(tabs, TITLES):
-            link = site_address() + puzzle_address(title)
-            tab.evaluate(f"setTimeout(() => location = {link!r}, {moment} - Date.now())")
-
+        tabs = [page.new_tab() for _ in TITLES]
+        follow_at_once(tabs, map(puzzle_link, TITLES))
         time.sleep(3)
         page.call("Page.bringToFront")
         expect(lambda: sorted(page.texts(".friends bdi")), TITLES)

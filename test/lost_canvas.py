@@ -1,9 +1,10 @@
 #!/usr/bin/env python3
 """Every canvas is drawn again after the browser loses it, as when the GPU is reset."""
-import base64
 import zlib
 
-from support.chromium import expect, new_profile, open_page
+from support.chromium import expect, new_profile
+from support.game import open_page
+from support.links import town_link
 
 # A machine with no GPU never loses a canvas, so this takes the steps that the HTML standard gives.
 LOSE_CANVASES = """
@@ -21,8 +22,7 @@ LOSE_CANVASES = """
 """
 
 # Nobody lives here, so with reduced motion the picture stands still.
-SKETCH = b"............ " * 4 + b"Rt=...#T.... ___~~~______"
-LINK = "/?town=" + base64.urlsafe_b64encode(SKETCH).decode()
+STILL_TOWN = town_link("Rt=...#T....")
 
 
 def pictures(page):
@@ -31,7 +31,7 @@ def pictures(page):
     return [zlib.crc32(image.encode()) for image in images]
 
 
-with new_profile() as profile, open_page(profile, LINK, spy=LOSE_CANVASES) as page:
+with new_profile() as profile, open_page(profile, STILL_TOWN, spy=LOSE_CANVASES) as page:
     expect(lambda: page.texts("#level"), ["The Open Harbor"])
     page.reduce_motion()
     page.press_in(".intro button", "Enter")

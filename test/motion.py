@@ -1,6 +1,7 @@
 #!/usr/bin/env python3
 """A new star swells, but not for someone who prefers less motion."""
-from support.chromium import expect, new_profile, open_page
+from support.chromium import expect, new_profile
+from support.game import open_page
 
 WATCH = """
   window.swellings = 0

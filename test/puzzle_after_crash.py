@@ -2,8 +2,10 @@
 """A puzzle's link that's the first thing opened after a crash opens, and costs nothing else."""
 import time
 
-from support.chromium import STREET_PUZZLE, STREET_TITLE, expect, new_profile, open_page
+from support.chromium import expect, new_profile
 from support.crash import MOVES, WATCH_DISK, crash_and_visit, expect_to_last, play
+from support.game import open_page
+from support.links import STREET_PUZZLE, STREET_TITLE
 
 
 def expect_puzzle_and_harbor(page, score):

@@ -1,7 +1,9 @@
 #!/usr/bin/env python3
 """If the recovery was given up, a puzzle's link opens, but only a move replaces the save."""
-from support.chromium import STREET_PUZZLE, STREET_TITLE, expect, new_profile, open_page
+from support.chromium import expect, new_profile
 from support.crash import MOVES, WATCH_DISK, crash_and_visit, expect_to_last, play
+from support.game import open_page
+from support.links import STREET_PUZZLE, STREET_TITLE
 
 with new_profile() as profile, open_page(profile, spy=WATCH_DISK) as page:
     crash_and_visit(page, play(page, MOVES[:2])[0], STREET_PUZZLE)

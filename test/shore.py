@@ -1,9 +1,9 @@
 #!/usr/bin/env python3
 """The shore comes back after a crash, and the fullest harbor can be dug away and brought back."""
-import base64
-
-from support.chromium import SMALL_TOWN, expect, new_profile, open_page
+from support.chromium import expect, new_profile
 from support.crash import MOVES, WATCH_DISK, crash_and_visit, expect_to_last, play
+from support.game import open_page
+from support.links import SMALL_TOWN, town_link
 
 
 def read_shore(page):
@@ -35,9 +35,8 @@ for answer, outcome in [("Keep it", "34 of 74"), ("Clear it", "0 of 0")]:
         assert read_shore(page) == "____~~______"
 
 # Every cell has a block, and every home and shop is on the first story.
-FULLEST = b"]RRRRRRRRRR[ " * 4 + b"]1234btfhmj[ ____________"
-address = "/?town=" + base64.urlsafe_b64encode(FULLEST).decode().rstrip("=")
-with new_profile() as profile, open_page(profile, address) as page:
+FULLEST = town_link("]RRRRRRRRRR[ " * 4 + "]1234btfhmj[", "____________")
+with new_profile() as profile, open_page(profile, FULLEST) as page:
     expect(page.score, "84 of 84")
     page.press_in("#town", "s", *["ArrowRight", "Enter"] * 12)
     assert page.score() == "0 of 0"

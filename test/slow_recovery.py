@@ -1,7 +1,9 @@
 #!/usr/bin/env python3
 """Whatever a crash took, and however late it comes back, a link does what it does without one."""
-from support.chromium import SMALL_TOWN, STREET_PUZZLE, new_profile, open_page
+from support.chromium import new_profile
 from support.crash import MOVES, WATCH_DISK, crash_and_visit, expect_to_last, play
+from support.game import open_page
+from support.links import SMALL_TOWN, STREET_PUZZLE
 
 for move_count, answer, outcome in [
     (1, None, ("The Open Harbor", "14 of 14")),

@@ -1,6 +1,7 @@
 #!/usr/bin/env python3
 """A block and a star each play their notes, and wake suspended audio, unless the page is muted."""
-from support.chromium import expect, new_profile, open_page
+from support.chromium import expect, new_profile
+from support.game import open_page
 
 LISTEN = """
   window.notes = []

@@ -1,7 +1,9 @@
 #!/usr/bin/env python3
 """A link asks if the recovery was given up, and the town that's kept is there after a reload."""
-from support.chromium import SMALL_TOWN, expect, new_profile, open_page
+from support.chromium import expect, new_profile
 from support.crash import MOVES, WATCH_DISK, crash_and_visit, play
+from support.game import open_page
+from support.links import SMALL_TOWN
 
 with new_profile() as profile, open_page(profile, spy=WATCH_DISK) as page:
     crash_and_visit(page, play(page, MOVES[:2])[0], SMALL_TOWN)

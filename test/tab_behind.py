@@ -3,8 +3,10 @@
 import json
 import time
 
-from support.chromium import Page, expect, new_profile, open_page, puzzle_address
+from support.chromium import expect, new_profile
 from support.crash import MOVES, WATCH_DISK, crash_and_visit, play
+from support.game import open_page
+from support.links import puzzle_link
 
 # The tab goes on seeing these texts and its own writes, and nobody else does, until `catch_up`.
 LAG = """(texts => {
@@ -21,8 +23,8 @@ print("a move that's made before the page can save outlasts another tab's link")
 with new_profile() as profile, open_page(profile, spy=WATCH_DISK) as page:
     crash_and_visit(page, play(page, MOVES[:1])[1], "/")
     MOVES[1](page)
-    other = Page(page.process)
-    other.visit(puzzle_address("a"))
+    other = page.new_tab()
+    other.visit(puzzle_link("a"))
     expect(lambda: other.evaluate("location.search"), "")
     page.call("Page.bringToFront")
     page.press_button("Puzzles")
@@ -35,8 +37,7 @@ with new_profile() as profile, open_page(profile, spy=WATCH_DISK) as page:
 print("a tab that sees the disk ahead of the texts, as after a crash, takes no move back")
 with new_profile() as profile, open_page(profile, spy=WATCH_DISK) as page:
     texts = play(page, MOVES[:2])[1]
-    other = Page(page.process)
-    other.call("Page.addScriptToEvaluateOnNewDocument", source=f"{LAG}({json.dumps(texts)})")
+    other = page.new_tab(spy=f"{LAG}({json.dumps(texts)})")
     other.visit("/")
     expect(other.score, "29 of 74")
     page.call("Page.bringToFront")
@@ -44,6 +45,6 @@ with new_profile() as profile, open_page(profile, spy=WATCH_DISK) as page:
     other.evaluate("catch_up()")
     time.sleep(1)
     assert page.score() == "34 of 74" and page.texts("[aria-label=Redo]:enabled")
-    later = Page(page.process)
+    later = page.new_tab()
     later.visit("/")
     expect(later.score, "34 of 74")

@@ -2,10 +2,11 @@
 """Tabs that save at the same moment lose nothing of one another's levels."""
 import time
 
-from support.chromium import SMALL_TOWN, expect, new_profile, open_page
-from support.chromium import puzzle_address, town_address
+from support.chromium import expect, new_profile
 from support.crash import crash_and_visit
-from support.tabs import SLOW_WRITES, follow_at_once, new_tab
+from support.game import open_page
+from support.links import SMALL_TOWN, puzzle_link, town_link
+from support.tabs import SLOW_WRITES, follow_at_once, slow_tab
 
 TITLES = ["a", "b", "c"]
 
@@ -39,13 +40,13 @@ def expect_friends(page):
 
 
 def build_while_links_load(delay):
-    with new_profile() as profile, open_page(profile, town_address("1" + "." * 11, "_" * 12)) as page:
+    with new_profile() as profile, open_page(profile, town_link("1" + "." * 11, "_" * 12)) as page:
         expect(lambda: page.texts("#level"), ["The Open Harbor"])
         page.reload()
-        tabs = [new_tab(page, delay) for _ in TITLES]
+        tabs = [slow_tab(page, delay) for _ in TITLES]
         page.call("Page.bringToFront")
         page.press_in("#town", "ArrowRight")
-        follow_at_once(tabs, map(puzzle_address, TITLES))
+        follow_at_once(tabs, map(puzzle_link, TITLES))
         for _ in range(11):
             page.evaluate(f"({PRESS})(['ArrowRight', 'Enter'])")
             time.sleep(0.25)
@@ -64,12 +65,12 @@ def build_while_links_load(delay):
 
 def open_town_beside_puzzles(delay):
     with new_profile() as profile, open_page(profile) as page:
-        tabs = [new_tab(page), *[new_tab(page, delay) for _ in TITLES]]
-        follow_at_once(tabs, [SMALL_TOWN, *map(puzzle_address, TITLES)])
+        tabs = [page.new_tab(), *[slow_tab(page, delay) for _ in TITLES]]
+        follow_at_once(tabs, [SMALL_TOWN, *map(puzzle_link, TITLES)])
         expect_levels(tabs, ["The Open Harbor", *TITLES])
         expect(lambda: (tabs[0].texts("dialog"), tabs[0].score()), ([], "14 of 14"))
 
-        later = new_tab(page)
+        later = page.new_tab()
         later.visit("/")
         open_harbor(later)
         assert later.score() == "14 of 14"
@@ -87,7 +88,7 @@ def expect_both_levels(page):
 
 def play_two_levels(delay):
     with new_profile() as profile, open_page(profile, spy=SLOW_WRITES % delay) as puzzle:
-        harbor = new_tab(puzzle, delay)
+        harbor = slow_tab(puzzle, delay)
         harbor.visit("/")
         open_harbor(harbor)
         harbor.press_in("#town", "s")
@@ -99,7 +100,7 @@ def play_two_levels(delay):
         expect(lambda: (puzzle.score(), harbor.score()), ("14 of 14", "38 of 74"))
         assert len(puzzle.texts(".met")) == 3
 
-        later = new_tab(puzzle)
+        later = puzzle.new_tab()
         later.visit("/")
         expect_both_levels(later)
 

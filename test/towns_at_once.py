@@ -2,8 +2,10 @@
 """However towns' links are timed, each tab shows the town that was sent, or asks."""
 import time
 
-from support.chromium import SMALL_TOWN, expect, new_profile, open_page, town_address
-from support.tabs import follow_at_once, new_tab
+from support.chromium import expect, new_profile
+from support.game import open_page
+from support.links import SMALL_TOWN, town_link
+from support.tabs import follow_at_once, slow_tab
 
 SCORES = {"12b": "14 of 14", "1b.": "10 of 10", "12.": "4 of 4"}
 
@@ -17,8 +19,8 @@ def outcome(tab, score):
 for delay in [1000, 300, 0]:
     print(f"each write is held up for {delay} ms")
     with new_profile() as profile, open_page(profile) as page:
-        tabs = {new_tab(page, delay): score for score in SCORES.values()}
-        follow_at_once(tabs, [town_address(row + "." * 9, "_" * 12) for row in SCORES])
+        tabs = {slow_tab(page, delay): score for score in SCORES.values()}
+        follow_at_once(tabs, [town_link(row + "." * 9, "_" * 12) for row in SCORES])
         time.sleep(3)
         expect(lambda: sorted(outcome(*each) for each in tabs.items()), ["asks", "asks", "its own"])
         for tab, score in tabs.items():

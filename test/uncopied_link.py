@@ -1,9 +1,8 @@
 #!/usr/bin/env python3
 """Where the browser won't copy a link, Share shows it, selected, until the player closes it."""
-import base64
-
-from support.chromium import SMALL_TOWN, STREET_PUZZLE, STREET_SKETCH, STREET_TITLE
-from support.chromium import expect, new_profile, open_page, site_address
+from support.chromium import expect, new_profile, site_address
+from support.game import open_page
+from support.links import SMALL_TOWN, STREET, STREET_PUZZLE, STREET_TITLE, town_link
 
 REFUSE = "navigator.clipboard.writeText = () => Promise.reject(new DOMException())"
 NO_CLIPBOARD = "delete Navigator.prototype.clipboard; document.execCommand = () => false"
@@ -89,7 +88,7 @@ with new_profile() as profile, open_page(profile, STREET_PUZZLE, spy=REFUSE) as 
     expect(lambda: selection(page), site_address() + STREET_PUZZLE)
     assert page.evaluate(FITS) and page.texts("dialog h2") == ["Share this puzzle"]
 
-    page.visit("/?town=" + base64.urlsafe_b64encode(STREET_SKETCH.encode()).decode())
+    page.visit(town_link(STREET))
     page.press_button("Make a puzzle")
     for steps in [8, 1, 2]:
         page.build_after(steps)

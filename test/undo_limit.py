@@ -1,6 +1,7 @@
 #!/usr/bin/env python3
 """Undo keeps the last 1,000 steps. A page test would take minutes to press this many keys."""
-from support.chromium import new_profile, open_page
+from support.chromium import new_profile
+from support.game import open_page
 
 QUAY, WATER = "Column 4: Quay, to become water", "Column 4: Water, to become quay"
 

@@ -1,6 +1,7 @@
 #!/usr/bin/env python3
 """However the audio was stopped, and for however long, only the latest move is heard after it."""
-from support.chromium import expect, new_profile, open_page
+from support.chromium import expect, new_profile
+from support.game import open_page
 
 # The audio is stopped by `how` as its first notes begin, and nothing can wake it until `release`.
 # `heard` lists the notes that sound after that, however long ago they were started.

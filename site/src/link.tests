@@ -1,4 +1,4 @@
-import ./builder { build_at_random, code_of, street_puzzle }
+import ./builder { build_at_random, code_of, harbor_sketch, in_harbor, small_town, street_puzzle }
 import ./parcel { Parcel }
 
 test "any harbor town comes out of its link as it went in" (seed: u16) {
@@ -17,4 +17,9 @@ test "a link that's cut anywhere can't be read" (seed: u16) {
   for size in 0..town.size { expect read_town_code(town[..size]) is none }
   puzzle = code_of(Parcel { ..street_puzzle(), title: "{seed}" })
   for size in 0..puzzle.size { expect parcel.open_code(puzzle[..size]) is none }
+}
+
+test "a town's code may be written with base 64's padding" {
+  code = codec.base64_url(harbor_sketch(small_town))
+  expect read_town_code(code + "=") == in_harbor(small_town)
 }

@@ -1,5 +1,4 @@
-"""Plays the built site in Chromium, for what a page test can't see or cause."""
-import base64
+"""Serves the built site, and drives Chromium. Nothing here knows the game."""
 import contextlib
 import functools
 import http.server
@@ -14,32 +13,6 @@ import threading
 import time
 
 PATIENCE = 60  # Seconds, since the gate runs much else at the same time.
-
-# The link to a harbor with two homes and a shop, which scores 14 of 14.
-SMALL_SKETCH = b"............ " * 4 + b"12b......... ___~~~______"
-SMALL_TOWN = "/?town=" + base64.urlsafe_b64encode(SMALL_SKETCH).decode().rstrip("=")
-
-# The link to the street puzzle, which scores 7 of 14. Friends hold links like this one, so it
-# mustn't be edited to suit a change.
-STREET_TITLE = "Café <b>水</b> & 1+1"
-STREET_SKETCH = "............ " * 4 + "......1==2=b ___~~~______"
-STREET_PARCEL = '{"title":"%s","given":"%s","answer":"%s","spares":[0,1,0,0,0,0,0,0]}' % (
-    STREET_TITLE,
-    STREET_SKETCH.replace("=", "."),
-    STREET_SKETCH,
-)
-STREET_PUZZLE = "/?puzzle=" + base64.urlsafe_b64encode(STREET_PARCEL.encode()).decode().rstrip("=")
-
-
-def puzzle_address(title):
-    """The link to a street puzzle with another title."""
-    parcel = STREET_PARCEL.replace(STREET_TITLE, title)
-    return "/?puzzle=" + base64.urlsafe_b64encode(parcel.encode()).decode().rstrip("=")
-
-
-def town_address(first_story, shore):
-    sketch = "............ " * 4 + f"{first_story} {shore}"
-    return "/?town=" + base64.urlsafe_b64encode(sketch.encode()).decode().rstrip("=")
 
 
 def expect(ask, wanted):
@@ -68,8 +41,8 @@ def new_profile():
 
 
 @contextlib.contextmanager
-def open_page(profile, address="/", spy=""):
-    """Runs the script `spy` ahead of the page's own. The browser ends by being killed."""
+def open_browser(profile):
+    """The browser ends by being killed."""
     names = [os.environ.get("CHROME_PATH", ""), "chromium", "chromium-browser", "google-chrome"]
     command = [
         next(filter(None, map(shutil.which, names))),
@@ -93,23 +66,24 @@ def open_page(profile, address="/", spy=""):
     )
     process.calls, process.unread = 0, b""  # All of its tabs share the one pipe.
     try:
-        page = Page(process)
-        page.call("Page.addScriptToEvaluateOnNewDocument", source=spy)
-        page.visit(address)
-        yield page
+        yield process
     finally:
         os.killpg(process.pid, signal.SIGKILL)
         process.wait()
 
 
-class Page:
-    """A tab, driven by the DevTools protocol."""
+class Tab:
+    """A tab, driven by the DevTools protocol. It runs the script `spy` ahead of each page's own."""
 
-    def __init__(self, process):
+    def __init__(self, process, spy=""):
         self.process, self.session = process, {}
         target = self.call("Target.createTarget", url="about:blank")
         self.session = self.call("Target.attachToTarget", flatten=True, **target)
         self.call("Page.enable")
+        self.call("Page.addScriptToEvaluateOnNewDocument", source=spy)
+
+    def new_tab(self, spy=""):
+        return type(self)(self.process, spy)
 
     def call(self, method, **params):
         self.process.calls += 1
@@ -136,7 +110,6 @@ class Page:
 
     def visit(self, address):
         self.call("Page.navigate", url=site_address() + address)
-        expect(lambda: len(self.texts("#level")), 1)
 
     def reload(self):
         self.visit(self.evaluate("location.pathname + location.search"))
@@ -162,15 +135,9 @@ class Page:
             self.call("Input.dispatchKeyEvent", type="keyUp", key=key)
         self.settle()
 
-    def build_after(self, steps_right):
-        self.press_in("#town", *["ArrowRight"] * steps_right, "Enter")
-
     def press_button(self, label):
         """Waits for the button, and presses it by the keyboard."""
         expect(lambda: label in self.texts("button"), True)
         buttons = "[...document.querySelectorAll('button')]"
         self.evaluate(f"{buttons}.find(e => e.textContent == {label!r}).focus()")
         self.press_in(":focus", "Enter")
-
-    def score(self):
-        return self.texts(".score")[0].removeprefix("Score ")

@@ -1,7 +1,7 @@
 """Has several tabs act at the same moment."""
 import time
 
-from support.chromium import Page, site_address
+from support.chromium import site_address
 
 # Holds each write up for this many milliseconds, during which the tab hears of no other's. So
 # saves that would cross by chance always do.
@@ -14,10 +14,8 @@ SLOW_WRITES = """{
 }"""
 
 
-def new_tab(page, delay=0):
-    tab = Page(page.process)
-    tab.call("Page.addScriptToEvaluateOnNewDocument", source=SLOW_WRITES % delay)
-    return tab
+def slow_tab(page, delay):
+    return page.new_tab(spy=SLOW_WRITES % delay)
 
 
 def follow_at_once(tabs, addresses):
