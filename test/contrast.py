@@ -1,7 +1,7 @@
 #!/usr/bin/env python3
 """Every button can be read, including those in the dialogs, the banner and the notices."""
 from support.chromium import expect, new_profile
-from support.game import open_page
+from support.game import open_harbor, open_page
 from support.links import SMALL_TOWN, STREET_PUZZLE
 
 FILL_STORAGE = "Storage.prototype.setItem = () => { throw new DOMException('', 'QuotaExceededError') }"
@@ -46,7 +46,7 @@ with new_profile() as profile, open_page(profile, spy=FILL_STORAGE) as page:
         page.press_in(opener, "Enter")
         check_buttons(page)
         page.press_in("dialog header button", "Enter")
-    page.press_button("Free build")
+    open_harbor(page)
     page.evaluate("delete Navigator.prototype.clipboard; document.execCommand = () => false")
     for opener, closer in [("Clear", "Keep it"), ("Share", "Close")]:
         page.press_button(opener)

@@ -1,25 +1,26 @@
 #!/usr/bin/env python3
 """Nothing that's done while the save is being recovered costs the harbor, short of a yes."""
 from support.chromium import expect, new_profile
-from support.crash import MOVES, WATCH_DISK, crash_and_visit, expect_to_last, play
-from support.game import open_page
+from support.crash import WATCH_DISK, expect_to_last, play_and_crash
+from support.game import open_harbor, open_page, open_second_puzzle, remove_first_ladder
 from support.links import SMALL_TOWN
 
 with new_profile() as profile, open_page(profile, spy=WATCH_DISK) as page:
-    crash_and_visit(page, play(page, [lambda page: page.build_after(3), *MOVES[:2]])[1], "/")
+    moves = [lambda page: page.build_after(3), open_harbor, remove_first_ladder]
+    play_and_crash(page, moves, moves_kept=1)
     page.press_button("Clear")
     assert page.texts(".stock") == ["3 left"]
     page.evaluate("recover()")
-    page.press_button("Free build")
+    open_harbor(page)
     expect_to_last(page, ("The Open Harbor", "29 of 74"))
 
 # Between them, these save in every way that the game can. Without a crash, none of it may be lost.
 for moves_kept, outcome in [(0, "29 of 74"), (1, "29 of 74"), (2, "0 of 0")]:
     print(f"{moves_kept} of 2 moves outlast the crash, and then there's every kind of move")
     with new_profile() as profile, open_page(profile, spy=WATCH_DISK) as page:
-        crash_and_visit(page, play(page, MOVES[:2])[moves_kept], "/")
-        MOVES[2](page)
-        page.press_button("Free build")
+        play_and_crash(page, [open_harbor, remove_first_ladder], moves_kept)
+        open_second_puzzle(page)
+        open_harbor(page)
         page.press_in("#town", "ArrowRight", "ArrowRight", "Delete")
         for label in ["Undo", "Redo"]:
             page.press_in(f"[aria-label={label}]", "Enter")
@@ -34,7 +35,7 @@ for moves_kept, outcome in [(0, "29 of 74"), (1, "29 of 74"), (2, "0 of 0")]:
 # Clear asks even while the page knows of no harbor town.
 for answer, outcome in [("Keep it", "29 of 74"), ("Clear it", "0 of 0")]:
     with new_profile() as profile, open_page(profile, spy=WATCH_DISK) as page:
-        crash_and_visit(page, play(page, MOVES[:2])[1], "/")
+        play_and_crash(page, [open_harbor, remove_first_ladder], moves_kept=1)
         page.press_button("Clear")
         page.evaluate("recover()")
         expect(page.score, "29 of 74")
@@ -43,7 +44,8 @@ for answer, outcome in [("Keep it", "29 of 74"), ("Clear it", "0 of 0")]:
 
 # A link's recovery goes to a puzzle while Clear is asking. Its yes is still about the harbor.
 with new_profile() as profile, open_page(profile, spy=WATCH_DISK) as page:
-    crash_and_visit(page, play(page, MOVES)[1], SMALL_TOWN)
+    moves = [open_harbor, remove_first_ladder, open_second_puzzle]
+    play_and_crash(page, moves, moves_kept=1, address=SMALL_TOWN)
     page.press_button("Clear")
     page.evaluate("recover()")
     expect(lambda: page.texts("#level"), ["2. The Bowl"])

@@ -40,19 +40,10 @@ FIND_FAULTS = """(async () => {
 
 
 def use_window(page, width, height, font, has_touch=True):
-    screen = {"width": width, "height": height, "deviceScaleFactor": 1, "mobile": has_touch}
-    page.call("Emulation.setDeviceMetricsOverride", **screen)
-    page.call("Emulation.setTouchEmulationEnabled", enabled=has_touch)
+    page.use_screen(width, height, has_touch)
     page.call("Page.setFontSizes", fontSizes={"standard": font})
     expect(lambda: page.evaluate("getComputedStyle(document.documentElement).fontSize"), f"{font}px")
     page.evaluate("new Promise(requestAnimationFrame)")
-
-
-def tap(page, selector):
-    box = page.evaluate(f"document.querySelector({selector!r}).getBoundingClientRect().toJSON()")
-    finger = {"x": box["x"] + box["width"] / 2, "y": box["y"] + box["height"] / 2}
-    page.call("Input.dispatchTouchEvent", type="touchStart", touchPoints=[finger])
-    page.call("Input.dispatchTouchEvent", type="touchEnd", touchPoints=[])
 
 
 def check_each_window(page):
@@ -73,7 +64,7 @@ with new_profile() as profile, open_page(profile, STREET_PUZZLE) as page:
         page.build_after(8)
         assert page.texts(".stock") == ["3 left"]
         page.evaluate("document.querySelector('.stage').scrollIntoView()")
-        tap(page, "[aria-label=Undo]")
+        page.tap("[aria-label=Undo]")
         expect(lambda: page.texts(".stock"), ["4 left"])
 
     page.visit(SMALL_TOWN)

@@ -3,16 +3,16 @@
 import time
 
 from support.chromium import expect, new_profile
-from support.crash import MOVES, WATCH_DISK, play
-from support.game import open_page
+from support.crash import WATCH_DISK, play
+from support.game import open_harbor, open_page, remove_first_ladder
 from support.links import SMALL_TOWN
 
 for answer, score in [("Open it", "14 of 14"), ("Keep mine", "29 of 74")]:
     with new_profile() as profile:
         with open_page(profile, spy=WATCH_DISK) as page:
-            play(page, MOVES[:1])
+            play(page, [open_harbor])
             assert page.score() == "34 of 74"
-            play(page, MOVES[1:2])
+            play(page, [remove_first_ladder])
             assert page.score() == "29 of 74"
             time.sleep(3)
 

@@ -3,35 +3,43 @@
 import time
 
 from support.chromium import expect, new_profile
-from support.crash import MOVES, WATCH_DISK, crash_and_visit, expect_to_last, play
-from support.game import open_page
+from support.crash import WATCH_DISK, expect_to_last, play, play_and_crash
+from support.game import open_harbor, open_page, remove_first_ladder
 from support.links import STREET_PUZZLE, STREET_TITLE
+
+
+def follow_link(page):
+    page.visit(STREET_PUZZLE)
+
+
+def double_the_shop(page):
+    page.build_after(11)
+
+
+def forget_puzzle(page):
+    for label in ["Puzzles", "Forget", "Forget it"]:
+        page.press_button(label)
 
 
 def expect_puzzle_and_harbor(page, score):
     expect_to_last(page, (STREET_TITLE, score))
-    page.press_button("Free build")
+    open_harbor(page)
     expect(page.score, "29 of 74")
 
 
 with new_profile() as profile:
     with open_page(profile, spy=WATCH_DISK) as page:
-        play(page, MOVES[:2])
+        play(page, [open_harbor, remove_first_ladder])
         time.sleep(3)
 
     with open_page(profile, STREET_PUZZLE) as page:
         expect_puzzle_and_harbor(page, "7 of 14")
 
-# Then open the puzzle, and build a balcony that gets the shop its double score.
-moves = [
-    *MOVES[:2],
-    lambda page: page.visit(STREET_PUZZLE),
-    lambda page: page.build_after(11),
-]
+moves = [open_harbor, remove_first_ladder, follow_link, double_the_shop]
 for moves_kept in [0, 2, 3]:
     print(f"{moves_kept} of 4 moves outlast the crash")
     with new_profile() as profile, open_page(profile, spy=WATCH_DISK) as page:
-        crash_and_visit(page, play(page, moves)[moves_kept], STREET_PUZZLE)
+        play_and_crash(page, moves, moves_kept, address=STREET_PUZZLE)
         page.settle()
         assert "puzzle" in page.evaluate("location.search"), "the link has gone from the address"
         page.evaluate("recover()")
@@ -40,8 +48,7 @@ for moves_kept in [0, 2, 3]:
 
 print("a crash doesn't bring back a puzzle that was forgotten")
 with new_profile() as profile, open_page(profile, spy=WATCH_DISK) as page:
-    forget = lambda page: [page.press_button(label) for label in ["Puzzles", "Forget", "Forget it"]]
-    crash_and_visit(page, play(page, [moves[2], forget])[1], "/")
+    play_and_crash(page, [follow_link, forget_puzzle], moves_kept=1)
     assert page.texts("#level") == [STREET_TITLE]
     page.evaluate("recover()")
     expect_to_last(page, ("1. The Underside", "7 of 14"))

@@ -1,8 +1,8 @@
 #!/usr/bin/env python3
 """The shore comes back after a crash, and the fullest harbor can be dug away and brought back."""
 from support.chromium import expect, new_profile
-from support.crash import MOVES, WATCH_DISK, crash_and_visit, expect_to_last, play
-from support.game import open_page
+from support.crash import WATCH_DISK, expect_to_last, play_and_crash
+from support.game import open_harbor, open_page, open_second_puzzle
 from support.links import SMALL_TOWN, town_link
 
 
@@ -23,14 +23,15 @@ def fill_fourth_column(page):
 # A link's recovery brings the shore back, and goes to a puzzle, while Clear is asking.
 for answer, outcome in [("Keep it", "34 of 74"), ("Clear it", "0 of 0")]:
     with new_profile() as profile, open_page(profile, spy=WATCH_DISK) as page:
-        crash_and_visit(page, play(page, [MOVES[0], fill_fourth_column, MOVES[2]])[1], SMALL_TOWN)
+        moves = [open_harbor, fill_fourth_column, open_second_puzzle]
+        play_and_crash(page, moves, moves_kept=1, address=SMALL_TOWN)
         page.press_button("Clear")
         page.evaluate("recover()")
         expect(lambda: page.texts("#level"), ["2. The Bowl"])
         for label in [answer, "Keep mine"]:
             page.press_button(label)
         if answer == "Keep it":
-            page.press_button("Free build")
+            open_harbor(page)
         expect_to_last(page, ("The Open Harbor", outcome))
         assert read_shore(page) == "____~~______"
 

@@ -1,20 +1,21 @@
 #!/usr/bin/env python3
 """Whatever a crash took, and however late it comes back, a link does what it does without one."""
 from support.chromium import new_profile
-from support.crash import MOVES, WATCH_DISK, crash_and_visit, expect_to_last, play
-from support.game import open_page
+from support.crash import WATCH_DISK, crash_and_visit, expect_to_last, play_and_crash
+from support.game import open_harbor, open_page, open_second_puzzle, remove_first_ladder
 from support.links import SMALL_TOWN, STREET_PUZZLE
 
-for move_count, answer, outcome in [
-    (1, None, ("The Open Harbor", "14 of 14")),
-    (2, "Open it", ("The Open Harbor", "14 of 14")),
-    (2, "Keep mine", ("The Open Harbor", "29 of 74")),
-    (3, "Keep mine", ("2. The Bowl", "12 of 14")),
+change_harbor = [open_harbor, remove_first_ladder]
+for moves, answer, outcome in [
+    ([open_harbor], None, ("The Open Harbor", "14 of 14")),
+    (change_harbor, "Open it", ("The Open Harbor", "14 of 14")),
+    (change_harbor, "Keep mine", ("The Open Harbor", "29 of 74")),
+    ([*change_harbor, open_second_puzzle], "Keep mine", ("2. The Bowl", "12 of 14")),
 ]:
-    for moves_kept in range(move_count + 1):
-        print(f"{moves_kept} of {move_count} moves outlast the crash, and the answer is {answer}")
+    for moves_kept in range(len(moves) + 1):
+        print(f"{moves_kept} of {len(moves)} moves outlast the crash, and the answer is {answer}")
         with new_profile() as profile, open_page(profile, spy=WATCH_DISK) as page:
-            crash_and_visit(page, play(page, MOVES[:move_count])[moves_kept], SMALL_TOWN)
+            play_and_crash(page, moves, moves_kept, address=SMALL_TOWN)
 
             # Until the player has been asked, a reload mustn't lose the link.
             page.settle()

@@ -4,8 +4,8 @@ import json
 import time
 
 from support.chromium import expect, new_profile
-from support.crash import MOVES, WATCH_DISK, crash_and_visit, play
-from support.game import open_page
+from support.crash import WATCH_DISK, play, play_and_crash
+from support.game import open_harbor, open_page, remove_first_ladder
 from support.links import puzzle_link
 
 # The tab goes on seeing these texts and its own writes, and nobody else does, until `catch_up`.
@@ -21,8 +21,8 @@ LAG = """(texts => {
 
 print("a move that's made before the page can save outlasts another tab's link")
 with new_profile() as profile, open_page(profile, spy=WATCH_DISK) as page:
-    crash_and_visit(page, play(page, MOVES[:1])[1], "/")
-    MOVES[1](page)
+    play_and_crash(page, [open_harbor], moves_kept=1)
+    remove_first_ladder(page)
     other = page.new_tab()
     other.visit(puzzle_link("a"))
     expect(lambda: other.evaluate("location.search"), "")
@@ -31,13 +31,13 @@ with new_profile() as profile, open_page(profile, spy=WATCH_DISK) as page:
     expect(lambda: (page.texts(".friends bdi"), page.score()), (["a"], "29 of 74"))
     page.evaluate("recover()")
     other.call("Page.bringToFront")
-    other.press_button("Free build")
+    open_harbor(other)
     expect(other.score, "29 of 74")
 
 print("a tab that sees the disk ahead of the texts, as after a crash, takes no move back")
 with new_profile() as profile, open_page(profile, spy=WATCH_DISK) as page:
-    texts = play(page, MOVES[:2])[1]
-    other = page.new_tab(spy=f"{LAG}({json.dumps(texts)})")
+    _, before_removal, _ = play(page, [open_harbor, remove_first_ladder])
+    other = page.new_tab(spy=f"{LAG}({json.dumps(before_removal)})")
     other.visit("/")
     expect(other.score, "29 of 74")
     page.call("Page.bringToFront")

@@ -29,36 +29,22 @@ def selection(page):
     return page.evaluate("getSelection().toString()")
 
 
-def tap(page, selector):
-    box = page.evaluate(f"document.querySelector({selector!r}).getBoundingClientRect().toJSON()")
-    finger = {"x": box["x"] + 8, "y": box["y"] + 8}
-    page.call("Input.dispatchTouchEvent", type="touchStart", touchPoints=[finger])
-    page.call("Input.dispatchTouchEvent", type="touchEnd", touchPoints=[])
-    page.settle()
-
-
-def use_small_phone(page):
-    screen = {"width": 320, "height": 568, "deviceScaleFactor": 1, "mobile": True}
-    page.call("Emulation.setDeviceMetricsOverride", **screen)
-    page.call("Emulation.setTouchEmulationEnabled", enabled=True)
-
-
 link = site_address() + SMALL_TOWN
 
 # By touch, on a small phone.
 with new_profile() as profile, open_page(profile, SMALL_TOWN, spy=REFUSE) as page:
-    use_small_phone(page)
+    page.use_screen(320, 568)
     expect(page.score, "14 of 14")
     page.evaluate(SPEED_UP_TIMERS)
-    tap(page, ".controls > :nth-child(4)")
+    page.tap(".controls > :nth-child(4)")
     expect(lambda: selection(page), link)
     assert page.evaluate(FITS) and "copy by hand" in page.texts("dialog p")[0]
     page.evaluate("new Promise(resolve => setTimeout(resolve, 61_000))")
     assert selection(page) == link
     for target in ["html", "textarea"]:
-        tap(page, target)
+        page.tap(target, inset=8)
     expect(lambda: selection(page), link)
-    tap(page, "dialog button")
+    page.tap("dialog button")
     expect(lambda: page.texts("dialog"), [])
 
 # By the keyboard, in another browser, which has no clipboard at all.
@@ -83,7 +69,7 @@ with new_profile() as profile, open_page(profile, SMALL_TOWN, spy=REFUSE_LATER) 
 
 # A puzzle's link is longer, and shows whole too, from Share and from the maker.
 with new_profile() as profile, open_page(profile, STREET_PUZZLE, spy=REFUSE) as page:
-    use_small_phone(page)
+    page.use_screen(320, 568)
     page.press_button("Share")
     expect(lambda: selection(page), site_address() + STREET_PUZZLE)
     assert page.evaluate(FITS) and page.texts("dialog h2") == ["Share this puzzle"]

@@ -1,7 +1,7 @@
 #!/usr/bin/env python3
 """Undo keeps the last 1,000 steps. A page test would take minutes to press this many keys."""
 from support.chromium import new_profile
-from support.game import open_page
+from support.game import open_harbor, open_page
 
 QUAY, WATER = "Column 4: Quay, to become water", "Column 4: Water, to become quay"
 
@@ -18,7 +18,7 @@ def can_undo(page):
 
 
 with new_profile() as profile, open_page(profile) as page:
-    page.press_button("Free build")
+    open_harbor(page)
     page.press_in("#town", "s", *["ArrowRight"] * 4)
     repeat_key(page, 1001, key="Enter")
     assert page.texts("#cursor") == [QUAY]

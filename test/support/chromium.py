@@ -141,3 +141,18 @@ class Tab:
         buttons = "[...document.querySelectorAll('button')]"
         self.evaluate(f"{buttons}.find(e => e.textContent == {label!r}).focus()")
         self.press_in(":focus", "Enter")
+
+    def use_screen(self, width, height, has_touch=True):
+        screen = {"width": width, "height": height, "deviceScaleFactor": 1, "mobile": has_touch}
+        self.call("Emulation.setDeviceMetricsOverride", **screen)
+        self.call("Emulation.setTouchEmulationEnabled", enabled=has_touch)
+
+    def tap(self, selector, inset=None):
+        """Taps its middle, or else `inset` pixels in from its top left corner."""
+        target = f"document.querySelector({selector!r})"
+        box = self.evaluate(f"{target}.getBoundingClientRect().toJSON()")
+        across, down = (box["width"] / 2, box["height"] / 2) if inset is None else (inset, inset)
+        finger = {"x": box["x"] + across, "y": box["y"] + down}
+        self.call("Input.dispatchTouchEvent", type="touchStart", touchPoints=[finger])
+        self.call("Input.dispatchTouchEvent", type="touchEnd", touchPoints=[])
+        self.settle()

@@ -32,13 +32,6 @@ WATCH_DISK = """
   }
 """
 
-# Open the harbor, remove its first ladder, and go to the second puzzle.
-MOVES = [
-    lambda page: page.press_button("Free build"),
-    lambda page: page.press_in("#town", "ArrowRight", "Delete"),
-    lambda page: (page.press_button("Puzzles"), page.press_in(".cards > :nth-child(2)", "Enter")),
-]
-
 
 def play(page, moves):
     """Lets each move reach the disk. Returns what localStorage held at first, and after each."""
@@ -56,6 +49,11 @@ def crash_and_visit(page, survived, address):
     script = page.call("Page.addScriptToEvaluateOnNewDocument", source=source)
     page.visit(address)
     page.call("Page.removeScriptToEvaluateOnNewDocument", **script)
+
+
+def play_and_crash(page, moves, moves_kept, address="/"):
+    """Only the first `moves_kept` outlast the crash. Then this visits the address."""
+    crash_and_visit(page, play(page, moves)[moves_kept], address)
 
 
 def expect_to_last(page, wanted):

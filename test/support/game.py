@@ -25,3 +25,22 @@ class Page(Tab):
 
     def score(self):
         return self.texts(".score")[0].removeprefix("Score ")
+
+
+# These moves each change the save. The scores are those of a new browser.
+
+
+def open_harbor(page):
+    """It scores 34 of 74."""
+    page.press_button("Free build")
+
+
+def remove_first_ladder(page):
+    """This leaves 29 of 74 in the harbor."""
+    page.press_in("#town", "ArrowRight", "Delete")
+
+
+def open_second_puzzle(page):
+    """It scores 12 of 14."""
+    page.press_button("Puzzles")
+    page.press_in(".cards > :nth-child(2)", "Enter")

@@ -4,7 +4,7 @@ import time
 
 from support.chromium import expect, new_profile
 from support.crash import crash_and_visit
-from support.game import open_page
+from support.game import open_harbor, open_page
 from support.links import SMALL_TOWN, puzzle_link, town_link
 from support.tabs import SLOW_WRITES, follow_at_once, slow_tab
 
@@ -19,10 +19,10 @@ def expect_levels(tabs, titles):
     expect(lambda: [tab.texts("#level") for tab in tabs], [[title] for title in titles])
 
 
-def open_harbor(page):
+def show_harbor(page):
     page.call("Page.bringToFront")
     if "Free build" in page.texts("button"):
-        page.press_button("Free build")
+        open_harbor(page)
 
 
 def first_story(page):
@@ -58,7 +58,7 @@ def build_while_links_load(delay):
             page.press_in(f"[aria-label={label}]", *["Enter"] * 11)
             assert first_story(page) == cells
         page.reload()
-        open_harbor(page)
+        show_harbor(page)
         expect(lambda: first_story(page), built)
         expect_friends(page)
 
@@ -72,13 +72,13 @@ def open_town_beside_puzzles(delay):
 
         later = page.new_tab()
         later.visit("/")
-        open_harbor(later)
+        show_harbor(later)
         assert later.score() == "14 of 14"
         expect_friends(later)
 
 
 def expect_both_levels(page):
-    open_harbor(page)
+    show_harbor(page)
     assert page.score() == "38 of 74"
     page.press_button("Puzzles")
     assert page.texts(".cards .earned")[0] == "★★★"
@@ -90,7 +90,7 @@ def play_two_levels(delay):
     with new_profile() as profile, open_page(profile, spy=SLOW_WRITES % delay) as puzzle:
         harbor = slow_tab(puzzle, delay)
         harbor.visit("/")
-        open_harbor(harbor)
+        show_harbor(harbor)
         harbor.press_in("#town", "s")
         for steps in [(3, 4), (1, 1), (2, 1)]:
             time.sleep(0.5)

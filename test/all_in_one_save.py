@@ -4,8 +4,8 @@ import pathlib
 import time
 
 from support.chromium import expect, new_profile
-from support.crash import MOVES, WATCH_DISK, play
-from support.game import open_page
+from support.crash import WATCH_DISK, play
+from support.game import open_page, open_second_puzzle
 
 SAVE = (pathlib.Path(__file__).parent.parent / "site/src/saved_with_friends.json").read_text()
 
@@ -29,11 +29,11 @@ with new_profile() as profile:
         page.reload()
         assert page.texts("#level") == ["Played"]
         expect_the_save(page)
-        play(page, [MOVES[2], lambda page: page.press_in("#town", *["ArrowRight"] * 3, "Enter")])
+        play(page, [open_second_puzzle, lambda page: page.build_after(3)])
         assert page.texts(".stock") == ["1 left"]
         time.sleep(3)
 
     with open_page(profile) as page:
         expect_the_save(page)
-        MOVES[2](page)
+        open_second_puzzle(page)
         assert page.texts(".stock") == ["1 left"]

@@ -3,8 +3,8 @@
 import time
 
 from support.chromium import expect, new_profile
-from support.crash import MOVES, WATCH_DISK, play
-from support.game import open_page
+from support.crash import WATCH_DISK, play
+from support.game import open_harbor, open_page, remove_first_ladder
 from support.links import puzzle_link
 from support.tabs import follow_at_once
 
@@ -12,7 +12,7 @@ TITLES = ["a", "b", "c", "d"]
 
 for _ in range(3):
     with new_profile() as profile, open_page(profile, spy=WATCH_DISK) as page:
-        play(page, MOVES[:2])
+        play(page, [open_harbor, remove_first_ladder])
         page.press_button("Puzzles")
         tabs = [page.new_tab() for _ in TITLES]
         follow_at_once(tabs, map(puzzle_link, TITLES))
