@@ -121,31 +121,35 @@ button.tool:hover { border-color: var(--mist) }
 /* What floats over the sky and the puddle, in the room that camera.stet leaves for it. That
    room is in pixels, so these only grow with the browser's font for as long as they fit in it. */
 
+/* A rem at the browser's usual font size. Gaps and margins go by this, so they never grow. */
+.stage { --fixed-rem: 16px }
+
 .controls {
   --side: min(2rem, 44px);
   position: absolute;
-  inset: 8px 9.6px auto auto;
+  inset: calc(0.5 * var(--fixed-rem)) calc(0.6 * var(--fixed-rem)) auto auto;
   display: flex;
-  gap: 4.8px;
+  gap: calc(0.3 * var(--fixed-rem));
   max-width: calc(100% - 12px);
-  font-size: min(1em, max(16px, 5vw));
+  font-size: min(1em, max(var(--fixed-rem), 5vw));
 }
 .controls button { flex: none; min-height: var(--side); font-size: 1em }
 .controls .icon { flex: 0 1 auto; width: var(--side); min-width: 30px }
 .banner {
   position: absolute;
-  inset: auto 0 4.8px;
+  inset: auto 0 calc(0.3 * var(--fixed-rem));
   display: flex;
   align-items: center;
-  gap: 11.2px;
+  gap: calc(0.7 * var(--fixed-rem));
   width: fit-content;
   max-width: 97%;
   margin: auto;
-  padding: 4px 4.8px 4px 16px;
+  padding: calc(0.25 * var(--fixed-rem)) calc(0.3 * var(--fixed-rem));
+  padding-left: var(--fixed-rem);
   border: 1px solid var(--above);
   border-radius: 0.9rem;
   background: var(--night);
-  font-size: min(0.9rem, max(14.4px, 3vw));
+  font-size: min(0.9rem, max(0.9 * var(--fixed-rem), 3vw));
   animation: rise 0.4s;
 }
 .banner button { min-height: min(1.625rem, 36px); font-size: 0.95em }
@@ -195,8 +199,8 @@ dialog.confirm { overflow-wrap: anywhere }
 
 /* A friend's puzzle has six buttons in a row, and its card comes after twelve others. */
 @media (max-width: 23rem) {
-  .controls { gap: 3.2px }
-  .controls button:not(.icon) { padding-inline: 8px }
+  .controls { gap: calc(0.2 * var(--fixed-rem)) }
+  .controls button:not(.icon) { padding-inline: calc(0.5 * var(--fixed-rem)) }
   .cards { grid-template-columns: repeat(2, minmax(0, 1fr)) }
 }
 

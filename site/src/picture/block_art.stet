@@ -9,6 +9,12 @@ const coping = "#e2b79a"
 const timber = "#6b4238"
 const glass = "#86b4c4"
 
+// These are both filled in a block's drawing, and traced as its outline.
+const slab_shape = "M0 0h60v10H0z"
+const stairs_shape = "M0 60V50h10V40h10V30h10V20h10V10h10V0h10v60z"
+const arch_shape = "M0 0h60v60h-7C49 32 28 10 0 10z"
+const roof_shape = "M0 60v-4l30-29 30 29v4z"
+
 pub const plasters: List<Text> = ["#f7e3bd", "#f5cdb4", "#dfe3bf", "#f3d79b", "#e9d3d6"]
 
 pub fn draw_block(pen: Pen, block: Block, plaster: Str) {
@@ -46,12 +52,12 @@ pub fn draw_outline(pen: Pen, block: Block, color: Str) {
 
 table outline(kind: Kind) -> Str {
   :room or :home or :shop => "M0 0h60v60H0z M20 45V29a10 10 0 0 1 20 0v16z"
-  :balcony                => "M0 0h60v10H0z"
-  :stairs                 => "M0 60V50h10V40h10V30h10V20h10V10h10V0h10v60z"
-  :arch                   => "M0 0h60v60h-7C49 32 28 10 0 10z"
+  :balcony                => slab_shape
+  :stairs                 => stairs_shape
+  :arch                   => arch_shape
   :ladder                 => "M47 0h12v60H47z M47 15h12 M47 30h12 M47 45h12"
   :stone                  => "M0 0h60v60H0z M0 30h60"
-  :roof                   => "M0 60v-4l30-29 30 29v4z"
+  :roof                   => roof_shape
   :tree                   => "M28 60V42a19 19 0 1 1 4 0v18z"
 }
 
@@ -76,7 +82,7 @@ pub fn draw_lights(pen: Pen, block: Block) {
 }
 
 fn draw_slab(pen: Pen) {
-  fill(pen, masonry, "M0 0h60v10H0z")
+  fill(pen, masonry, slab_shape)
   fill(pen, coping, "M0 0h60v2H0z")
   fill(pen, mortar, "M0 8.5h60V10H0z")
 }
@@ -142,13 +148,13 @@ fn draw_balcony(pen: Pen) {
 }
 
 fn draw_stairs(pen: Pen) {
-  fill(pen, masonry, "M0 60V50h10V40h10V30h10V20h10V10h10V0h10v60z")
+  fill(pen, masonry, stairs_shape)
   stroke(pen, mortar, 0.8, "M18 50h41 M36 40h23 M40 30h19 M30 50v9 M46 40v10 M52 30v-9")
   for step in 0..6 { fill(pen, coping, "M{step * 10} {50 - step * 10}h10v2h-10z") }
 }
 
 fn draw_arch(pen: Pen) {
-  fill(pen, masonry, "M0 0h60v60h-7C49 32 28 10 0 10z")
+  fill(pen, masonry, arch_shape)
   fill(pen, coping, "M0 0h60v2H0z M0 10C28 10 49 32 53 60h7C56 28 32 4 0 4z")
   stroke(
     pen,
@@ -173,7 +179,7 @@ fn draw_stone(pen: Pen) {
 
 fn draw_roof(pen: Pen) {
   fill(pen, mortar, "M42 48V31h-1v-3h9v3h-1v22z")
-  fill(pen, "#c8553f", "M0 60v-4l30-29 30 29v4z")
+  fill(pen, "#c8553f", roof_shape)
   stroke(pen, "#a8402f", 0.8, "M21 38h18 M13 46h34 M5 54h50")
   stroke(pen, "#8e3428", 2.6, "M0 57l30-29 30 29")
   disc(pen, cream, 30.0, 47.0, 5.0)

@@ -27,6 +27,10 @@ pub table trade_color(trade: Trade) -> Literal {
   :jam   => "#bd3455"
 }
 
+pub fn name_of(family: Family, realm: Realm) -> Str {
+  if realm == :above { family.above } else { family.below }
+}
+
 pub fn fill(pen: Pen, color: Str, outline: Str) {
   pen.fill_style = color
   pen.fill(Path2D(outline))
@@ -51,14 +55,28 @@ pub fn disc(pen: Pen, color: Str, x: F64, y: F64, radius: F64) {
   oval(pen, color, x, y, radius, radius)
 }
 
-// Words are squeezed to fit a cell, so that two neighbors' never run together. Serifs would blur
-// where they're small on the screen, which is where they have grown.
-pub fn write(pen: Pen, color: Str, size: F64, words: Str, x: F64, y: F64, growth: F64 = 1.0) {
-  face = if growth > 1.2 { "Arial, sans-serif" } else { "Georgia, serif" }
+// Words are squeezed to this, so that those of two neighboring cells never run together.
+const widest_words = 54.0
+
+// Serifs would blur where words are small on the screen, which is where they have grown past this.
+const most_growth_with_serifs = 1.2
+
+// Words grow with their label, which grows out from the pen's origin. So `growth` multiplies both
+// their size and their `baseline`, which is measured down from there.
+pub fn write(
+  pen: Pen,
+  color: Str,
+  size: F64,
+  words: Str,
+  x: F64,
+  baseline: F64,
+  growth: F64 = 1.0,
+) {
+  face = if growth > most_growth_with_serifs { "Arial, sans-serif" } else { "Georgia, serif" }
   pen.fill_style = color
   pen.font = "bold {size * growth}px {face}"
   pen.text_align = :center
-  pen.fill_text(words, x, y * growth, 54.0)
+  pen.fill_text(words, x, baseline * growth, widest_words)
 }
 
 // A light that fades toward its edge. `rgb` is three numbers, such as "255 200 0".

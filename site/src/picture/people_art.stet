@@ -5,7 +5,8 @@ import ../crowd { Person, Walker }
 import ../blocks { Family }
 import ../town { Town }
 import ./brush {
-  Pen, cream, disc, family_color, fill, from_point, glow, ink, lamplight, oval, stroke, write,
+  Pen, cream, disc, family_color, fill, from_point, glow, ink, lamplight, name_of, oval, stroke,
+  write,
 }
 
 const moonlight = "#d9fbf4"
@@ -95,7 +96,7 @@ fn draw_token(pen: Pen, walker: Walker) {
 
 fn draw_wish(pen: Pen, walker: Walker) {
   name = match walker.errand {
-    :home(family) => if walker.person.realm == :above { family.above } else { family.below }
+    :home(family) => name_of(family, walker.person.realm)
     :shop(trade) => trade.label
     else => return
   }

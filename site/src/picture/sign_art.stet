@@ -6,7 +6,9 @@ import ../signs { Signs }
 import ../survey { Population, Shop }
 import ../terrain { Realm }
 import ../town { Cell, Town }
-import ./brush { Pen, cream, disc, family_color, fill, from_point, ink, stroke, trade_color, write }
+import ./brush {
+  Pen, cream, disc, family_color, fill, from_point, ink, name_of, stroke, trade_color, write,
+}
 
 // The middle of the slab that's on top of a cell above, and under it below. A label grows down the
 // screen from there, since people stand on the slab.
@@ -58,8 +60,7 @@ pub fn draw_nameplates(pen: Pen, town: Town, growth: F64) {
       from_point(pen, lintel_of(cell, realm, growth), () => {
         reach = min(11.0 * growth, 29.0 - 5.0 * growth)
         stroke(pen, family_color(family), 10.0 * growth, "M{-reach} {-growth}h{2.0 * reach}")
-        name = if realm == :above { family.above } else { family.below }
-        write(pen, "white", 8.5, name, 0.0, 1.9, growth)
+        write(pen, "white", 8.5, name_of(family, realm), 0.0, 1.9, growth)
       })
     }
   }
