@@ -1,119 +1,114 @@
 # The Town in the Puddle
 
-A building puzzle on a 2D canvas. Every block that you place beside the puddle appears upside down in it, where gravity still points down the screen. So an arch is a bowl, a roof is a ceiling, and a balcony's underside is a street. Build one town in which Nora can visit Leon, and Aron can visit Noel.
+This is a building puzzle that you play in a web browser. Every block that you place beside the puddle appears upside down in it, where gravity still points down the screen. So an arch is a bowl, a roof is a ceiling, and a balcony's underside is a street. You build one town in which Nora can visit Leon above the water, and their reflections, Aron and Noel, can visit each other below it.
 
-There are twelve puzzles with hints, and an open harbor where you lay out the shore, build what you like and can send it to a friend as a link, whole or taken apart as a puzzle. Progress is kept in the browser.
+There are twelve puzzles with hints. There's also an open harbor, which the button "Free build" leads to, where you lay out the shore and build what you like. You can send that town to a friend as a link, either whole or taken apart as a puzzle. Your progress is kept in the browser.
 
-Pick a block and click where it goes, above the water or in it. Click stairs, an arch or a ladder again to turn it, and right-click a block to take it back. Help lists the keys.
+## Run it, and solve puzzle 1
 
-    stet run --watch                 # serves the page, and needs Node 22.15 or later
+The game is written in Stet. With Stet and Node 22.15 or later, run this in the project's folder:
+
+    stet run --watch
+
+Once it has built the page, open http://127.0.0.1:8080. Puzzle 1 opens with a score of 7 of 14, and with Balcony picked in the tray under the town. Nora can already walk along the quay to Leon's, but Aron has nothing to walk on. Give him a street by clicking three cells on the lowest story, either above the water or in it. To use the keyboard instead, first press Tab until the town has the focus.
+
+| Click the empty cell | Or press | The score is then | And the banner says |
+|-|-|-|-|
+| just right of Nora's home | → → → Enter | 7 of 14 | |
+| just left of Leon's home | → Enter | 9 of 14 | ★ All friends can meet. Now the shops! |
+| between Leon's home and the bread shop | → → Enter | 14 of 14 | ★★★ Both towns are delighted. |
+
+Press Next for puzzle 2. From there on, you pick a block in the tray and click where it goes. Click stairs, an arch or a ladder again to turn it, and right-click a block to take it back. Hint shows a next move, and Help lists the keys.
+
+If you change the program, these two commands have to pass. The second needs Chromium, and Python 3.10 or later.
+
     stet prove --thorough
-    stet test --thorough --scripts   # needs Chromium, and Python 3.10 or later
+    stet test --thorough --scripts
 
-It's written in Stet, whose pages are experimental. This one has only been tried in Chromium.
+## Rules that must always hold
 
-## The rules
+1. **What you do in one level costs you nothing in another.** Changing the harbor's shore never changes the shore, town or stars of a puzzle that you already have. Making, opening, playing or forgetting a puzzle never changes your harbor, or another puzzle's town or stars. Opening a link or playing in one tab never loses a move or a star in another level, or a friend's puzzle, whatever the timing.
+2. **Neither Clear nor a link costs you a harbor town that you built,** unless you said yes, even just after a crash.
+3. **Undo gives back exactly the town and the shore** that you had before the change.
+4. **A link holds exactly the town or the puzzle that you saw** when you pressed Share or sent it, even if another tab has changed it since. It opens just that, asks first, or says that it couldn't be read, even if its tab is only looked at later.
+5. **Every puzzle that opens from a link can be solved,** even if the link was edited by hand. It starts with no star, its own stock is enough for three, and following its hints gets there from any position.
+
+## The other rules
+
+### Walking and scoring
 
 - The reflection has exactly the same blocks, in reversed vertical order.
 - Each population's routes come from its own floors and headroom. A block is 6 tiles square, and a person is 3 tiles tall. People step up or down by at most 2 tiles, with headroom at the higher level on both sides. They climb ladders, and never jump, drop or cross the waterline.
 - A family has at most one home, and a trade one shop. Every family is friends with every other. Two friends score 2 in each town where they can meet.
 - A shop scores 5 if anyone can walk to it from home in one town, and 10 only if someone can in both. They needn't be the same family.
 - A shop's sign reads correctly in each town that can reach it, and hangs upside down in each that can't, even above the water.
-- A block stands on the quay, a flat roof, stone or an arch. Stairs, arches and ladders may hang from a wall on the side that they face instead, and a ladder may stand on a balcony, or on a ladder that's on the same side. A balcony only hangs, beside a wall, an arch or a top step. Removing a block takes back whatever it alone held up.
-- A puzzle's first star is for joining all friends in both towns. The second is for doubling every shop as well, and the third for doing so with no more blocks than its stored answer.
+- A puzzle's first star is for joining all friends in both towns. The second is for doubling every shop as well. The third is for doing so within *par*, which is the number of blocks that its stored answer adds.
 
-## Digging and filling the shore
+### Building, Undo and Clear
 
-Two things must always hold:
+- A block stands on the quay, a flat roof, stone or an arch. Stairs, arches and ladders may hang from a wall on the side that they face instead, and a ladder may stand on a balcony, or on a ladder that's on the same side. A balcony only hangs, beside a wall, an arch or a top step.
+- Removing a block, lifting one in the maker or digging out the quay also takes whatever that alone held up.
+- A right click and Delete remove a block whichever tool is picked, and do nothing on the waterline. The Menu key and Shift+F10 do nothing in the town.
+- Each change of the shore, each lift and each Clear is one step of Undo, with any blocks that it took.
+- Clear asks first in the harbor, where "Keep it" and Escape change nothing. It works at once in a puzzle. It takes only the blocks, and leaves the shore.
 
-- Changing the harbor's shore never changes the shore, town or stars of any puzzle that you already have.
-- Undo gives back exactly the town and the shore that you had before the change.
+### The harbor's shore
 
-In detail:
+- Pick Shore, or press S, in the harbor. Puzzles and the maker have no such tool, and S does nothing there.
+- A click, a tap or Enter turns a column's quay into open water, or its open water into quay. Any cell of the column will do, in either town, and so will the waterline. Pointing at a column frames it, shows its new shore faintly, and labels it "Dig" or "Fill".
+- The tool never runs out, and the shore may be all quay or all water. A new browser has water in columns 4, 5 and 6.
+- Digging doesn't ask, even if it takes homes and shops, but the blocks that it would take are crossed out while you point. Filling takes nothing, and doesn't bring them back.
+- The shore is part of the town, and is saved with it. A town's link carries its shore, which takes the place of yours along with the town. A puzzle keeps the shore that it was made on.
 
-- **Pick Shore, or press S,** in the harbor. Puzzles and the maker have no such tool, and S does nothing there.
-- **A click, a tap or Enter turns a column's quay into open water, or its open water into quay.** Any cell of the column will do, in either town, and so will the waterline. Pointing at a column frames it, shows its new shore faintly, and labels it "Dig" or "Fill".
-- **It never runs out,** and the shore may be all quay or all water. A new browser has water in columns 4, 5 and 6.
-- **Digging takes back whatever that quay alone held up,** as removing a block does, homes and shops included. It doesn't ask, but those blocks are crossed out while you point. Filling takes nothing, and doesn't bring them back.
-- **Each change is one step of Undo,** with any blocks that it took.
-- **The shore is part of the town.** It's saved with it, and Clear takes only the blocks. A town's link carries its shore, which takes the place of yours along with the town, and a puzzle keeps the shore that it was made on.
-- **A right click and Delete still remove a block,** and do nothing on the waterline.
+### Making a puzzle
 
-## Keeping and sending a town
+- Press "Make a puzzle" in the harbor. The town needs two homes or more, a shop and its highest score, and a notice says what's missing. The maker works on a copy, which another tab's work doesn't change.
+- Click a block to lift it into the puzzle's tray. A lift that would take a home or a shop is refused, and nothing can be built. Clear puts every lifted block back. Neither that nor Undo changes the spares or the title.
+- Add up to 3 spares of each kind but homes and shops.
+- Type a title of up to 40 characters, which is sent just as it's typed. A letter with its marks, or an emoji, counts as one, unless the title takes over 1,600 bytes, which no ordinary writing does. A blank one becomes "A friend's puzzle".
+- "Send puzzle" is refused while what's left would earn a star, or the title is too long.
+- "Back to the harbor", a change of level or a reload drops the draft, with its title and spares. The harbor's own Undo is still there after "Back to the harbor".
 
-Two things must always hold:
+### Links and friends' puzzles
 
-- Neither Clear nor a link costs you a harbor town that you built, unless you said yes, even just after a crash.
-- In the harbor, Share gives you a link that opens exactly the town that you saw when you pressed it.
+- Share and "Send puzzle" copy a link. If the browser won't copy it, it's shown whole and selected, until you press Close or Escape. If the browser asks whether it may copy, nothing shows until you answer.
+- A town's link asks first if the save has a harbor town, or another tab has just opened a town's link.
+- A puzzle's link opens with no question, and those that open at the same moment are all kept, each in its own tab. What the maker left is given, the stock is the lifted blocks and the spares, and par is the number lifted. Any town that meets the goals counts. Share gives the puzzle's link, without your moves.
+- A friend's puzzle is kept in Puzzles, under "From friends", newest first, with its own town and best stars. The same link resumes it, and doesn't move it. A puzzle that differs in anything, even its title or a spare, is a separate one.
+- "Forget" asks first, and then drops the puzzle, its town and its stars. Puzzle 1 opens in every tab that had it open.
+- A link that's cut short, or holds a puzzle that the maker couldn't have sent, changes nothing, and gives a notice that stays until you close it.
 
-In detail:
+### Saving
 
-- **Clear asks first in the harbor,** and works at once in a puzzle. "Keep it" and Escape change nothing, and clearing is one step of Undo. The harbor holds one town, and Undo ends with a reload, a change of level or another tab's work on the same level. After that, a town that was cleared or replaced is gone for good.
-- **A town's link asks first** if the save has a harbor town, or another tab has just opened a town's link. On a site that isn't on https, the browser has no lock to tell that by, so of two that open at the same moment, either town may win.
-- **After a crash, the save comes back a moment after the page opens.** The page can't tell that there was no crash, so it always waits for that before it saves or follows a link. The link stays in the address meanwhile. Moves that are made in that moment, even a Clear, are dropped if the recovery or another tab changes that level, or the page is closed.
-- **Stet gives that recovery up if the disk takes 20 seconds.** A town's link then asks anyway, and a reload tries again. "Limits" says what a move before that reload costs. If the browser refuses its database outright, the page takes it that there's nothing to recover.
-- **Share shows its link if the browser won't copy it,** whole and selected, until you press Close or Escape. It's the link to the town as it was when you pressed Share, even if another tab has changed it since. If the browser asks whether it may copy, nothing shows until you answer.
-- **A save that can't be used is passed over in silence.** That's one that's damaged, or a town that no longer fits its level, and the next move overwrites it. Only a hand edit or a change to the levels is known to cause either.
+- Each tab follows the others' work in the level that it has open.
+- What the browser refuses to save gives a notice, and is tried again with the next change.
+- After a crash, the save comes back a moment after the page opens. The page can't tell that there was no crash, so it always waits for that *recovery* before it saves or follows a link. The link stays in the address meanwhile.
+- If the recovery was given up, a town's link asks anyway. A puzzle's link opens, but isn't saved until your first move, and stays in the address until then. So a link alone never replaces anything that wasn't recovered.
+- A save that's all in one text, from before each level was saved by itself, still opens, and is never rewritten.
 
-## Making a puzzle, and playing a friend's
-
-Three things must always hold:
-
-- Every puzzle that opens from a link, even a hand-edited one, starts with no star and can be solved for three with its own stock. Following its hints gets there from any position.
-- A puzzle's link opens exactly the puzzle that you saw when you sent it.
-- Making, opening, playing or forgetting a puzzle never changes your harbor, or another puzzle's town or stars.
-
-To make one:
-
-- **Press "Make a puzzle" in the harbor.** The town needs two homes or more, a shop and its highest score, and a notice says what's missing. The maker works on a copy, which another tab's work doesn't change.
-- **Click a block to lift it** into the puzzle's tray, with whatever it alone held up. A lift that would take a home or a shop is refused, and nothing can be built. Each lift is one step of Undo, and so is Clear, which puts them all back. Neither changes the spares or the title.
-- **Add up to 3 spares** of each kind but homes and shops.
-- **Type a title** of up to 40 characters, which is sent just as it's typed. A letter with its marks, or an emoji, counts as one, unless the title takes over 1,600 bytes, which no ordinary writing does. A blank one becomes "A friend's puzzle".
-- **"Send puzzle"** copies or shows a link, as Share does. It's refused while what's left would earn a star, or the title is too long.
-- **"Back to the harbor", a change of level or a reload drops the draft,** title and spares included. The harbor's own Undo is still there after "Back to the harbor".
-
-To play one:
-
-- **Its link opens it with no question.** What was left is given, the stock is the lifted blocks and the spares, and par is the number lifted. Any town that meets the goals counts. Share gives the puzzle's link, without your moves.
-- **It's kept in Puzzles, under "From friends",** newest first, with its own town and best stars. The same link resumes it, and doesn't move it. A puzzle that differs in anything, even its title or a spare, is a separate one.
-- **Links that open at the same moment are all kept,** each in its own tab.
-- **"Forget" asks first,** and then drops the puzzle, its town and its stars. Puzzle 1 opens in every tab that had it open.
-- **A link that's cut short,** or holds a puzzle that the maker couldn't have sent, changes nothing, and gives a notice that stays until you close it. So does a town's.
-- **After a crash, its link waits for the recovery,** as a town's does. If that was given up, the puzzle opens but isn't saved until your first move, and the link stays in the address until then. So the link alone never replaces anything that wasn't recovered.
-
-## Several tabs
-
-Two things must always hold:
-
-- Opening a link or playing in one tab never loses a move or a star in another level, or a friend's puzzle, whatever the timing.
-- A link opens exactly what was sent, asks you first, or tells you that it couldn't be read, even if you only look at its tab later.
-
-In detail:
-
-- **Each tab follows the others' work** in the level that it has open.
-- **Where two tabs change the same level at the same moment,** either town may win, and so may either's stars. That includes a town's link and your very first move in the harbor.
-- **A move reaches the disk a moment after it's made,** and is only safe from a crash from then on.
-- **What the browser refuses to save** gives a notice, and is tried again with the next change.
-- **A save from before each level was saved by itself** still opens, and is never rewritten. So a puzzle of its that's forgotten is gone from the game, but still takes up room.
-
-## Sound and keys
-
-- If the browser has stopped the audio, the next move that has notes wakes it, unless the page is muted. Notes from earlier moves are dropped.
-- The Menu key and Shift+F10 do nothing in the town.
-
-## Looks
+### Looks and sound
 
 - The cells where the picked block can go are marked in both towns.
 - An earned star is solid, and one that isn't is an outline, so they differ in high contrast too.
 - The paper boat has a red hull and two white sails. It sails to and fro on the widest open water in view, and stays away if there's no room.
 - Names and signs grow as the town gets smaller on the screen, but no wider than a cell.
 - From 320 pixels wide, with the browser's font at up to 24, the buttons over the sky and the banner are whole, and cover no cell. To fit, they grow less than the other text does.
+- If the browser has stopped the audio, the next move that has notes wakes it, unless the page is muted. Notes from earlier moves are dropped.
 
 ## Limits
 
+- Stet's pages are experimental, and this one has only been tried in Chromium.
 - Undo keeps 1,000 steps, and holding Enter repeats a tool.
-- After a recovery was given up, a change of level is saved, as a move is, along with anything that was held back. Each replaces just its own part of the save that wasn't recovered: a move its level's town, and perhaps its stars, and a change of level which level was last.
+- The harbor holds one town, and Undo ends with a reload, a change of level or another tab's work on the same level. After that, a town that was cleared or replaced is gone for good.
 - A reload opens the level that any tab opened last, and drops a town's link that's still asking.
+- Where two tabs change the same level at the same moment, either town may win, and so may either's stars. That includes a town's link and your very first move in the harbor.
+- On a site that isn't on https, the browser has no lock to tell that another tab has just opened a town's link. So of two that open at the same moment, either town may win.
+- A move reaches the disk a moment after it's made, and is only safe from a crash from then on.
+- Moves that are made while the page waits for the recovery, even a Clear, are dropped if the recovery or another tab changes that level, or the page is closed.
+- Stet gives the recovery up if the disk takes 20 seconds, and a reload tries again. If the browser refuses its database outright, the page takes it that there's nothing to recover.
+- After a recovery was given up, a change of level is saved, as a move is, along with anything that was held back. Each replaces just its own part of the save that wasn't recovered: a move its level's town, and perhaps its stars, and a change of level which level was last.
+- A save that's damaged, or a town that no longer fits its level, is passed over in silence, and the next move overwrites it. Only a hand edit or a change to the levels is known to cause either.
+- A forgotten puzzle that came from an all-in-one save is gone from the game, but still takes up room.
 - On a scrolled phone, a notice can cover the buttons.
 - A hint's cell is only shown on the canvas.
 
@@ -125,7 +120,7 @@ These hold for every town. They say nothing of code that stops with an error or 
 - **Saves and links.** Writing a town to the browser's storage or to a link, and reading it back, are only tested. So is what several tabs do together, since the proofs are about one step of one tab.
 - **Counting blocks,** for the stock, for par and for a puzzle's homes and shops, is only tested.
 
-Walking and scoring:
+### Walking and scoring
 
 - **The reflection.** The people below walk among the same tiles as those above, with the rows reversed. Each block is there whole, and there's nothing else but the quay (`terrain.stet`). The blocks' shapes are only tested.
 - **Steps.** A step is allowed exactly when the rules allow it. None ends inside a solid tile, in thin air or across the waterline, and each can be taken back. Walks begin and end inside a home or a shop, on a spot where someone can stand (`terrain.stet`).
@@ -135,7 +130,7 @@ Walking and scoring:
 - **Stars.** The first is earned exactly when all friends can meet in both towns, the second when every shop also has customers in both, and the third when the blocks used are also within par (`level.stet`).
 - **Signs.** A sign's resting position is upright exactly where its shop is reached (`signs.stet`). Turning it there is only tested.
 
-Building:
+### Building
 
 - **Support.** A block counts as held up exactly when the rules say so. If all are held up, a chain of blocks joins each one to the quay (`town.stet`).
 - **No move or loaded town breaks the building rules.** Every block is held up, the given blocks are in place, no family or trade has two places, and the stock isn't exceeded (`project.stet`).
@@ -147,7 +142,7 @@ Building:
 
 The proofs about the shore tell a puzzle from the harbor by its having given blocks. That's proved of every friend's puzzle (`parcel.stet`), and only tested of the twelve and the harbor.
 
-Keeping and sharing:
+### Saving and sharing
 
 - **Progress.** Saving a town never lowers a level's best stars, and every other level still opens with the same shore, town and stars. So changing the harbor's shore changes no puzzle (`progress.stet`).
 - **One tab's saving.** A change to a level makes no entry for another, where levels are told apart by the SHA-256 of their names. News of other levels drops nothing that the tab has yet to store. A recovery leaves every entry at least as recent as its backup's, and replaces no stored one by an older one (`save.stet`). That the entries add up to the right progress, and that a backup is only deleted once a later one has all of it, aren't proved.
@@ -161,9 +156,16 @@ That a level's given town stands, and repeats no owner, is checked each time tha
 
 ## What's only tested
 
-Besides those, tests check that each puzzle has friends and a shop, that its answer works, and that hints lead to it. On generated towns, many of them on other shores, they check that a click builds wherever a block of its kind is allowed, that a town comes back from its save and from its link, and that the animated people stay on legal steps while the town changes. On generated drafts, they check that each one with no star opens as it was made, and that hints solve it from a random position, as they do small, crowded towns whose blocks face the wrong way. On generated series of saves, they check that the entries hold what one whole progress would, whatever the clock says, and that neither a crash nor a tab that's behind loses anything of another level. Sample saves and links check that old ones still open.
+Besides the gaps that are named above, tests of the rules check these things:
 
-No proof says what the page shows. Page tests play all twelve puzzles, and read back the table, the score and each number of stars. They cover undo, clearing, saving, two tabs that take turns, seven whose saves cross, links, the keyboard and touch, digging and filling, and making, playing and forgetting a friend's puzzle. In windows of nine shapes, scrolled to the top, they check that the buttons, the banner and the game's notices cover no cell or tool. From the canvas, they read:
+- Each puzzle has friends and a shop, its answer works, and hints lead to it.
+- On generated towns, many of them on other shores, a click builds wherever a block of its kind is allowed. A town comes back from its save and from its link, and the animated people stay on legal steps while the town changes.
+- Each generated draft with no star opens as it was made. Hints solve it from a random position, as they do small, crowded towns whose blocks face the wrong way.
+- In generated series of saves, the entries hold what one whole progress would, whatever the clock says. Neither a crash nor a tab that's behind loses anything of another level.
+- Sample saves and links from earlier versions still open.
+- The boat keeps clear of every level's quay, and of all 4,096 of the harbor's shores.
+
+No proof says what the page shows. Page tests play the example above and all twelve puzzles, and read back the table, the score and each number of stars. They cover undo, clearing, saving, two tabs that take turns, seven whose saves cross, links, the keyboard and touch, digging and filling, and making, playing and forgetting a friend's puzzle. In windows of nine shapes, scrolled to the top, they check that the buttons, the banner and the game's notices cover no cell or tool. From the canvas, they read:
 
 - Stairs, arches and ladders facing each way, and stone, roofs and balconies, tile by tile against what's walked, in both towns. That leaves out the tiles on an arch's curve, beside a ladder's rail and under a chimney.
 - Which end of a room, a home and a shop has its slab, in both towns.
@@ -174,12 +176,12 @@ No proof says what the page shows. Page tests play all twelve puzzles, and read 
 - An open cell's mark and a lifted balcony's outline in both towns, the railing in the tray, and the height of one name and one sign on a phone.
 - That reduced motion stills the clouds, the boat, the ripples, a hint's pulse and the lanterns, while people still walk and signs still turn.
 
-The boat's course is tested against every level's quay, and all 4,096 of the harbor's shores. The rest of the artwork has only been looked at.
+The rest of the artwork has only been looked at.
 
 The scripts in test/ play the built site, for what a page test can't see or cause. They check that progress outlasts a killed browser, that a lost canvas is painted again, that buttons have enough contrast, that reduced motion stops a new star from swelling, that an earned star differs with forced colors, and which notes are played. They also cover:
 
 - Links, Clear and other moves after a crash, with the recovery held up. Stet itself recovers a save that's all in one text, and only then reads the page's own backups. That order and the 20 seconds were observed, and Stet doesn't promise them, so run these scripts on any new version.
-- The shore after a crash, and a harbor with a block in every cell, dug away and brought back.
+- The shore after a crash, a harbor with a block in every cell that's dug away and brought back, and Undo's 1,000 steps.
 - Links and moves in several tabs at the same moment, with their writes held up so that they cross, and a tab that's behind the disk.
 - The buttons and the banner in seven windows, with the browser's font at 16, 20 and 24 pixels.
 - Audio that's suspended, closed or slow to wake.
@@ -190,15 +192,20 @@ Nobody has listened to the sound, or copied a link by hand on a real phone.
 
 ## The code
 
-It's all in site/src.
+The program is all in site/src, and its styles are in site/style.css.
 
 | Part | Files |
 |-|-|
 | Rules | `blocks`, `town`, `terrain`, `routes`, `survey`, `score`, `signs`, `project`, `tools`, `hints`, `crowd`, `progress`, `draft` |
-| Saving | `save`, `shelf` |
-| Levels | `sketch`, `level`, `puzzles`, `harbor`, `parcel` |
-| State and input | `game`, `making`, `keyboard`, `sharing`, `sound` |
+| Levels | `sketch`, `level`, `puzzles`, `harbor` |
+| State and input | `game`, `making`, `mode`, `board`, `keyboard`, `sound` |
+| Saving | `autosave`, `save`, `shelf`, `old_save` |
+| Links | `link`, `parcel`, `sharing`, `receiving` |
 | Views | `app`, `stage`, `tray`, `ledger`, `controls`, `chooser`, `maker`, `help` |
 | Drawing | `camera`, and `picture/` |
+
+A click or a key becomes a move, which `board` hands to `making` while the maker is open, and otherwise to `game`. There a rule changes the town, and `autosave` keeps the result. The views show whichever scene `board` has chosen.
+
+A file's tests are beside it, with the ending .tests. They share `player.tests`, which plays the page, and `builder.tests`, which makes towns. The scripts in test/ share test/support.
 
 The page uses Stet's look, icons, dialog, toasts, tooltips, shortcuts, data table and undo. It leaves out tabs, since picking a tool shows no panel. It saves by `Storage` itself, since a slot is written whole, the area `:unsent` puts back one tab's view of every text, and records aren't there for the first frame. A count of spares is the browser's own select, since its four choices need no markup or typing. The arrows, Enter and Delete don't go through the shortcuts widget, since they should only act while the town has the focus.

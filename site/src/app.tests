@@ -6,6 +6,20 @@ import ./sketch { town_of }
 
 with test_tabs
 
+test "the keys in README.md solve puzzle 1, with the scores and the banners that it gives" {
+  set_time_limit(120s)
+  player = open_game()
+  player.tab.focus(css("#town"))
+  for (keys, score, banner) in [
+    ("right right right enter", "Score 7 of 14", ""),
+    ("right enter", "Score 9 of 14", "★ All friends can meet. Now the shops!"),
+    ("right right enter", "Score 14 of 14", "★★★ Both towns are delighted."),
+  ] {
+    for key in keys.words() { player.tab.press(key) }
+    expect player.score() == score and player.tab.texts(css(".banner span")).join(" ") == banner
+  }
+}
+
 test "each puzzle can be played to three stars, and leads on to the next" {
   set_time_limit(10m)
   player = open_game()
