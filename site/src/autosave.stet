@@ -19,8 +19,7 @@ const slow_recovery = 15s
 pub type Cause = player | page
 
 // Until the recovery is over, any change could be to a town that's out of date. If it may have been
-// given up, a write could replace what wasn't recovered, so only the player's own doing is worth
-// it.
+// given up, a write could replace what wasn't recovered, so it's left to the player to cause one.
 table may_write(recovery: Recovery, cause: Cause) -> Bool {
   :awaited  | _       => false
   :doubtful | :page   => false

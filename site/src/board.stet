@@ -1,5 +1,5 @@
-// The town that the player is working on, which is the maker's draft or else the level's. Only this
-// file chooses between those, so the canvas, the keys and the buttons needn't.
+// The town that the player is working on, which is the maker's draft or else the level's. This file
+// chooses between those, so that no move has to, and nor does the canvas.
 import ./game
 import ./making
 import ./mode { Move }

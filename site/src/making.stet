@@ -11,6 +11,7 @@ import ./town { Cell }
 
 // Everything that the maker has, from when it opens until it closes. Undo only changes the draft.
 type Session {
+  // The town before any lift, which Clear goes back to.
   built: Project,
   draft: Draft,
   history: History<Draft> = History<Draft>.new(),
